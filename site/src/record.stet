@@ -1,0 +1,118 @@
+// What was written down in the trench and the laboratory. Nothing here knows about groups.
+import json { Json }
+import ./years { Year }
+
+pub table Material | label: Str {
+  peat             | "Peat"
+  silt             | "Silt or clay"
+  sand             | "Sand"
+  stone            | "Stone"
+  brushwood        | "Brushwood"
+  timber           | "Timber"
+  stake            | "Stake"
+  find             | "Find"
+  other            | "Other"
+}
+
+pub data Deposit { key number: Int, material: Material = :other, description: Text = "" }
+
+// Someone saw `upper` lying over `lower`. The source says where, such as on a section drawing.
+pub data Observation { key id: Int, upper: Int, lower: Int, source: Text = "" }
+
+// A timber was felled between these years, inclusive, and its deposit was laid down then. If the
+// timber was reused, its deposit may be any amount later.
+pub data Dating {
+  key id: Int,
+  deposit: Int,
+  earliest: Year,
+  latest: Year,
+  is_reused: Bool = false,
+  source: Text = "",
+}
+
+pub type Mistake = unknown_deposit(Int) | over_itself(Int) | years_reversed
+
+pub fn Mistake.message(self) -> Text {
+  match self {
+    :unknown_deposit(number) => "There is no deposit {number} in the record."
+    :over_itself(number) => "Deposit {number} can't lie over itself."
+    :years_reversed => "The earliest year comes after the latest."
+  }
+}
+
+pub type Record {
+  pub readonly deposits: Map<Int, Deposit> = Map(),
+  pub readonly observations: Map<Int, Observation> = Map(),
+  pub readonly dates: Map<Int, Dating> = Map(),
+  // An id is never given out twice, so one that has been cited never comes to mean another record.
+  last_observation: Int = 0,
+  last_date: Int = 0,
+}
+  claim every number, deposit in @deposits { deposit.number == number }
+  claim every id, seen in @observations {
+    seen.id == id
+      and id <= @last_observation
+      and seen.upper != seen.lower
+      and @deposits.has(seen.upper)
+      and @deposits.has(seen.lower)
+  }
+  claim every id, date in @dates {
+    date.id == id
+      and id <= @last_date
+      and date.earliest <= date.latest
+      and @deposits.has(date.deposit)
+  }
+
+pub Record is Json
+
+pub fn Record.new() -> Record { Record {} }
+
+// Adds a deposit, or describes again the one that has its number.
+pub fn Record.describe(edit self, deposit: Deposit) { @deposits[deposit.number] = deposit }
+
+// Adding the very same observation again does nothing, so a file can be imported twice.
+pub fn Record.observe(edit self, upper: Int, lower: Int, source: Str = "") {
+  if not @deposits.has(upper) { fail Mistake.unknown_deposit(upper) }
+  if not @deposits.has(lower) { fail Mistake.unknown_deposit(lower) }
+  if upper == lower { fail Mistake.over_itself(upper) }
+  if @observations.any(
+    (_, seen) => seen.upper == upper and seen.lower == lower and seen.source == source
+  ) {
+    return
+  }
+
+  id = @last_observation + 1
+  @observations[id] = Observation { id, upper, lower, source }
+  @last_observation = id
+}
+
+// As with an observation, adding the very same date again does nothing.
+pub fn Record.date(
+  edit self,
+  deposit: Int,
+  earliest: Year,
+  latest: Year,
+  is_reused: Bool = false,
+  source: Str = "",
+) {
+  if not @deposits.has(deposit) { fail Mistake.unknown_deposit(deposit) }
+  if earliest > latest { fail Mistake.years_reversed }
+  date = Dating { id: @last_date + 1, deposit, earliest, latest, is_reused, source }
+  if @dates.any((id, other) => other == Dating { ..date, id }) { return }
+
+  @last_date = date.id
+  @dates[date.id] = date
+}
+
+// The deposit's observations and dates go with it.
+pub fn Record.remove_deposit(edit self, number: Int) {
+  @observations.retain((_, seen) => seen.upper != number and seen.lower != number)
+  @dates.retain((_, date) => date.deposit != number)
+  @deposits.retain((other, _) => other != number)
+}
+
+pub fn Record.remove_observation(edit self, id: Int) {
+  @observations.retain((other, _) => other != id)
+}
+
+pub fn Record.remove_date(edit self, id: Int) { @dates.retain((other, _) => other != id) }

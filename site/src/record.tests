@@ -1,0 +1,37 @@
+fn three_deposits() -> Record {
+  var record = Record()
+  for number in 1..=3 { record.describe(Deposit { number }) }
+  record
+}
+
+test "an entry that makes no sense is refused" {
+  var record = three_deposits()
+  expect record.observe(1, 9) fails :unknown_deposit(9)
+  expect record.observe(8, 1) fails :unknown_deposit(8)
+  expect record.observe(2, 2) fails :over_itself(2)
+  expect record.date(9, 1, 2) fails :unknown_deposit(9)
+  expect record.date(1, 2, 1) fails :years_reversed
+  expect record == three_deposits()
+}
+
+test "a repeated entry is kept once, unless it has another source" {
+  var record = three_deposits()
+  for source in ["Section 1", "Section 1", "Plan 4"] {
+    record.observe(2, 1, source)
+    record.date(1, 5, 9, source: source)
+  }
+
+  expect record.observations.size == 2 and record.dates.size == 2
+}
+
+test "removing a deposit takes only its own entries, whose ids aren't used again" {
+  var record = three_deposits()
+  record.observe(3, 1)
+  record.observe(2, 1)
+  record.observe(3, 2)
+  record.date(2, 5, 9)
+  record.remove_deposit(2)
+  record.observe(3, 1, "Plan 4")
+  record.date(1, 5, 9)
+  expect record.observations.keys() == [1, 4] and record.dates.keys() == [2]
+}
