@@ -1,0 +1,169 @@
+// The interpretation: which deposits make up each structure, and what makes up each phase. It knows
+// deposits only by number, and holds no evidence.
+import json { Json }
+
+pub type Kind = phase | structure
+pub data Group { key id: Int, kind: Kind, name: Text, parent: Int? = none }
+
+// Anything that has a row in the outline.
+pub type Item = deposit(Int) | group(Int)
+
+pub type Change =
+  | move(items: List<Item>, into: Int?)
+  | gather(items: List<Item>, kind: Kind, name: Text, parent: Int?)
+  | rename(id: Int, name: Text)
+  | dissolve(id: Int)
+
+pub type Misfit = gone | nested_phase | nested_structure
+
+pub fn Misfit.message(self) -> Text {
+  match self {
+    :gone => "That group no longer exists."
+    :nested_phase => "A phase can't go inside another group."
+    :nested_structure => "A structure can only go in a phase."
+  }
+}
+
+pub type Grouping {
+  pub readonly groups: Map<Int, Group> = Map(),
+  // The group that each deposit is directly in. A deposit that isn't here is loose.
+  pub readonly homes: Map<Int, Int> = Map(),
+  pub readonly newest: Int = 0,
+}
+  claim every id, group in @groups { group.id == id and id <= @newest }
+  // Only a structure can be inside another group, which is always a phase.
+  claim every _, group in @groups {
+    if group.parent is some(parent) {
+      group.kind == :structure and @groups.get(parent)?.kind == Kind.phase
+    }
+  }
+  claim every _, home in @homes { @groups.has(home) }
+
+pub Grouping is Json
+
+pub fn Grouping.new() -> Grouping { Grouping {} }
+
+pub fn Grouping.parent_of(self, item: Item) -> Int? {
+  match item {
+    :deposit(number) => @homes.get(number)
+    :group(id) => (try @groups.get(id)).parent
+  }
+}
+
+// The groups that an item is in, innermost first.
+pub fn Grouping.holders(self, item: Item) -> List<Int> {
+  inner = @parent_of(item) else return []
+  outer = @parent_of(:group(inner)) else return [inner]
+  [inner, outer]
+}
+
+// The groups directly inside a phase, or for none, those at the top of the outline.
+pub fn Grouping.groups_in(self, parent: Int?) -> List<Int> {
+  claim every id: Int {
+    result.has(id) == (@groups.get(id) is some(group) and group.parent == parent)
+  }
+
+  var found = List<Int>()
+  for id, group in @groups {
+    if group.parent == parent { found.push(id) }
+  }
+
+  found
+}
+
+pub fn Grouping.children(self, id: Int) -> List<Item> {
+  deposits = @homes.keys().filter(number => @homes.get(number) == id)
+  @groups_in(id).map(inner => Item.group(inner)) + deposits.map(number => Item.deposit(number))
+}
+
+// Every deposit in a group, including those in its structures.
+pub fn Grouping.deposits_in(self, id: Int) -> List<Int> {
+  inner = @groups_in(id)
+  var found = List<Int>()
+  for number, home in @homes {
+    if home == id or inner.has(home) { found.push(number) }
+  }
+
+  found
+}
+
+pub fn Grouping.name_of(self, item: Item) -> Text {
+  match item {
+    :deposit(number) => "Deposit {number}"
+    :group(id) => @groups.get(id)?.name else "A removed group"
+  }
+}
+
+// This only keeps the outline in shape. It's `Site.regroup` that asks whether the evidence agrees.
+pub fn Grouping.changed(self, change: Change) -> Grouping {
+  var next = copy self
+  match change {
+    :move(items, into) => next.move_all(items, into)
+    :gather(items, kind, name, parent) => {
+      id = next.add(kind, name)
+      next.move(:group(id), parent)
+      next.move_all(items, id)
+    }
+    :rename(id, name) => next.rename(id, name)
+    :dissolve(id) => next.dissolve(id)
+  }
+
+  next
+}
+
+fn Grouping.add(edit self, kind: Kind, name: Str) -> Int {
+  id = @newest + 1
+  @groups[id] = Group { id, kind, name }
+  @newest = id
+  id
+}
+
+fn Grouping.move_all(edit self, items: [Item], into: Int?) {
+  for item in items { @move(item, into) }
+}
+
+fn Grouping.move(edit self, item: Item, into: Int?) {
+  if into is some(id) and not @groups.has(id) { fail Misfit.gone }
+  match item {
+    :deposit(number) => if into is some(id) {
+      @homes[number] = id
+    } else {
+      _ = @homes.swap_remove(number)
+    }
+    :group(id) => @move_group(id, into)
+  }
+}
+
+fn Grouping.move_group(edit self, id: Int, into: Int?) {
+  group = @groups.get(id) else fail Misfit.gone
+  if into is some(parent) {
+    if group.kind == :phase { fail Misfit.nested_phase }
+    if @groups.get(parent)?.kind != Kind.phase { fail Misfit.nested_structure }
+  }
+
+  @groups[id] = Group { ..group, parent: into }
+}
+
+fn Grouping.rename(edit self, id: Int, name: Str) {
+  group = @groups.get(id) else fail Misfit.gone
+  @groups[id] = Group { ..group, name }
+}
+
+// What the group held passes to its phase, if it has one.
+fn Grouping.dissolve(edit self, id: Int) {
+  parent = (@groups.get(id) else fail Misfit.gone).parent
+  for _, edit home in @homes {
+    if home == id and parent is some(phase) { home = phase }
+  }
+
+  for _, edit group in @groups {
+    if group.parent == id { group.parent = none }
+  }
+
+  @homes.retain((_, home) => home != id)
+  @groups.retain((other, _) => other != id)
+}
+
+pub fn Grouping.keep_only(edit self, deposits: Set<Int>) {
+  @homes.retain((number, _) => deposits.has(number))
+}
