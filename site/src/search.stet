@@ -99,19 +99,19 @@ pub fn Reach.chain_to(self, end: Item) -> List<Step> {
   claim leads(result, @start, end)
   claim every step in result { @steps.has(step) }
 
-  var chain: List<Step> = [@step_to(end)]
+  var chain: List<Step> = [@arrival_at(end).step]
   while chain[0].from != @start {
     invariant leads(chain, chain[0].from, end)
     invariant every step in chain { @steps.has(step) }
 
-    chain.insert(0, @step_to(chain[0].from))
+    chain.insert(0, @arrival_at(chain[0].from).step)
   }
 
   chain
 }
 
-fn Reach.step_to(self, item: Item) -> Step {
-  (@arrivals.get(item) else panic("every arrival traces back to the start")).step
+pub fn Reach.arrival_at(self, item: Item) -> read Arrival {
+  @arrivals.get(item) else panic("the item was reached")
 }
 
 pub proof fn misses_nothing(reach: Reach, chain: [Step], end: Item) {

@@ -1,0 +1,155 @@
+// A record together with a grouping that agrees with it. The page only ever holds one of these, so
+// it can't come to show a grouping in which time runs in a circle.
+import ./evidence { Step, shows }
+import ./grouping { Change, Grouping, Item }
+import ./order { Contradiction, Order, is_real }
+import ./record { Record }
+
+pub type Phasing {
+  pub readonly record: Record,
+  pub readonly grouping: Grouping,
+  // The order among the groups that share each parent.
+  orders: Map<Int?, Order>,
+}
+  claim every _, group in @grouping.groups { @orders.has(group.parent) }
+  claim every parent, order in @orders { settles(@record, @grouping, parent, order) }
+
+spec fn settles(record: Record, grouping: Grouping, parent: Int?, order: Order) -> Bool {
+  order.is_of(record, grouping, :groups(parent))
+    and order.has_no_circle()
+    and every id, group in grouping.groups {
+      if group.parent == parent { order.reaches.has(:group(id)) }
+    }
+}
+
+// What was proposed, and why it can't be so.
+pub type Refusal {
+  pub readonly record: Record,
+  pub readonly grouping: Grouping,
+  pub readonly contradiction: Contradiction,
+}
+  // Every reported contradiction lists the actual records that form it.
+  claim is_real(@record, @grouping, @contradiction)
+
+pub type Verdict = accepted(Phasing) | refused(Refusal)
+
+pub spec fn is_about(verdict: Verdict, record: Record, grouping: Grouping) -> Bool {
+  match verdict {
+    :accepted(it) => identical(it.record, record) and identical(it.grouping, grouping)
+    :refused(it) => identical(it.record, record) and identical(it.grouping, grouping)
+  }
+}
+
+// Checks the record against itself, and then the grouping against the record.
+pub fn judge(record: Record, grouping: Grouping) -> Verdict {
+  claim is_about(result, record, grouping)
+
+  deposits = record.deposits.keys().map(number => Item.deposit(number))
+  if Order(record, grouping, :deposits, deposits).contradiction() is some(contradiction) {
+    return :refused(Refusal { record, grouping, contradiction })
+  }
+
+  judge_groups(record, grouping)
+}
+
+pub fn Phasing.regroup(self, change: Change) -> Verdict {
+  // Grouping never alters a recorded observation, or anything else in the record.
+  claim if succeeds { is_about(result, @record, @grouping.changed(change)) }
+
+  judge_groups(@record, @grouping.changed(change))
+}
+
+fn judge_groups(record: Record, grouping: Grouping) -> Verdict {
+  claim is_about(result, record, grouping)
+
+  var orders = Map<Int?, Order>()
+  for _, group in grouping.groups {
+    invariant every parent, order in orders { settles(record, grouping, parent, order) }
+
+    if orders.has(group.parent) { continue }
+    siblings = grouping.groups_in(group.parent).map(id => Item.group(id))
+    order = Order(record, grouping, :groups(group.parent), siblings)
+    if order.contradiction() is some(contradiction) {
+      return :refused(Refusal { record, grouping, contradiction })
+    }
+
+    orders[group.parent] = order
+  }
+
+  :accepted(Phasing { record, grouping, orders })
+}
+
+// Two groups, as they're compared: under one parent.
+pub data Peers { parent: Int?, first: Item, second: Item }
+
+// Groups that share a parent are compared directly. Otherwise a structure's phase stands in for it.
+pub fn peers(grouping: Grouping, a: Int, b: Int) -> Peers {
+  (over_a, over_b) = (grouping.parent_of(:group(a)), grouping.parent_of(:group(b)))
+  if over_a == over_b {
+    return Peers { parent: over_a, first: :group(a), second: :group(b) }
+  }
+
+  Peers { parent: none, first: :group(over_a else a), second: :group(over_b else b) }
+}
+
+pub spec fn Phasing.supports(self, chain: [Step], a: Int, b: Int) -> Bool {
+  pair = peers(@grouping, a, b)
+  pair.first != pair.second
+    and shows(@record, @grouping, :groups(pair.parent), chain, pair.first, pair.second)
+}
+
+pub fn Phasing.is_before(self, a: Int, b: Int) -> Bool {
+  pair = peers(@grouping, a, b)
+  @orders.get(pair.parent) is some(order) and order.is_before(pair.first, pair.second)
+}
+
+// Two groups are put in order only when a chain of observations or their dates supports it.
+pub fn Phasing.why_before(self, a: Int, b: Int) -> List<Step>? {
+  claim (result is not none) == @is_before(a, b)
+  claim if result is some(chain) { @supports(chain, a, b) }
+
+  pair = peers(@grouping, a, b)
+  order = try @orders.get(pair.parent)
+  if order.is_before(pair.first, pair.second) { order.chain(pair.first, pair.second) } else { none }
+}
+
+// They're left unordered only when there's no such chain, however long.
+pub proof fn misses_no_order(phasing: Phasing, chain: [Step], a: Int, b: Int) {
+  require phasing.grouping.groups.has(a) and phasing.supports(chain, a, b)
+  claim phasing.is_before(a, b)
+
+  pair = peers(phasing.grouping, a, b)
+  if phasing.orders.get(pair.parent) is some(found) {
+    order.misses_no_chain(found, chain, pair.first, pair.second)
+  }
+}
+
+// No evidence at all can put a group both before and after another in a grouping that was accepted.
+pub proof fn time_runs_one_way(phasing: Phasing, out: [Step], back: [Step], a: Int, b: Int) {
+  require phasing.grouping.groups.has(a) and phasing.grouping.groups.has(b)
+  claim not (phasing.supports(out, a, b) and phasing.supports(back, b, a))
+
+  if phasing.supports(out, a, b) { misses_no_order(phasing, out, a, b) }
+  if phasing.supports(back, b, a) { misses_no_order(phasing, back, b, a) }
+}
+
+// The groups under a parent, with the latest first, as they'd be met in digging down. A list has
+// to put even unordered groups in some order, so whatever shows it has to mark those.
+pub fn Phasing.latest_first(self, parent: Int?) -> List<Int> {
+  siblings = @grouping.groups_in(parent)
+  ranked = siblings.map(id => (siblings.count(other => @is_before(id, other)), id))
+  ranked.sorted().map(((_, id)) => id)
+}
+
+// The groups under the same parent that are neither before nor after this one.
+pub fn Phasing.unordered_with(self, id: Int) -> List<Int> {
+  siblings = @grouping.groups_in(@grouping.parent_of(:group(id)))
+  siblings.filter(other => other != id and not @is_before(id, other) and not @is_before(other, id))
+}
+
+// The groups under the same parent that come after this one, with no other between.
+pub fn Phasing.next_after(self, id: Int) -> List<Int> {
+  later =
+    @grouping.groups_in(@grouping.parent_of(:group(id))).filter(other => @is_before(id, other))
+  later.filter(other => not later.any(between => @is_before(between, other)))
+}

@@ -1,0 +1,41 @@
+import ./fixtures { accepted, deposits_along, groups_of, record_of, refused }
+
+test "order is carried through loose deposits and through other phases" {
+  phasing = accepted(record_of([[1, 2, 3], [4, 5]]), groups_of(:phase, [[1], [3, 4], [5], [9]]))
+  expect deposits_along(phasing.why_before(1, 3) else []) == [(1, 2), (2, 3), (4, 5)]
+  expect phasing.why_before(3, 1) is none
+  expect phasing.unordered_with(1) == [4] and phasing.unordered_with(4) == [1, 2, 3]
+  expect phasing.next_after(1) == [2]
+  expect phasing.latest_first(none) == [3, 4, 2, 1]
+}
+
+test "a loose deposit may fall in the middle of a phase, but another phase may not" {
+  record = record_of([[1, 2, 3]])
+  _ = accepted(record, groups_of(:phase, [[1, 3]]))
+
+  found = refused(record, groups_of(:phase, [[1, 3], [2]])).contradiction
+  expect (found.first, found.second) == (:group(1), :group(2))
+  expect deposits_along(found.before) == [(1, 2)] and deposits_along(found.after) == [(2, 3)]
+}
+
+test "a contradiction names the group that closes the circle, and not two bystanders" {
+  found = refused(record_of([[1, 2, 3, 4]]), groups_of(:phase, [[2], [3], [1, 4]])).contradiction
+  expect [found.first, found.second].has(:group(3))
+}
+
+test "the shortest circle is the one that is reported" {
+  record = record_of([[1, 2, 3, 4, 5], [6, 7, 8]])
+  found = refused(record, groups_of(:phase, [[1, 5], [3], [6, 8], [7]])).contradiction
+  expect deposits_along(found.before + found.after) == [(6, 7), (7, 8)]
+}
+
+test "a record that contradicts itself is refused, even inside one group" {
+  expect refused(record_of([[1, 2, 3, 1]]), groups_of(:phase, [[1, 2, 3]])).contradiction.level
+    == :deposits
+
+  var record = record_of([[1, 2]])
+  record.date(1, 50, 60)
+  record.date(2, 10, 20)
+  found = refused(record, Grouping()).contradiction
+  expect found.before[0].link is :observed(_) and found.after[0].link is :dated(_, _)
+}
