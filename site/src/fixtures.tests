@@ -1,4 +1,5 @@
 // Small sites for the tests of the rules.
+import random
 import ./evidence { Step }
 import ./grouping { Grouping, Item, Kind }
 import ./phasing { Phasing, Refusal, judge }
@@ -39,4 +40,50 @@ pub fn refused(record: Record, grouping: Grouping) -> Refusal {
 
 pub fn deposits_along(chain: [Step]) -> List<(Int, Int)> {
   chain.map(step => (step.link.earlier(), step.link.later()))
+}
+
+// A small site with groups at both levels, which may or may not contradict itself.
+pub fn random_site(seed: u32, size: Int) -> (Record, Grouping) {
+  var rng = random.new(seed)
+  (random_record(edit rng, size), random_grouping(edit rng, size))
+}
+
+fn random_record(edit rng: random.Rng, size: Int) -> Record {
+  var record = Record()
+  for number in 0..size { record.describe(Deposit { number }) }
+  for _ in 0..rng.below(size + 1) {
+    (a, b) = (rng.below(size), rng.below(size))
+    if a == b { continue }
+    if rng.below(8) == 0 { record.observe(a, b) } else { record.observe(max(a, b), min(a, b)) }
+  }
+
+  // The years are close together, so that ties are common.
+  for _ in 0..rng.below(4) {
+    earliest = rng.below(6)
+    record.date(
+      rng.below(size),
+      earliest,
+      earliest + rng.below(4),
+      is_reused: rng.below(4) == 0,
+    ) catch :disagrees_with(_) {
+      continue
+    }
+  }
+
+  record
+}
+
+fn random_grouping(edit rng: random.Rng, size: Int) -> Grouping {
+  var grouping = groups_of(:phase, [[], []])
+  for name in ["S", "T", "U"] {
+    parent = if rng.below(3) == 0 { none } else { some(1 + rng.below(2)) }
+    grouping = grouping.changed(:gather([], :structure, name, parent))
+  }
+
+  for number in 0..size {
+    home = rng.below(6)
+    if home > 0 { grouping = grouping.changed(:move([:deposit(number)], home)) }
+  }
+
+  grouping
 }

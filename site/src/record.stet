@@ -30,13 +30,21 @@ pub data Dating {
   source: Text = "",
 }
 
-pub type Mistake = unknown_deposit(Int) | over_itself(Int) | years_reversed
+pub fn Dating.years(self) -> Text { years.show_span(@earliest, @latest) }
+
+// No year is left in which their one deposit could have been laid.
+fn disagree(a: Dating, b: Dating) -> Bool {
+  a.deposit == b.deposit and not a.is_reused and a.latest < b.earliest
+}
+
+pub type Mistake = unknown_deposit(Int) | over_itself(Int) | years_reversed | disagrees_with(Dating)
 
 pub fn Mistake.message(self) -> Text {
   match self {
     :unknown_deposit(number) => "There is no deposit {number} in the record."
     :over_itself(number) => "Deposit {number} can't lie over itself."
     :years_reversed => "The earliest year comes after the latest."
+    :disagrees_with(other) => "That contradicts D{other.id}, which dates deposit {other.deposit} to {other.years()}. The older of the two may be reused wood."
   }
 }
 
@@ -61,6 +69,9 @@ pub type Record {
       and id <= @last_date
       and date.earliest <= date.latest
       and @deposits.has(date.deposit)
+  }
+  claim every _, a in @dates {
+    every _, b in @dates { not disagree(a, b) }
   }
 
 pub Record is Json
@@ -99,6 +110,9 @@ pub fn Record.date(
   if earliest > latest { fail Mistake.years_reversed }
   date = Dating { id: @last_date + 1, deposit, earliest, latest, is_reused, source }
   if @dates.any((id, other) => other == Dating { ..date, id }) { return }
+  for _, other in @dates {
+    if disagree(date, other) or disagree(other, date) { fail Mistake.disagrees_with(other) }
+  }
 
   @last_date = date.id
   @dates[date.id] = date
