@@ -43,6 +43,10 @@ pub Grouping is Json
 
 pub fn Grouping.new() -> Grouping { Grouping {} }
 
+pub fn Grouping.group(self, id: Int) -> read Group {
+  @groups.get(id) else panic("there is no such group")
+}
+
 pub fn Grouping.parent_of(self, item: Item) -> Int? {
   match item {
     :deposit(number) => @homes.get(number)
@@ -92,6 +96,17 @@ pub fn Grouping.name_of(self, item: Item) -> Text {
     :deposit(number) => "Deposit {number}"
     :group(id) => @groups.get(id)?.name else "A removed group"
   }
+}
+
+// The name itself if no group has it, and otherwise the name with a number.
+pub fn Grouping.unused_name(self, wanted: Str) -> Text {
+  var name: Text = wanted, number = 1
+  while @groups.any((_, group) => group.name == name) {
+    number += 1
+    name = "{wanted} {number}"
+  }
+
+  name
 }
 
 // This only keeps the outline in shape. It's `Site.regroup` that asks whether the evidence agrees.

@@ -59,6 +59,17 @@ pub fn Phasing.regroup(self, change: Change) -> Verdict {
   judge_groups(@record, @grouping.changed(change))
 }
 
+// Tries another grouping of the same record.
+pub fn Refusal.retry(self, grouping: Grouping) -> Verdict {
+  claim is_about(result, @record, grouping)
+
+  if @contradiction.level == :deposits {
+    judge(@record, grouping)
+  } else {
+    judge_groups(@record, grouping)
+  }
+}
+
 fn judge_groups(record: Record, grouping: Grouping) -> Verdict {
   claim is_about(result, record, grouping)
 

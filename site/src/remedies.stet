@@ -1,0 +1,144 @@
+// Ways out of a contradiction. The search for them is only tested, but each one holds a Phasing, so
+// none that's offered can itself have a circle.
+import ./evidence { Step, unit_of }
+import ./grouping { Grouping, Item }
+import ./order { Order }
+import ./phasing { Phasing, Refusal }
+import ./search { Network }
+
+pub type Side = earlier | later
+
+// These deposits leave a group for a new one, which falls on that side of the rival.
+pub data Cut { group: Int, rival: Int, side: Side, deposits: List<Int> }
+
+// The cuts of a split are each paired with the name of the group that they make.
+pub type Plan = split(List<(Cut, Text)>) | join(host: Int, others: List<Int>)
+pub data Remedy { plan: Plan, outcome: Phasing }
+
+// The split that moves the fewest deposits comes first. There are no remedies for a record that
+// contradicts itself, since no grouping can help that.
+pub fn suggest(refusal: Refusal) -> List<Remedy> {
+  :group(first) = refusal.contradiction.first else return []
+  :group(second) = refusal.contradiction.second else return []
+  var openings =
+    [(first, second), (second, first)].filter_map(((a, b)) => cut_around(refusal, a, b))
+  if openings.is_empty() { openings.push(next_cut(refusal)) }
+
+  var found = openings.map(cut => split_until_clear(refusal, cut))
+  found.sort_by(remedy => upheaval(remedy.plan))
+  if joined(refusal, first) is some(remedy) { found.push(remedy) }
+  found
+}
+
+fn upheaval(plan: Plan) -> Int {
+  if plan is :split(cuts) { cuts.sum(((cut, _)) => cut.deposits.size) } else { 0 }
+}
+
+// One cut may uncover another circle, so this goes on. It ends, since each cut makes a group
+// smaller.
+fn split_until_clear(refusal: Refusal, opening: Cut) -> Remedy {
+  var current = copy refusal, cut = copy opening
+  var cuts = List<(Cut, Text)>()
+  loop {
+    grouping = after_cut(current.grouping, cut)
+    cuts.push((cut, grouping.name_of(:group(grouping.newest))))
+    match current.retry(grouping) {
+      :accepted(outcome) => return Remedy { plan: :split(cuts), outcome }
+      :refused(again) => (cut, current) = (next_cut(again), again)
+    }
+  }
+}
+
+// Of the groups in a tangle, the one with the very earliest deposit can always be cut.
+fn next_cut(refusal: Refusal) -> Cut {
+  for (group, rival) in tangled_groups(refusal) {
+    if cut_around(refusal, group, rival) is some(cut) { return cut }
+  }
+
+  panic("a tangle always has a group that can be cut")
+}
+
+fn tangled_groups(refusal: Refusal) -> List<(Int, Int)> {
+  parent = refusal.grouping.parent_of(refusal.contradiction.first)
+  siblings = refusal.grouping.groups_in(parent).map(id => Item.group(id))
+  pairs = Order(refusal.record, refusal.grouping, :groups(parent), siblings).tangled_pairs()
+  pairs.filter_map(pair => if pair is (:group(a), :group(b)) { some((a, b)) } else { none })
+}
+
+// Finds where the rival passes through a group. A phase is cut between its structures if that
+// parts it cleanly, and otherwise through them.
+fn cut_around(refusal: Refusal, group: Int, rival: Int) -> Cut? {
+  var (earlier, later) = sides(refusal, group, rival, [group])
+  if earlier.any(number => later.has(number)) {
+    (earlier, later) = sides(refusal, group, rival, [group] + refusal.grouping.groups_in(group))
+  }
+
+  if earlier.is_empty() or later.is_empty() { return none }
+  (side, deposits) = if later.size <= earlier.size {
+    (Side.later, later)
+  } else {
+    (Side.earlier, earlier)
+  }
+
+  if deposits.size == refusal.grouping.deposits_in(group).size { return none }
+  Cut { group, rival, side, deposits }
+}
+
+// The group's deposits that come before the rival, and those that come after it, once the `opened`
+// groups no longer hold their contents together.
+fn sides(refusal: Refusal, group: Int, rival: Int, opened: [Int]) -> (List<Int>, List<Int>) {
+  var apart = copy refusal.grouping
+  for id in opened { apart = apart.changed(:dissolve(id)) }
+
+  level = refusal.contradiction.level
+  steps = evidence.steps(refusal.record, apart, level)
+  before =
+    Network(steps.map(step => Step { ..step, from: step.to, to: step.from })).reach(:group(rival))
+  after = Network(steps).reach(:group(rival))
+  members = refusal.grouping.deposits_in(group).sorted()
+  (
+    members.filter(number => before.has(unit_of(apart, level, number))),
+    members.filter(number => after.has(unit_of(apart, level, number))),
+  )
+}
+
+// A structure that the cut passes through is cut too.
+fn after_cut(grouping: Grouping, cut: Cut) -> Grouping {
+  var next = copy grouping
+  var leaving = cut.deposits
+    .filter(number => grouping.homes.get(number) == cut.group)
+    .map(number => Item.deposit(number))
+  for id in grouping.groups_in(cut.group) {
+    members = grouping.deposits_in(id)
+    deposits = members.filter(number => cut.deposits.has(number))
+    if deposits.is_empty() { continue }
+    if deposits.size == members.size {
+      leaving.push(:group(id))
+    } else {
+      next = after_cut(next, Cut { ..cut, group: id, deposits })
+      leaving.push(:group(next.newest))
+    }
+  }
+
+  group = grouping.group(cut.group)
+  name = next.unused_name("{group.name} ({cut.side.name})")
+  next.changed(:gather(leaving, group.kind, name, group.parent))
+}
+
+// Perhaps the tangled groups are really one. They go into the largest, and a phase for choice.
+fn joined(refusal: Refusal, first: Int) -> Remedy? {
+  var grouping = copy refusal.grouping
+  tangle = [first] + tangled_groups(refusal).filter(((a, _)) => a == first).map(((_, b)) => b)
+  host = try tangle.max_by(id => (grouping.group(id).kind == :phase, grouping.deposits_in(id).size))
+  others = tangle.filter(id => id != host)
+  for id in others {
+    grouping = if grouping.group(id).kind == grouping.group(host).kind {
+      grouping.changed(:move(grouping.children(id), host)).changed(:dissolve(id))
+    } else {
+      grouping.changed(:move([:group(id)], host))
+    }
+  }
+
+  :accepted(outcome) = refusal.retry(grouping) else return none
+  Remedy { plan: :join(host, others), outcome }
+}
