@@ -98,10 +98,14 @@ pub fn Grouping.name_of(self, item: Item) -> Text {
   }
 }
 
+pub fn Grouping.named(self, name: Str) -> Int? {
+  @groups.values().first_where(group => group.name == name)?.id
+}
+
 // The name itself if no group has it, and otherwise the name with a number.
 pub fn Grouping.unused_name(self, wanted: Str) -> Text {
   var name: Text = wanted, number = 1
-  while @groups.any((_, group) => group.name == name) {
+  while @named(name) is not none {
     number += 1
     name = "{wanted} {number}"
   }

@@ -49,6 +49,7 @@ pub fn Mistake.message(self) -> Text {
 }
 
 pub type Record {
+  pub title: Text = "Untitled excavation",
   pub readonly deposits: Map<Int, Deposit> = Map(),
   pub readonly observations: Map<Int, Observation> = Map(),
   pub readonly dates: Map<Int, Dating> = Map(),
