@@ -79,6 +79,14 @@ pub Record is Json
 
 pub fn Record.new() -> Record { Record {} }
 
+pub fn Record.description_of(self, number: Int) -> Text {
+  @deposits.get(number)?.description else ""
+}
+
+pub fn Record.dates_of(self, number: Int) -> List<Dating> {
+  @dates.values().filter(date => date.deposit == number)
+}
+
 // Adds a deposit, or describes again the one that has its number.
 pub fn Record.describe(edit self, deposit: Deposit) { @deposits[deposit.number] = deposit }
 

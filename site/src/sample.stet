@@ -63,12 +63,17 @@ const phases: List<(Text, List<Text>)> = [
 ]
 
 pub fn excavation() -> Phasing {
+  (record, grouping) = dig_everywhere() catch _ { panic("the sample has no mistakes") }
+  :accepted(phasing) = judge(record, grouping) else panic("the sample has no circle")
+  phasing
+}
+
+fn dig_everywhere() -> (Record, Grouping) {
   var record = Record(), grouping = empty_groups()
   record.title = "Derrymoyle Bog (an invented site)"
   for cutting in everywhere { dig(cutting, edit record, edit grouping) }
   add_dates(edit record)
-  :accepted(phasing) = judge(record, grouping) else panic("the sample has no circle")
-  phasing
+  (record, grouping)
 }
 
 fn empty_groups() -> Grouping {
