@@ -10,6 +10,7 @@
   --line: light-dark(#8f8270, #8a7d6b);
 }
 
+h1, h2, h3, p, hgroup { margin: 0 }
 h1, h2 { font-family: var(--font-heading); letter-spacing: 0 }
 
 h3, .caption {
@@ -39,3 +40,9 @@ h3, .caption {
 }
 
 .tone-none { --hue: 75; --chroma: 0.015 }
+
+/* A full-width button with a mark, a name and a note. */
+.line { display: flex; align-items: center; gap: 0.45rem; margin-inline: -0.4rem; padding: 0.2rem 0.4rem; border-radius: 4px; text-align: start }
+.line:hover { background: var(--secondary) }
+.line .name { flex: 1; min-width: 0; overflow-wrap: anywhere }
+.line .why { color: var(--primary-text); font-weight: 600 }

@@ -1,10 +1,12 @@
 import extra/panes { Pane, Panes }
 import ./dig
+import ./inspector { Inspector }
 import ./outline { Outline }
 
 const columns = [
   Pane { label: "Outline", size: 380, least: 280 },
-  Pane { label: "Drawings", least: 320 },
+  Pane { label: "Drawings", least: 300 },
+  Pane { label: "Details", size: 310, least: 260 },
 ]
 
 view Page() {
@@ -13,7 +15,7 @@ view Page() {
     <main>
       <Panes panes={columns}>
         view pane(index) {
-          if index == 0 { <Outline/> }
+          if index == 0 { <Outline/> } else if index == 2 { <Inspector/> }
         }
       </Panes>
     </main>

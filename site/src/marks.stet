@@ -2,6 +2,7 @@
 import ./dig
 import ./grouping { Grouping, Item }
 import ./record { Material }
+import ./selection
 
 const tone_count = 10
 
@@ -44,4 +45,18 @@ pub view Mark(item: Item) {
       }
     }
   </svg>
+}
+
+// Names an item, and selects it when pressed.
+pub view ItemButton(item: Item, note: Str = "") {
+  <button class="plain line" on.click={selection.select(item)}>
+    <Mark item={item}/>
+    <span class="name">
+      match item {
+        :deposit(number) => { <b>"{number}"</b> " {dig.record.description_of(number)}" }
+        :group(_) => "{dig.grouping.name_of(item)}"
+      }
+    </span>
+    <small class="muted">{note}</small>
+  </button>
 }

@@ -4,6 +4,7 @@ import ./evidence { Step, shows }
 import ./grouping { Change, Grouping, Item }
 import ./order { Contradiction, Order, is_real }
 import ./record { Record }
+import ./search { Network }
 
 pub type Phasing {
   pub readonly record: Record,
@@ -121,7 +122,21 @@ pub fn Phasing.why_before(self, a: Int, b: Int) -> List<Step>? {
 
   pair = peers(@grouping, a, b)
   order = try @orders.get(pair.parent)
-  if order.is_before(pair.first, pair.second) { order.chain(pair.first, pair.second) } else { none }
+  if not order.is_before(pair.first, pair.second) { return none }
+  shortest = order.chain(pair.first, pair.second)
+  if shortest.all(step => step.link is :observed(_)) { return shortest }
+  @observed_chain(pair) else shortest
+}
+
+// A date may be revised, so a chain that needs none is the better reason, even if it's longer.
+fn Phasing.observed_chain(self, pair: Peers) -> List<Step>? {
+  claim if result is some(chain) {
+    shows(@record, @grouping, :groups(pair.parent), chain, pair.first, pair.second)
+  }
+
+  steps = evidence.steps(@record, @grouping, :groups(pair.parent))
+  reach = Network(steps.filter(step => step.link is :observed(_))).reach(pair.first)
+  if reach.has(pair.second) { reach.chain_to(pair.second) } else { none }
 }
 
 // They're left unordered only when there's no such chain, however long.

@@ -1,0 +1,28 @@
+.chain { margin: 0; padding: 0; list-style: none; font-size: 0.9rem }
+.chain li { margin: 0 }
+
+.layer {
+  padding: 0.25rem 0.6rem;
+  border-inline-start: 4px solid var(--tone);
+  border-radius: 4px;
+  background: var(--tone-wash);
+  line-height: 1.3;
+  overflow-wrap: anywhere;
+}
+
+.layer small { display: block; color: var(--tone-ink) }
+
+.chain .joint {
+  display: flex;
+  flex-wrap: wrap;
+  justify-content: space-between;
+  gap: 0 0.5rem;
+  margin-inline-start: 1.1rem;
+  padding: 0.3rem 0 0.3rem 0.7rem;
+  border-inline-start: 2px solid var(--line);
+  font-size: 0.84rem;
+}
+
+.chain .dated { flex-direction: column; border-inline-start-style: dashed }
+.chain .grouped { border-inline-start-style: dotted; color: var(--muted-foreground); font-style: italic }
+cite { font-style: normal; color: var(--muted-foreground) }

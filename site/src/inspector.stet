@@ -1,0 +1,110 @@
+// The pane that explains whatever is selected.
+import icons { Icon }
+import ./dig
+import ./grouping { Item }
+import ./marks { ItemButton, tone }
+import ./overview { Overview }
+import ./record { Dating }
+import ./relations { Comparison, Relations }
+import ./selection
+import ./years
+
+pub view Inspector() {
+  <aside class="inspector" aria-label="Details" tabindex="-1">
+    match selection.items {
+      [] => <Overview/>
+      [:group(id)] => <GroupDetails key={id} id={id}/>
+      [:deposit(number)] => <DepositDetails key={number} number={number}/>
+      else => <Several items={selection.items}/>
+    }
+  </aside>
+}
+
+view Heading(caption: Str, title: Str, ...header) {
+  <header ...>
+    <hgroup><p class="caption">{caption}</p><h2>{title}</h2></hgroup>
+    <button class="ghost icon small" aria-label="Clear the selection" on.click={selection.clear()}>
+      <Icon name={icons.x}/>
+    </button>
+  </header>
+}
+
+view GroupDetails(id: Int) {
+  live size = dig.grouping.deposits_in(id).size.with_noun("deposit", "deposits")
+
+  group = dig.grouping.groups.get(id) else return
+
+  <Heading
+    class={tone(dig.grouping, :group(id))}
+    caption="A {group.kind.name} of {@size}"
+    title={group.name}
+  />
+  <Years item={:group(id)}/>
+  <Relations id={id}/>
+}
+
+view DepositDetails(number: Int) {
+  live above = dig.record.observations.values().filter(seen => seen.lower == number)
+  live below = dig.record.observations.values().filter(seen => seen.upper == number)
+
+  deposit = dig.record.deposits.get(number) else return
+
+  <Heading
+    class={tone(dig.grouping, :deposit(number))}
+    caption="Deposit · {deposit.material.label}"
+    title="{number} {deposit.description}"
+  />
+  <Years item={:deposit(number)}/>
+  if dig.grouping.homes.has(number) {
+    <section class="holders">
+      <h3>"Part of"</h3>
+      for id in dig.grouping.holders(:deposit(number)) { <ItemButton item={:group(id)}/> }
+    </section>
+  }
+  <section class="under">
+    <h3>"Lies under"</h3>
+    for seen in @above {
+      <ItemButton item={:deposit(seen.upper)} note="O{seen.id}"/>
+    }
+    if @above.is_empty() { <p class="muted">"Nothing was recorded over it."</p> }
+  </section>
+  <section class="over">
+    <h3>"Lies over"</h3>
+    for seen in @below {
+      <ItemButton item={:deposit(seen.lower)} note="O{seen.id}"/>
+    }
+    if @below.is_empty() { <p class="muted">"Nothing was recorded under it."</p> }
+  </section>
+}
+
+view Several(items: [Item]) {
+  <Heading class="tone-none" caption="Selection" title="{items.size} selected"/>
+  <section>
+    for item in items key item { <ItemButton item={item}/> }
+  </section>
+  if items is [:group(a), :group(b)] { <Comparison a={a} b={b}/> }
+}
+
+view Years(item: Item) {
+  live span = dig.spans.of(item)
+
+  <section class="years">
+    <h3>"Possible dates"</h3>
+    <strong>{@span.text()}</strong>
+    <Limit date={@span.not_before} side="earlier" year={@span.not_before?.earliest}/>
+    <Limit date={@span.not_after} side="later" year={@span.not_after?.latest}/>
+  </section>
+}
+
+view Limit(date: Dating?, side: Str, year: years.Year?) {
+  <small class="muted">
+    if date is some(cause) and year is some(limit) {
+      "No {side} than {years.show(limit)}, by D{cause.id} on "
+      <button class="link" on.click={selection.select(:deposit(cause.deposit))}>
+        "{cause.deposit}"
+      </button>
+    } else {
+      "No date stops it being {side}"
+    }
+  </small>
+}
