@@ -12,6 +12,7 @@
 
 h1, h2, h3, p, hgroup { margin: 0 }
 h1, h2 { font-family: var(--font-heading); letter-spacing: 0 }
+dialog > h2 { margin-block-end: 0.9rem; font-size: 1.45rem }
 
 h3, .caption {
   font: 600 0.72rem/1.3 var(--font-sans);

@@ -1,17 +1,26 @@
 import extra/panes { Pane, Panes }
+import widgets/toasts
+import widgets/tooltips
 import ./dig
 import ./inspector { Inspector }
+import ./naming { NameDialog }
 import ./outline { Outline }
+import ./top_bar { TopBar }
 
 const columns = [
-  Pane { label: "Outline", size: 380, least: 280 },
+  Pane { label: "Outline", size: 370, least: 280 },
   Pane { label: "Drawings", least: 300 },
-  Pane { label: "Details", size: 310, least: 260 },
+  Pane { label: "Details", size: 300, least: 260 },
 ]
 
 view Page() {
   <div class="app">
-    <header><h1>"Phasing a Bog Excavation"</h1> <p>{dig.record.title}</p></header>
+    <TopBar/>
+    if dig.is_save_unreadable {
+      <p class="alert warning" role="alert">
+        "What was saved in this browser can't be read, so this is the sample."
+      </p>
+    }
     <main>
       <Panes panes={columns}>
         view pane(index) {
@@ -19,5 +28,8 @@ view Page() {
         }
       </Panes>
     </main>
+    <NameDialog/>
+    <toasts.ToastList/>
+    <tooltips.Tooltips/>
   </div>
 }

@@ -61,6 +61,18 @@ pub fn Grouping.holders(self, item: Item) -> List<Int> {
   [inner, outer]
 }
 
+// Leaves out any item that's inside another of them, since it will go wherever that one does.
+pub fn Grouping.outermost(self, items: [Item]) -> List<Item> {
+  items.filter(item => not @holders(item).any(id => items.has(:group(id))))
+}
+
+// The phase that the items are in, if they're in just one. Those that are in none don't count.
+pub fn Grouping.common_phase(self, items: [Item]) -> Int? {
+  phases = items.flat_map(item => @holders(item)).filter(id => @group(id).kind == :phase)
+  first = try phases.first()
+  if phases.all(id => id == first) { first } else { none }
+}
+
 // The groups directly inside a phase, or for none, those at the top of the outline.
 pub fn Grouping.groups_in(self, parent: Int?) -> List<Int> {
   claim every id: Int {

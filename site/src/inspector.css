@@ -19,6 +19,7 @@ header {
 }
 
 header .caption { font-size: 0.72rem; color: var(--tone-ink) }
+.actions { display: flex; flex-wrap: wrap; grid-column: 1 / -1; gap: 0.35rem }
 h2 { font-size: 1.45rem; overflow-wrap: anywhere }
 .years strong { font: 700 1.35rem var(--font-heading) }
 

@@ -3,6 +3,8 @@ import icons { Icon }
 import ./dig
 import ./grouping { Item }
 import ./marks { ItemButton, tone }
+import ./move_menu { MoveMenu }
+import ./naming
 import ./overview { Overview }
 import ./record { Dating }
 import ./relations { Comparison, Relations }
@@ -20,12 +22,13 @@ pub view Inspector() {
   </aside>
 }
 
-view Heading(caption: Str, title: Str, ...header) {
+view Heading(caption: Str, title: Str, children: view(), ...header) {
   <header ...>
     <hgroup><p class="caption">{caption}</p><h2>{title}</h2></hgroup>
     <button class="ghost icon small" aria-label="Clear the selection" on.click={selection.clear()}>
       <Icon name={icons.x}/>
     </button>
+    <div class="actions"><MoveMenu selected={selection.items}/> children()</div>
   </header>
 }
 
@@ -38,7 +41,10 @@ view GroupDetails(id: Int) {
     class={tone(dig.grouping, :group(id))}
     caption="A {group.kind.name} of {@size}"
     title={group.name}
-  />
+  >
+    <button class="small" on.click={naming.ask(:rename(id))}>"Rename"</button>
+    <button class="small" on.click={dig.regroup(:dissolve(id))}>"Ungroup"</button>
+  </Heading>
   <Years item={:group(id)}/>
   <Relations id={id}/>
 }

@@ -4,6 +4,7 @@ section > p { padding: 0.5rem 0.9rem }
 
 header { display: flex; align-items: center; gap: 0.25rem; min-height: 2.75rem; padding: 0 0.5rem 0 0.9rem }
 header h2 { margin-inline-end: auto }
+header button { text-transform: capitalize }
 header input { width: 9rem; height: 1.9rem; min-height: 0 }
 
 .tree { flex: 1; min-height: 0; padding: 0 0.35rem 0.5rem }

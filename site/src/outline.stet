@@ -1,10 +1,12 @@
 // The outline of phases, structures and deposits, and under it a tray of the loose deposits.
+import icons { Icon }
 import text_search
 import extra/panes { Pane, Panes }
 import extra/tree_view
 import extra/viewers/trees
 import ./dig
-import ./grouping { Item }
+import ./naming
+import ./grouping { Item, Kind }
 import ./marks { Mark }
 import ./outline_rows { deposit_rows, group_rows, item_of, row_id }
 import ./selection
@@ -25,6 +27,15 @@ view Groups() {
   <section class="groups">
     <header>
       <h2 class="caption">"Outline, latest first"</h2>
+      for kind in Kind.all {
+        <button
+          class="ghost small"
+          aria-label="Add a {kind.name}"
+          on.click={naming.ask(:new(kind, [], none))}
+        >
+          <Icon name={icons.plus}/>{kind.name}
+        </button>
+      }
     </header>
     if @rows.is_empty() {
       <p class="muted">

@@ -167,6 +167,11 @@ pub fn Phasing.latest_first(self, parent: Int?) -> List<Int> {
   ranked.sorted().map(((_, id)) => id)
 }
 
+// Every group, with each phase followed by its structures.
+pub fn Phasing.outline_order(self) -> List<Int> {
+  @latest_first(none).flat_map(id => [id] + @latest_first(id))
+}
+
 // The groups under the same parent that are neither before nor after this one.
 pub fn Phasing.unordered_with(self, id: Int) -> List<Int> {
   siblings = @grouping.groups_in(@grouping.parent_of(:group(id)))

@@ -1,0 +1,78 @@
+import test_tabs { css, open_tab }
+import ./pages { deposit_row, give_name, group_row, holders, move_to }
+
+with test_tabs
+
+test "a move can be undone and redone, and outlasts a reload" {
+  tab = open_tab("/")
+  tab.click(deposit_row(508))
+  move_to(tab, "Oak walkway")
+  move_to(tab, "Oak walkway")
+  expect holders(tab) == ["Oak walkway", "Plank road"]
+  tab.click("Undo")
+  expect holders(tab).is_empty() and tab.is_disabled("Undo")
+  tab.click("Redo")
+  tab.reload()
+  expect tab.is_visible("15 loose deposits")
+}
+
+test "a deposit becomes a structure and then a phase, which takes its place by itself" {
+  tab = open_tab("/")
+  tab.click(deposit_row(204))
+  move_to(tab, "A new structure…")
+  give_name(tab, "Patch")
+  move_to(tab, "A new phase…")
+  give_name(tab, "Repairs")
+  expect tab.texts(css(".groups .name.phase"))[..3] == ["Raised bog", "Repairs", "Great flood"]
+  expect tab.is_visible(css(".groups .text", text: "Repairs 961 BC"))
+  expect tab.is_visible(css(".groups .text", text: "Great flood 1259–961 BC"))
+}
+
+test "a structure made of a phase's deposits stays in that phase" {
+  tab = open_tab("/")
+  tab.click(group_row("Drained surface"))
+  tab.click(deposit_row(101))
+  move_to(tab, "A new structure…")
+  give_name(tab, "Turf bank")
+  expect tab.texts(css(".inspector .unordered .name")) == ["Drained surface"]
+}
+
+test "a name can't be blank or taken, and an abandoned one is forgotten" {
+  tab = open_tab("/")
+  tab.click("Add a phase")
+  for name in ["  ", "Plank road "] {
+    tab.type("Name", name)
+    expect tab.is_disabled("Save")
+  }
+
+  tab.press("escape")
+  tab.click(group_row("Plank road"))
+  tab.click("Rename")
+  expect tab.value("Name") == "Plank road" and tab.is_enabled("Save")
+  give_name(tab, "Togher")
+  expect tab.is_visible(group_row("Togher"))
+}
+
+test "ungrouping a phase keeps its structures" {
+  tab = open_tab("/")
+  tab.click(group_row("Great flood"))
+  tab.click("Ungroup")
+  expect not tab.is_visible(group_row("Great flood")) and tab.is_visible(group_row("Pool mud"))
+  expect tab.is_visible("16 loose deposits")
+}
+
+test "two tabs build on each other's work, and neither can undo the other's" {
+  (first, second) = (open_tab("/"), open_tab("/"))
+  first.click(deposit_row(508))
+  second.click(deposit_row(304))
+  move_to(first, "Oak walkway")
+  move_to(second, "Raised bog")
+  expect first.is_visible("14 loose deposits") and first.is_disabled("Undo")
+}
+
+test "a save that can't be read is owned up to" {
+  tab = open_tab("/")
+  tab.store(:unsent, "excavation", "not an excavation")
+  tab.reload()
+  expect tab.has_text(css(".alert"), "can't be read") and tab.is_visible("16 loose deposits")
+}

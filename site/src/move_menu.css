@@ -1,0 +1,1 @@
+.nested { padding-inline-start: 1.6rem }

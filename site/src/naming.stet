@@ -1,0 +1,50 @@
+// The dialog that names a new group, or renames one.
+import unicode
+import widgets/dialog
+import ./dig
+import ./grouping { Item, Kind }
+import ./selection
+
+pub type Request = new(kind: Kind, items: List<Item>, parent: Int?) | rename(id: Int)
+
+var request: Request? = none
+
+pub fn ask(wanted: Request) { @request = wanted }
+
+pub view NameDialog() {
+  if @request is some(asked) { <NameForm asked={asked}/> }
+}
+
+view NameForm(asked: Request) {
+  var name: Text = if asked is :rename(id) { dig.grouping.name_of(:group(id)) } else { "" }
+  live trimmed: Text = unicode.trim(@name)
+  live is_taken = dig.grouping.named(@trimmed) is some(other) and asked != :rename(other)
+  live title: Text = if asked is :new(kind, _, _) { "New {kind.name}" } else { "Rename the group" }
+
+  <dialog.Dialog aria-label={@title} on.close={@request = none}>
+    <h2>{@title}</h2>
+    <form on.submit={finish(asked, @trimmed)}>
+      <label>
+        "Name"
+        <input autofocus autocomplete="off" value={edit @name}/>
+      </label>
+      if @is_taken {
+        <p class="danger" role="alert">"Another group has that name."</p>
+      }
+      <footer>
+        <button type="button" on.click={@request = none}>"Cancel"</button>
+        <button class="primary" disabled={@trimmed.is_empty() or @is_taken}>"Save"</button>
+      </footer>
+    </form>
+  </dialog.Dialog>
+}
+
+fn finish(take asked: Request, take name: Text) {
+  @request = none
+  match asked {
+    :rename(id) => dig.regroup(:rename(id, name))
+    :new(kind, items, parent) => if dig.regroup(:gather(items, kind, name, parent)) {
+      selection.select(:group(dig.grouping.newest))
+    }
+  }
+}

@@ -1,0 +1,25 @@
+// An excavation as it's saved. Orders and dates are never saved, and are worked out again instead.
+import json { Json }
+import ./grouping { Grouping }
+import ./phasing { Phasing, Verdict, judge }
+import ./record { Record }
+
+pub data Project { record: Record, grouping: Grouping }
+pub Project is Json
+
+pub fn Project.of(phasing: Phasing) -> Project {
+  Project { record: phasing.record, grouping: phasing.grouping }
+}
+
+// A deposit that has left the record leaves its group too.
+pub fn Project.judge(self) -> Verdict {
+  var grouping = copy @grouping
+  grouping.keep_only(Set.of(@record.deposits.keys()))
+  judge(@record, grouping)
+}
+
+// Saved text that contradicts itself can only have been edited by hand, and counts as unreadable.
+pub fn read_saved(text: Str) -> Project? {
+  found = try json.try_decode<Project>(text)
+  if found.judge() is :accepted(_) { found } else { none }
+}

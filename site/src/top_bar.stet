@@ -1,0 +1,36 @@
+import icons { Icon }
+import ./dig
+
+pub view TopBar() {
+  <header class="dark">
+    <Emblem/>
+    <hgroup><h1>"Phasing a Bog Excavation"</h1><p>{dig.record.title}</p></hgroup>
+    <button
+      class="ghost icon"
+      aria-label="Undo"
+      data-tip="Undo"
+      disabled={not dig.can_undo}
+      on.click={dig.undo()}
+    >
+      <Icon name={icons.undo_2}/>
+    </button>
+    <button
+      class="ghost icon"
+      aria-label="Redo"
+      data-tip="Redo"
+      disabled={not dig.can_redo}
+      on.click={dig.redo()}
+    >
+      <Icon name={icons.redo_2}/>
+    </button>
+  </header>
+}
+
+// A trackway in section: three logs between layers of peat.
+view Emblem() {
+  <svg class="emblem" viewBox="0 0 36 30" aria-hidden="true">
+    <path d="M2 6q8-5 16 0t16 0" stroke="#9db86f"/>
+    for x in [7, 18, 29] { <circle cx={x} cy="16" r="4" stroke="#e3a764"/> }
+    <path d="M2 26h12M19 26h15" stroke="#a08c74"/>
+  </svg>
+}
