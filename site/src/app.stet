@@ -4,6 +4,7 @@ import widgets/tooltips
 import ./dig
 import ./inspector { Inspector }
 import ./naming { NameDialog }
+import ./objection { ObjectionDialog }
 import ./outline { Outline }
 import ./top_bar { TopBar }
 
@@ -29,6 +30,7 @@ view Page() {
       </Panes>
     </main>
     <NameDialog/>
+    <ObjectionDialog/>
     <toasts.ToastList/>
     <tooltips.Tooltips/>
   </div>

@@ -4,7 +4,7 @@ import extra/undo { History }
 import widgets/toasts
 import ./chronology { Spans }
 import ./grouping { Change }
-import ./phasing { Phasing, Verdict }
+import ./phasing { Phasing, Refusal, Verdict }
 import ./project { Project }
 import ./sample
 
@@ -17,6 +17,7 @@ live saved = storage.slot(
 )
 
 pub var phasing = reopen(@saved.value)
+pub var refusal: Refusal? = none
 var history = History<Project>.new(200)
 
 pub live record = @phasing.record
@@ -32,10 +33,11 @@ fn reopen(earlier: Project) -> Phasing {
   opened
 }
 
-// Undo is forgotten, since it would erase the other tab's work.
+// Undo and any remedy on offer are forgotten, since they would erase the other tab's work.
 fn follow_other_tab() {
   @phasing = reopen(@saved.value)
   @history.clear()
+  @refusal = none
 }
 
 // Returns whether the change was made.
@@ -51,7 +53,7 @@ pub fn regroup(change: Change) -> ignorable Bool {
 fn heed(verdict: Verdict) -> Bool {
   match verdict {
     :accepted(next) => adopt(next)
-    :refused(_) => toasts.show("That would make time run in a circle.", kind: :error)
+    :refused(reason) => @refusal = reason
   }
 
   verdict is :accepted(_)
@@ -65,7 +67,10 @@ pub fn adopt(next: Phasing) {
 fn show(next: Phasing) {
   @saved.set(Project.of(next))
   @phasing = next
+  @refusal = none
 }
+
+pub fn dismiss_refusal() { @refusal = none }
 
 pub fn undo() {
   var present = Project.of(@phasing)

@@ -8,11 +8,11 @@ import ./search { Network }
 
 pub type Side = earlier | later
 
-// These deposits leave a group for a new one, which falls on that side of the rival.
+// These deposits leave a group for a new one, since they lie on that side of the rival.
 pub data Cut { group: Int, rival: Int, side: Side, deposits: List<Int> }
 
-// The cuts of a split are each paired with the name of the group that they make.
-pub type Plan = split(List<(Cut, Text)>) | join(host: Int, others: List<Int>)
+// The cuts of a split are each paired with the group that they make.
+pub type Plan = split(List<(Cut, Int)>) | join(host: Int, others: List<Int>)
 pub data Remedy { plan: Plan, outcome: Phasing }
 
 // The split that moves the fewest deposits comes first. There are no remedies for a record that
@@ -26,22 +26,28 @@ pub fn suggest(refusal: Refusal) -> List<Remedy> {
 
   var found = openings.map(cut => split_until_clear(refusal, cut))
   found.sort_by(remedy => upheaval(remedy.plan))
+
+  // A split that needs more cuts than the other began in the wrong place.
+  (fewest_cuts, _) = upheaval(found[0].plan)
+  found.retain(remedy => upheaval(remedy.plan).0 == fewest_cuts)
   if joined(refusal, first) is some(remedy) { found.push(remedy) }
   found
 }
 
-fn upheaval(plan: Plan) -> Int {
-  if plan is :split(cuts) { cuts.sum(((cut, _)) => cut.deposits.size) } else { 0 }
+// How many cuts a plan makes, and how many deposits they move.
+fn upheaval(plan: Plan) -> (Int, Int) {
+  :split(cuts) = plan else return (0, 0)
+  (cuts.size, cuts.sum(((cut, _)) => cut.deposits.size))
 }
 
 // One cut may uncover another circle, so this goes on. It ends, since each cut makes a group
 // smaller.
 fn split_until_clear(refusal: Refusal, opening: Cut) -> Remedy {
   var current = copy refusal, cut = copy opening
-  var cuts = List<(Cut, Text)>()
+  var cuts = List<(Cut, Int)>()
   loop {
     grouping = after_cut(current.grouping, cut)
-    cuts.push((cut, grouping.name_of(:group(grouping.newest))))
+    cuts.push((cut, grouping.newest))
     match current.retry(grouping) {
       :accepted(outcome) => return Remedy { plan: :split(cuts), outcome }
       :refused(again) => (cut, current) = (next_cut(again), again)

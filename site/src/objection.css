@@ -1,0 +1,10 @@
+.objection { width: min(58rem, 100vw - 1rem); max-width: none; border-top: 5px solid var(--destructive) }
+.caption { color: var(--destructive) }
+.objection h2 { margin: 0.25rem 0 0; font-size: 1.75rem; outline: none }
+.objection h3 { margin: 0 0 0.5rem }
+
+.case { display: grid; grid-template-columns: repeat(auto-fit, minmax(15rem, 1fr)); align-items: start; gap: 1.5rem; margin-block: 1.25rem }
+
+.offer { display: flex; flex-wrap: wrap; align-items: center; gap: 0.5rem 1rem; margin-top: 0.5rem; padding: 0.7rem 0.9rem; border-radius: var(--radius); background: var(--paper) }
+.offer > div { flex: 1 1 16rem }
+footer { display: flex; justify-content: end; margin-top: 1rem }

@@ -1,0 +1,62 @@
+// The dialog that says why a change was refused, and offers ways to make it after all.
+import icons { Icon }
+import widgets/dialog
+import ./chain { Chain }
+import ./dig
+import ./phasing { Refusal }
+import ./remedies { Remedy, suggest }
+import ./ring { Ring }
+import ./wording
+
+pub view ObjectionDialog() {
+  if dig.refusal is some(refusal) { <Objection refusal={refusal}/> }
+}
+
+view Objection(refusal: Refusal) {
+  live found = wording.as_told(refusal, dig.grouping)
+  live offers = suggest(refusal) catch _ { panic("a remedy keeps the outline in shape") }
+
+  <dialog.Dialog class="objection" aria-label="Contradiction" on.close={dig.dismiss_refusal()}>
+    <p class="caption">"Refused: time would run in a circle"</p>
+    <h2 tabindex="-1" autofocus>{wording.headline(refusal.grouping, @found)}</h2>
+    <div class="case">
+      <Ring grouping={refusal.grouping} circle={@found.before + @found.after}/>
+      <section class="before">
+        <h3>"Before, because"</h3>
+        <Chain record={refusal.record} grouping={refusal.grouping} steps={@found.before}/>
+      </section>
+      <section class="after">
+        <h3>"Yet after, because"</h3>
+        <Chain record={refusal.record} grouping={refusal.grouping} steps={@found.after}/>
+      </section>
+    </div>
+    if @offers.is_empty() {
+      <p class="alert">
+        "These records contradict each other however they're grouped. Check them against the site's sheets, and remove or correct the one that's wrong."
+      </p>
+    } else {
+      <h3>"To make the change without the circle"</h3>
+    }
+    for i, remedy in @offers key i {
+      <Offer refusal={refusal} remedy={remedy} is_best={i == 0}/>
+    }
+    <footer><button on.click={dig.dismiss_refusal()}>"Leave things as they were"</button></footer>
+  </dialog.Dialog>
+}
+
+view Offer(refusal: Refusal, remedy: Remedy, is_best: Bool) {
+  <div class="offer">
+    <div>
+      match remedy.plan {
+        :split(cuts) => for i, (cut, made) in cuts key i {
+          <p>{wording.cut_sentence(remedy.outcome, cut, made)}</p>
+        }
+        :join(host, others) => <p>{wording.join_sentence(refusal.grouping, host, others)}</p>
+      }
+    </div>
+    <button class.primary={is_best} on.click={dig.adopt(remedy.outcome)}>
+      <Icon name={if remedy.plan is :split(_) { icons.scissors } else { icons.merge }}/>
+      {wording.plan_title(refusal.grouping, remedy.plan)}
+    </button>
+  </div>
+}

@@ -1,0 +1,70 @@
+// The sentences in which contradictions and remedies are put.
+import ./grouping { Grouping, Item }
+import ./order { Contradiction, is_real }
+import ./phasing { Phasing, Refusal }
+import ./remedies { Cut, Plan }
+
+const most_listed = 8
+
+pub fn listed(names: [Text]) -> Text {
+  if names.size > most_listed + 1 {
+    return "{names[..most_listed].join(", ")} and {names.size - most_listed} more"
+  }
+
+  if names.size < 2 { return names.join("") }
+  "{names[..names.size - 1].join(", ")} and {names[names.size - 1]}"
+}
+
+// A circle has no first group, so it's told from the side of the one that was just added to.
+pub fn as_told(refusal: Refusal, earlier: Grouping) -> Contradiction {
+  claim is_real(refusal.record, refusal.grouping, result)
+
+  found = refusal.contradiction
+  if growth(earlier, refusal.grouping, found.first)
+      >= growth(earlier, refusal.grouping, found.second) {
+    return found
+  }
+
+  Contradiction {
+    ..found,
+    first: found.second,
+    second: found.first,
+    before: found.after,
+    after: found.before,
+  }
+}
+
+fn growth(earlier: Grouping, proposed: Grouping, item: Item) -> Int {
+  :group(id) = item else return 0
+  proposed.deposits_in(id).size - earlier.deposits_in(id).size
+}
+
+pub fn headline(grouping: Grouping, found: Contradiction) -> Text {
+  "{grouping.name_of(found.first)} would be both before and after {grouping.name_of(found.second)}"
+}
+
+pub fn plan_title(grouping: Grouping, plan: Plan) -> Text {
+  match plan {
+    :split(cuts) => "Split {grouping.name_of(:group(cuts[0].0.group))}"
+    :join(_, _) => "Join them"
+  }
+}
+
+// The order is read from the outcome, since a later cut may have moved the rival's deposits too.
+pub fn cut_sentence(outcome: Phasing, cut: Cut, made: Int) -> Text {
+  deposits = listed(cut.deposits.map(number => "{number}"))
+  (source, target) = (outcome.grouping.group(cut.group), outcome.grouping.group(made))
+  rival = outcome.grouping.group(cut.rival).name
+  move = "Move {deposits} out of {source.name} into a new {target.kind.name}, “{target.name}”"
+  if outcome.is_before(made, cut.rival) { return "{move}, which comes before {rival}." }
+  if outcome.is_before(cut.rival, made) { return "{move}, which comes after {rival}." }
+  "{move}."
+}
+
+pub fn join_sentence(grouping: Grouping, host: Int, others: [Int]) -> Text {
+  names = listed(others.map(id => grouping.name_of(:group(id))))
+  "Make {names} part of {grouping.name_of(:group(host))}, if they were really one episode."
+}
+
+expect listed(["1"]) == "1" and listed(["1", "2", "3"]) == "1, 2 and 3"
+expect listed(List.filled_by(11, i => "{i}")) == "0, 1, 2, 3, 4, 5, 6, 7 and 3 more"
