@@ -47,3 +47,8 @@ h3, .caption {
 .line:hover { background: var(--secondary) }
 .line .name { flex: 1; min-width: 0; overflow-wrap: anywhere }
 .line .why { color: var(--primary-text); font-weight: 600 }
+
+/* What something is being held over. */
+.drop-fits { --drop: var(--success-mark) }
+.drop-circle { --drop: var(--destructive) }
+:is(.drop-fits, .drop-circle):not(svg *) { outline: 2px solid var(--drop); outline-offset: -2px }

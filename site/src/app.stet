@@ -1,6 +1,7 @@
 import extra/panes { Pane, Panes }
 import widgets/toasts
 import widgets/tooltips
+import ./carrying { Ghost }
 import ./dig
 import ./inspector { Inspector }
 import ./naming { NameDialog }
@@ -29,6 +30,7 @@ view Page() {
         }
       </Panes>
     </main>
+    <Ghost/>
     <NameDialog/>
     <ObjectionDialog/>
     <toasts.ToastList/>

@@ -4,6 +4,7 @@ import text_search
 import extra/panes { Pane, Panes }
 import extra/tree_view
 import extra/viewers/trees
+import ./carrying
 import ./dig
 import ./naming
 import ./grouping { Item, Kind }
@@ -52,7 +53,7 @@ view Tray() {
   live rows = deposit_rows(dig.record, dig.loose)
     .filter(row => text_search.contains(row.label, @search.trim()))
 
-  <section class="tray">
+  <section class="tray {carrying.glow(none)}">
     <header>
       <h2 class="caption">"{dig.loose.size.with_noun("loose deposit", "loose deposits")}"</h2>
       <input
@@ -98,17 +99,24 @@ view ItemTree(rows: [trees.Item], label: Str) {
     if from <= to { showing[from..to + 1] } else { showing[to..from + 1].reversed() }
   }
 
-  <tree_view.Rows tree={@tree} label={label} class="tree">
+  <tree_view.Rows
+    tree={@tree}
+    label={label}
+    class="tree"
+    on.touchmove={if carrying.is_carrying { event.prevent_default() }}
+  >
     view row(it) {
       item = item_of(it.id)
       is_picked = selection.items.has(item)
+      glow: HtmlName = if item is :group(id) { carrying.glow(id) } else { "drop-nothing" }
       <tree_view.TreeRow
         tree={@tree}
         row={it}
-        class="item"
+        class="item {glow}"
         class.picked={is_picked}
         data-item={it.id}
         on.pointerdown={
+          carrying.press(item, event)
           @picking = if event.shift {
             :through
           } else if event.ctrl or event.meta {
