@@ -3,6 +3,7 @@ import widgets/toasts
 import widgets/tooltips
 import ./carrying { Ghost }
 import ./dig
+import ./drawings { Drawings }
 import ./inspector { Inspector }
 import ./naming { NameDialog }
 import ./objection { ObjectionDialog }
@@ -26,7 +27,7 @@ view Page() {
     <main>
       <Panes panes={columns}>
         view pane(index) {
-          if index == 0 { <Outline/> } else if index == 2 { <Inspector/> }
+          if index == 0 { <Outline/> } else if index == 1 { <Drawings/> } else { <Inspector/> }
         }
       </Panes>
     </main>

@@ -97,33 +97,31 @@ fn wish(slots: [Slot], at: Int, is_downward: Bool) -> F64 {
 }
 
 // Slots that touch, and so move as one. `pull` is the sum of where each would have the run begin.
-type Run { members: List<Int>, width: F64, pull: F64 }
+type Run { size: Int, width: F64, pull: F64 }
 
-fn Run.left(self) -> F64 { @pull / F64(@members.size) }
+fn Run.left(self) -> F64 { @pull / F64(@size) }
 
 // Puts a row's slots as near to their wishes as they can go without overlapping.
 fn settle(edit slots: List<Slot>, take wishes: List<(F64, Int)>, gap: F64) {
   wishes.sort_with((a, b) => a.0 < b.0)
   var runs = List<Run>()
   for (middle, at) in wishes {
-    var run = Run {
-      members: [at],
-      width: slots[at].width + gap,
-      pull: middle - slots[at].width / 2.0,
-    }
+    var run = Run { size: 1, width: slots[at].width + gap, pull: middle - slots[at].width / 2.0 }
 
     while runs.last() is some(last) and last.left() + last.width > run.left() {
-      pull = last.pull + run.pull - last.width * F64(run.members.size)
-      run = Run { members: last.members + run.members, width: last.width + run.width, pull }
+      pull = last.pull + run.pull - last.width * F64(run.size)
+      run = Run { size: last.size + run.size, width: last.width + run.width, pull }
       runs.pop()
     }
 
     runs.push(run)
   }
 
+  var done = 0
   for run in runs {
     var left = run.left()
-    for at in run.members {
+    done += run.size
+    for (_, at) in wishes[done - run.size..done] {
       slots[at].middle = left + slots[at].width / 2.0
       left += slots[at].width + gap
     }

@@ -20,7 +20,7 @@ pub fn tone(grouping: Grouping, item: Item) -> HtmlName {
 }
 
 // These follow the conventions of a section drawing.
-table drawing(material: Material) -> Literal {
+pub table drawing(material: Material) -> Literal {
   :peat      => "M1 4h6M10 4h5M3 8h9M1 12h4M8 12h7"
   :silt      => "M1 5q3.5-3 7 0t7 0M1 11q3.5-3 7 0t7 0"
   :sand      => "M3 4h.5M8 3h.5M13 5h.5M5 8h.5M10 8h.5M2 12h.5M8 13h.5M13 12h.5"

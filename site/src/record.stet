@@ -71,6 +71,7 @@ pub type Record {
       and date.earliest <= date.latest
       and @deposits.has(date.deposit)
   }
+  // allow(slow-guard): a site has few dates, and every pair of them is compared anyway.
   claim every _, a in @dates {
     every _, b in @dates { not disagree(a, b) }
   }
