@@ -1,10 +1,12 @@
 // The middle pane, with a tab for each way of looking at the excavation.
 import widgets/tabs
 import ./dig
+import ./matrix { Matrix }
 import ./sequence { Sequence }
 
 pub table Sheet | label: Str {
   sequence | "Sequence"
+  matrix | "Matrix"
 }
 
 var showing = Sheet.sequence
@@ -18,6 +20,8 @@ pub view Drawings() {
       match @showing {
         :sequence if dig.grouping.groups.is_empty() => <p class="empty">"Structures and phases are drawn here once you've made some."</p>
         :sequence => <Sequence/>
+        :matrix if dig.record.deposits.is_empty() => <p class="empty">"Deposits are drawn here once they're in the record."</p>
+        :matrix => <Matrix/>
       }
     </tabs.Panel>
   </section>
