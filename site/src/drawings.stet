@@ -3,9 +3,11 @@ import widgets/tabs
 import ./dig
 import ./matrix { Matrix }
 import ./sequence { Sequence }
+import ./timeline { Timeline }
 
 pub table Sheet | label: Str {
   sequence | "Sequence"
+  timeline | "Timeline"
   matrix | "Matrix"
 }
 
@@ -20,6 +22,7 @@ pub view Drawings() {
       match @showing {
         :sequence if dig.grouping.groups.is_empty() => <p class="empty">"Structures and phases are drawn here once you've made some."</p>
         :sequence => <Sequence/>
+        :timeline => <Timeline/>
         :matrix if dig.record.deposits.is_empty() => <p class="empty">"Deposits are drawn here once they're in the record."</p>
         :matrix => <Matrix/>
       }

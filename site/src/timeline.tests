@@ -1,0 +1,25 @@
+import test_tabs { BrowserTab, css, open_tab }
+
+// Reads a year BC off the axis, as a person would.
+fn year_at(tab: BrowserTab, x: F64) -> F64 {
+  (early, late) = (middle_of(tab, "2000 BC"), middle_of(tab, "1000 BC"))
+  2000.0 - 1000.0 * (x - early) / (late - early)
+}
+
+fn middle_of(tab: BrowserTab, tick: Str) -> F64 {
+  box = tab.bounding_box(css(".axis small", text: tick))
+  box.x + box.width / 2.0
+}
+
+test "bars and timbers line up with their years on the axis" with test_tabs {
+  tab = open_tab("/")
+  tab.click("Timeline")
+  for (part, from, to) in [(".bar", 2310.0, 1259.0), (".timber", 1690.0, 1520.0)] {
+    box = tab.bounding_box(css("[aria-label^='Hurdle path,'] {part}"))
+    expect (year_at(tab, box.x) - from).abs() < 5.0
+    expect (year_at(tab, box.x + box.width) - to).abs() < 5.0
+  }
+
+  expect tab.texts(css(".lane:has(.open-start)")) == ["Lake and fen", "Fen wood", "Lake bed"]
+  expect tab.texts(css(".lane:has(.reused)")) == ["Oak walkway"]
+}
