@@ -1,4 +1,5 @@
 import extra/panes { Pane, Panes }
+import widgets/dialog
 import widgets/toasts
 import widgets/tooltips
 import ./carrying { Ghost }
@@ -34,6 +35,7 @@ view Page() {
     <Ghost/>
     <NameDialog/>
     <ObjectionDialog/>
+    <dialog.ConfirmDialog/>
     <toasts.ToastList/>
     <tooltips.Tooltips/>
   </div>

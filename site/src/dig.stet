@@ -6,6 +6,7 @@ import ./chronology { Spans }
 import ./grouping { Change }
 import ./phasing { Phasing, Refusal, Verdict }
 import ./project { Project }
+import ./record { Record }
 import ./sample
 
 live saved = storage.slot(
@@ -49,6 +50,9 @@ pub fn regroup(change: Change) -> ignorable Bool {
 
   heed(verdict)
 }
+
+// This is the only way to change the record. It returns whether the change was made.
+pub fn amend(amended: Record) -> ignorable Bool { heed(Project { record: amended, grouping: @grouping }.judge()) }
 
 fn heed(verdict: Verdict) -> Bool {
   match verdict {

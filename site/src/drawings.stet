@@ -2,6 +2,7 @@
 import widgets/tabs
 import ./dig
 import ./matrix { Matrix }
+import ./registers { Dates, Deposits, Observations }
 import ./sequence { Sequence }
 import ./timeline { Timeline }
 
@@ -9,6 +10,9 @@ pub table Sheet | label: Str {
   sequence | "Sequence"
   timeline | "Timeline"
   matrix | "Matrix"
+  deposits | "Deposits"
+  observations | "Observations"
+  dates | "Dates"
 }
 
 var showing = Sheet.sequence
@@ -25,6 +29,9 @@ pub view Drawings() {
         :timeline => <Timeline/>
         :matrix if dig.record.deposits.is_empty() => <p class="empty">"Deposits are drawn here once they're in the record."</p>
         :matrix => <Matrix/>
+        :deposits => <Deposits/>
+        :observations => <Observations/>
+        :dates => <Dates/>
       }
     </tabs.Panel>
   </section>

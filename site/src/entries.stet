@@ -1,0 +1,32 @@
+// Reads entries as people write them, in a form or a spreadsheet, and adds them to a record.
+import ./record { Record }
+import ./years { Year }
+
+pub data Unusable { reason: Text }
+
+pub fn deposit_number(text: Str) -> Int {
+  if text.is_blank() { fail Unusable { reason: "A deposit's number is missing." } }
+  if text.trim().to_int() is some(number) and number >= 0 { return number }
+  fail Unusable { reason: "“{text.trim()}” isn't a deposit's number." }
+}
+
+fn year(text: Str) -> Year {
+  years.parse(text) else fail Unusable { reason: "Write each year with its era, as in 1259 BC or AD 43." }
+}
+
+pub fn add_observation(edit record: Record, upper: Str, lower: Str, source: Str) {
+  (over, under) = (deposit_number(upper), deposit_number(lower))
+  record.observe(over, under, source.trim()) catch mistake { fail Unusable { reason: mistake.message() } }
+}
+
+pub data DateEntry { deposit: Text = "", earliest: Text = "", latest: Text = "", is_reused: Bool = false, source: Text = "" }
+
+// A date with no latest year is exact.
+pub fn add_date(edit record: Record, entry: DateEntry) {
+  number = deposit_number(entry.deposit)
+  earliest = year(entry.earliest)
+  latest = if entry.latest.is_blank() { earliest } else { year(entry.latest) }
+  record.date(number, earliest, latest, entry.is_reused, entry.source.trim()) catch mistake {
+    fail Unusable { reason: mistake.message() }
+  }
+}

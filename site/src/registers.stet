@@ -1,0 +1,170 @@
+// The record as three tables. Apart from files, this is the only place where it can be changed.
+import fields
+import icons { Icon }
+import extra/data_table { DataTable, actions_column, column }
+import widgets/dialog
+import ./dig
+import ./entry_forms { DateForm, DepositForm, ObservationForm }
+import ./marks { ItemButton }
+import ./record { Deposit }
+
+data DepositRow { number: Int, description: Text, material: Text, group: Text }
+DepositRow is fields.Fields
+
+pub view Deposits() {
+  var editing: Deposit? = none
+  live rows = dig.record.deposits.values().map(deposit => DepositRow {
+    number: deposit.number,
+    description: deposit.description,
+    material: deposit.material.label,
+    group: dig.grouping.homes.get(deposit.number).map(id => dig.grouping.name_of(:group(id)))
+      else "Loose",
+  })
+
+  live columns = [
+    column("number", "Deposit", also_shows: ["description"]),
+    column("material", "Material", filter: true),
+    column("group", "Group", filter: true),
+    actions_column("Actions", width: 84),
+  ]
+  live table = data_table.table(@rows, row => "{row.number}", @columns, default_sort: "number")
+
+  <div class="register">
+    <DepositForm key={@editing?.number} editing={@editing} on.done={@editing = none}/>
+    <DataTable
+      table={@table}
+      label="Recorded deposits"
+      empty="Add a deposit above, or import a list from the Site menu."
+    >
+      view cell(row, field) {
+        match field {
+          "number" => <ItemButton item={:deposit(row.number)}/>
+          "actions" => {
+            <button
+              class="ghost icon small"
+              aria-label="Edit {row.number}"
+              on.click={@editing = dig.record.deposits.get(row.number)}
+            >
+              <Icon name={icons.pencil}/>
+            </button>
+            <RemoveButton aria-label="Remove {row.number}" on.click={remove_deposit(row.number)}/>
+          }
+          else => "{@table.cell_text(row, field)}"
+        }
+      }
+    </DataTable>
+  </div>
+}
+
+data ObservationRow { id: Text, upper: Int, lower: Int, source: Text, number: Int }
+ObservationRow is fields.Fields
+
+pub view Observations() {
+  live rows = dig.record.observations.values().reversed().map(seen => ObservationRow {
+    id: "O{seen.id}",
+    upper: seen.upper,
+    lower: seen.lower,
+    source: seen.source,
+    number: seen.id,
+  })
+
+  live columns = [
+    column("id", "Id"), column("upper", "Upper"), column("lower", "Lower"),
+    column("source", "Source"), actions_column("Actions"),
+  ]
+  live table = data_table.table(@rows, row => row.id, @columns)
+
+  <div class="register">
+    <ObservationForm/>
+    <DataTable
+      table={@table}
+      label="Recorded observations"
+      empty="Nothing is recorded as lying over anything yet."
+    >
+      view cell(row, field) {
+        match field {
+          "upper" => <ItemButton item={:deposit(row.upper)}/>
+          "lower" => <ItemButton item={:deposit(row.lower)}/>
+          "actions" => <RemoveButton
+            aria-label="Remove {row.id}"
+            on.click={remove_observation(row.number)}
+          />
+          else => "{@table.cell_text(row, field)}"
+        }
+      }
+    </DataTable>
+  </div>
+}
+
+data DateRow { id: Text, deposit: Int, earliest: Int, years: Text, source: Text, number: Int }
+DateRow is fields.Fields
+
+pub view Dates() {
+  live rows = dig.record.dates.values().reversed().map(date => DateRow {
+    id: "D{date.id}",
+    deposit: date.deposit,
+    earliest: date.earliest,
+    years: if date.is_reused { "{date.years()}, reused" } else { date.years() },
+    source: date.source,
+    number: date.id,
+  })
+
+  live columns = [
+    column("id", "Id"),
+    column("deposit", "Deposit"),
+    column("earliest", "Years", also_shows: ["years"]),
+    column("source", "Source"),
+    actions_column("Actions"),
+  ]
+  live table = data_table.table(@rows, row => row.id, @columns)
+
+  <div class="register">
+    <DateForm/>
+    <DataTable table={@table} label="Recorded dates" empty="No timber has been dated yet.">
+      view cell(row, field) {
+        match field {
+          "deposit" => <ItemButton item={:deposit(row.deposit)}/>
+          "earliest" => "{row.years}"
+          "actions" => <RemoveButton
+            aria-label="Remove {row.id}"
+            on.click={remove_date(row.number)}
+          />
+          else => "{@table.cell_text(row, field)}"
+        }
+      }
+    </DataTable>
+  </div>
+}
+
+view RemoveButton(...button) {
+  <button class="ghost icon small" ...><Icon name={icons.trash_2}/></button>
+}
+
+action remove_deposit(number: Int) {
+  skip if running
+
+  if not await dialog.confirm(
+    "Remove deposit {number}?",
+    detail: "Its observations and dates go with it.",
+    accept: "Remove",
+    is_destructive: true,
+  ) {
+    return
+  }
+
+  var record = copy dig.record
+  record.remove_deposit(number)
+  dig.amend(record)
+}
+
+fn remove_observation(id: Int) {
+  var record = copy dig.record
+  record.remove_observation(id)
+  dig.amend(record)
+}
+
+fn remove_date(id: Int) {
+  var record = copy dig.record
+  record.remove_date(id)
+  dig.amend(record)
+}

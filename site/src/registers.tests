@@ -1,0 +1,78 @@
+import test_tabs { BrowserTab, css, open_tab, role }
+import ./pages { deposit_row }
+
+with test_tabs
+
+fn open_register(name: Str) -> BrowserTab {
+  tab = open_tab("/")
+  tab.click(role(:tab, name))
+  tab
+}
+
+fn observe(tab: BrowserTab, upper: Str, lower: Str) {
+  tab.type("This deposit", upper)
+  tab.type("Lies over", lower)
+  tab.click("Add")
+}
+
+fn date(tab: BrowserTab, deposit: Str, year: Str) {
+  tab.type("This deposit", deposit)
+  tab.type("Dates from", year)
+  tab.click("Add")
+}
+
+test "one observation orders two phases, and removing it unorders them" {
+  tab = open_register("Observations")
+  observe(tab, "812", "707")
+  expect tab.texts(css("tbody tr"))[0] == "O214 812 Ash pile, east 707 Flagstones"
+  expect tab.texts(css(".groups .name.phase"))[2..4] == ["Pool offerings", "Plank road"]
+  expect not tab.is_visible("Plank road and Pool offerings")
+  tab.click("Remove O214")
+  expect tab.is_visible("Plank road and Pool offerings")
+}
+
+test "a slip is explained, and what was typed is kept" {
+  tab = open_register("Observations")
+  observe(tab, "101", "999")
+  expect tab.is_visible("There is no deposit 999 in the record.")
+    and tab.value("This deposit") == "101"
+  observe(tab, "101", "")
+  expect tab.is_visible("A deposit's number is missing.") and tab.is_disabled("Undo")
+}
+
+test "an observation that contradicts others is refused with all of them" {
+  tab = open_register("Observations")
+  observe(tab, "103", "101")
+  expect tab.texts(css(".objection cite b")).sorted() == ["O1", "O2", "O214"]
+  expect tab.count(css(".offer")) == 0
+}
+
+test "a date that contradicts the grouping is recorded along with a split" {
+  tab = open_register("Dates")
+  date(tab, "707", "900")
+  expect tab.has_text(css("form"), "with its era")
+  date(tab, "707", "900 BC")
+  expect tab.texts(css(".objection .dated cite b")) == ["D9", "D6"]
+  tab.click("Split Plank road")
+  expect tab.texts(css("tbody tr"))[0] == "D9 707 Flagstones 900 BC"
+}
+
+test "a deposit can be added, described again and removed, but not added twice" {
+  tab = open_register("Deposits")
+  for _ in 0..2 {
+    tab.type("Number", "7")
+    tab.type("What it is", "Bog butter")
+    tab.click("Add")
+  }
+
+  expect tab.is_visible("There is already a deposit 7.")
+  tab.click("Edit 7")
+  tab.type("What it is", "Keg")
+  tab.click("Save")
+  expect tab.texts(css("tbody tr"))[0] == "7 Keg Peat Loose"
+
+  tab.click("Remove 114")
+  tab.click("Remove")
+  tab.click(deposit_row(115))
+  expect tab.is_visible("Nothing was recorded over it.")
+}
