@@ -1,1 +1,5 @@
-.register { display: grid; grid-template-columns: minmax(0, 1fr); align-content: start; gap: 0.9rem; min-height: 100%; padding: 0.9rem; background: var(--card) }
+.register { display: grid; grid-template-columns: minmax(0, 1fr); align-content: start; gap: 0.9rem; min-height: 100%; padding: 0.9rem; background: var(--background) }
+
+/* Deposits sort as numbers, but read as names. */
+.register :global(:is(th, td)) { text-align: start }
+.register :global(td .name) { max-width: 11rem; overflow: hidden; text-overflow: ellipsis; white-space: nowrap }
