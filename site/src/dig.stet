@@ -51,8 +51,10 @@ pub fn regroup(change: Change) -> ignorable Bool {
   heed(verdict)
 }
 
-// This is the only way to change the record. It returns whether the change was made.
+// Puts the same groups on a changed record, and returns whether the change was made.
 pub fn amend(amended: Record) -> ignorable Bool { heed(Project { record: amended, grouping: @grouping }.judge()) }
+
+pub fn open(other: Project) { _ = heed(other.judge()) }
 
 fn heed(verdict: Verdict) -> Bool {
   match verdict {

@@ -1,10 +1,11 @@
 import icons { Icon }
 import ./dig
+import ./site_menu { SiteMenu }
 
 pub view TopBar() {
-  <header class="dark">
+  <header>
     <Emblem/>
-    <hgroup><h1>"Phasing a Bog Excavation"</h1><p>{dig.record.title}</p></hgroup>
+    <div class="titles"><h1>"Phasing a Bog Excavation"</h1><input aria-label="Name of the site" value={dig.record.title} on.change={retitle(value)}/></div>
     <button
       class="ghost icon"
       aria-label="Undo"
@@ -23,7 +24,14 @@ pub view TopBar() {
     >
       <Icon name={icons.redo_2}/>
     </button>
+    <SiteMenu/>
   </header>
+}
+
+fn retitle(title: Str) {
+  var record = copy dig.record
+  record.title = title
+  dig.amend(record)
 }
 
 // A trackway in section: three logs between layers of peat.

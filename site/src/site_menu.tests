@@ -1,0 +1,78 @@
+import csv
+import test_tabs { BrowserTab, css, open_tab, role }
+
+with test_tabs
+
+fn choose(tab: BrowserTab, item: Str) {
+  tab.click("Site")
+  tab.click(item)
+}
+
+fn empty_site() -> BrowserTab {
+  tab = open_tab("/")
+  choose(tab, "Start an empty site")
+  tab.click("Replace")
+  tab
+}
+
+fn bring(tab: BrowserTab, files: [(Str, Str)]) {
+  choose(tab, "Open or import…")
+  for (name, text) in files { tab.add_file(name, "text/plain", text.bytes) }
+  tab.drop_files(css(".drop-zone"), files.map(((name, _)) => name))
+}
+
+fn tally(tab: BrowserTab) -> List<Text> { tab.texts(css(".tally dd")) }
+
+test "every view of an empty site says what it is waiting for" {
+  tab = empty_site()
+  for name in ["Sequence", "Timeline", "Matrix"] {
+    tab.click(role(:tab, name))
+    expect tab.count(css(".drawings .empty")) == 1
+  }
+}
+
+test "lists are imported in any order, and importing them twice adds nothing" {
+  tab = empty_site()
+  for _ in 0..2 {
+    bring(tab, [
+      ("dates.csv", "deposit,earliest,reused\n1,148 BC,yes\n"),
+      ("over.csv", " Upper;Lower\n2;1\n;\n3;2\n"),
+      ("deposits.csv", "deposit,description\n1,Plank\n2,Peat\n3,Turf\n"),
+    ])
+    expect tally(tab) == ["3", "2", "1"]
+  }
+
+  expect tab.texts(css(".tray .text")) == ["1 Plank reused, 148 BC", "2 Peat", "3 Turf"]
+  tab.click(css(".tray .name", text: "Turf"))
+  expect tab.texts(css(".years strong")) == ["from 148 BC"]
+}
+
+test "one bad row stops the whole import, and is pointed out" {
+  tab = empty_site()
+  bring(tab, [
+    ("a.csv", "deposit,description\n1,Plank\n2,Peat\n"),
+    ("b.csv", "upper,lower\n2,1\n2,9\n"),
+  ])
+  expect tab.is_visible("Nothing was changed. b.csv: line 3: There is no deposit 9 in the record.")
+  tab.click("Close")
+  expect tally(tab) == ["0", "0", "0"]
+}
+
+test "a saved copy brings back the record, the groups and the title" {
+  first = open_tab("/", browser: "other")
+  first.type("Name of the site", "Corlea")
+  choose(first, "Save a copy")
+  tab = empty_site()
+  bring(tab, [("excavation.json", first.downloads()[0].body.utf8_lossy())])
+  expect tally(tab) == ["191", "213", "8"] and tab.is_visible("175 of 191 grouped")
+  expect tab.value("Name of the site") == "Corlea"
+}
+
+test "the exported phasing marks what is unordered" {
+  tab = open_tab("/")
+  choose(tab, "Export the phasing as CSV")
+  rows = csv.rows(tab.downloads()[0].body.utf8_lossy(), ',').map(row => row.join("|"))
+  expect rows[11]
+    == "Pool offerings|phase||1690–1010 BC|Great flood|Plank road|807; 808; 809; 810; 811; 812; 813"
+  expect rows[12] == "Bronze hoard|structure|Pool offerings|1410–1010 BC|||807; 808; 809"
+}

@@ -1,0 +1,98 @@
+// CSV files: lists of records coming in, and the finished phasing going out.
+import csv
+import ./chronology { Spans }
+import ./entries { DateEntry, Unusable }
+import ./grouping { Grouping }
+import ./phasing { Phasing }
+import ./record { Deposit, Material, Record }
+
+pub data Sheet { name: Text, text: Text }
+
+// In the order in which they have to be read.
+type Contents = deposits | observations | dates
+
+// If any row of any sheet can't be used, this fails and says which, so nothing is half imported.
+pub fn imported(record: Record, sheets: [Sheet]) -> Record {
+  var larger = copy record
+  for wanted in Contents.all {
+    for sheet in sheets {
+      read_if(wanted, sheet.text, edit larger) catch e {
+        reason: Text = match e {
+          Unusable(problem) => problem.reason
+          csv.ParseError(problem) => "{problem}"
+        }
+        fail Unusable { reason: "{sheet.name}: {reason}" }
+      }
+    }
+  }
+
+  larger
+}
+
+fn read_if(wanted: Contents, text: Str, edit record: Record) {
+  var rows = csv.named_reader(text, csv.guess_separator(text))
+  rows.rename_columns(name => name.trim().lower_ascii())
+  if contents_of(rows.names) != wanted { return }
+  while rows.next() {
+    if rows.row.all(it => it.is_blank()) { continue }
+    add_row(wanted, rows, edit record) catch e { fail Unusable { reason: "line {rows.line}: {e.reason}" } }
+  }
+}
+
+fn contents_of(columns: [Text]) -> Contents {
+  if columns.has("upper") and columns.has("lower") { return :observations }
+  if columns.has("deposit") and columns.has("earliest") { return :dates }
+  if columns.has("deposit") and columns.has("description") { return :deposits }
+  fail Unusable { reason: "its first row doesn't name the columns of any list above." }
+}
+
+fn cell(row: csv.Reader, column: Str) -> Text { (row.get(column) else "").trim() }
+
+fn add_row(contents: Contents, row: csv.Reader, edit record: Record) {
+  match contents {
+    :deposits => record.describe(Deposit {
+      number: entries.deposit_number(cell(row, "deposit")),
+      material: Material.from_name(cell(row, "material").lower_ascii()) else Material.other,
+      description: cell(row, "description"),
+    })
+    :observations => entries.add_observation(edit record, cell(row, "upper"), cell(row, "lower"), cell(row, "source"))
+    :dates => entries.add_date(edit record, DateEntry {
+      deposit: cell(row, "deposit"),
+      earliest: cell(row, "earliest"),
+      latest: cell(row, "latest"),
+      is_reused: is_yes(cell(row, "reused")),
+      source: cell(row, "source"),
+    })
+  }
+}
+
+fn is_yes(answer: Str) -> Bool {
+  match answer.lower_ascii() {
+    "yes" | "true" => true
+    "no" | "false" | "" => false
+    else => fail Unusable { reason: "Write yes or no under “reused”." }
+  }
+}
+
+// A row for each group, in the outline's order.
+pub fn report(phasing: Phasing) -> Text {
+  (grouping, spans) = (phasing.grouping, Spans(phasing))
+  var out = csv.Writer.for_people(',')
+  out.write_row(["Group", "Kind", "Phase", "Possible dates", "Directly before", "Unordered with", "Deposits"])
+  for id in phasing.outline_order() {
+    out.write_row([
+      grouping.group(id).name,
+      grouping.group(id).kind.name,
+      names(grouping, grouping.holders(:group(id))),
+      spans.of(:group(id)).text(),
+      names(grouping, phasing.next_after(id)),
+      names(grouping, phasing.unordered_with(id)),
+      grouping.deposits_in(id).sorted().map(number => "{number}").join("; "),
+    ])
+  }
+
+  // Without this mark, Excel wouldn't read the file as UTF-8.
+  "\u{feff}{out.take_text()}"
+}
+
+fn names(grouping: Grouping, ids: [Int]) -> Text { ids.map(id => grouping.name_of(:group(id))).join("; ") }
