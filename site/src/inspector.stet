@@ -9,12 +9,13 @@ import ./overview { Overview }
 import ./record { Dating }
 import ./relations { Comparison, Relations }
 import ./selection
+import ./welcome { Welcome }
 import ./years
 
 pub view Inspector() {
   <aside class="inspector" aria-label="Details" tabindex="-1">
     match selection.items {
-      [] => <Overview/>
+      [] => { <Welcome/> <Overview/> }
       [:group(id)] => <GroupDetails key={id} id={id}/>
       [:deposit(number)] => <DepositDetails key={number} number={number}/>
       else => <Several items={selection.items}/>
