@@ -25,6 +25,7 @@ It opens on an invented trackway of 191 deposits.
   **Dates** hold the record, and are where you add to it.
 - The **Site** menu starts an empty site, imports CSV lists, saves or opens a copy, and exports the
   phasing.
+- Ctrl+K finds a deposit or a group, Ctrl+Z undoes, and Ctrl+Shift+Z redoes.
 
 ## How evidence is read
 

@@ -3,6 +3,7 @@ import widgets/dialog
 import widgets/toasts
 import widgets/tooltips
 import ./carrying { Ghost }
+import ./commands { Finder }
 import ./dig
 import ./drawings { Drawings }
 import ./inspector { Inspector }
@@ -18,7 +19,7 @@ const columns = [
 ]
 
 view Page() {
-  <div class="app">
+  <div class="app" on.keydown={commands.press(event)}>
     <TopBar/>
     if dig.is_save_unreadable {
       <p class="alert warning" role="alert">
@@ -33,6 +34,7 @@ view Page() {
       </Panes>
     </main>
     <Ghost/>
+    <Finder/>
     <NameDialog/>
     <ObjectionDialog/>
     <dialog.ConfirmDialog/>

@@ -1,4 +1,5 @@
 import icons { Icon }
+import ./commands
 import ./dig
 import ./site_menu { SiteMenu }
 
@@ -6,6 +7,7 @@ pub view TopBar() {
   <header>
     <Emblem/>
     <div class="titles"><h1>"Phasing a Bog Excavation"</h1><input aria-label="Name of the site" value={dig.record.title} on.change={retitle(value)}/></div>
+    <button class="ghost icon" aria-label="Find" data-tip="Find a deposit or a group" on.click={commands.find()}><Icon name={icons.search}/></button>
     <button
       class="ghost icon"
       aria-label="Undo"
