@@ -18,6 +18,19 @@ const columns = [
   Pane { label: "Details", size: 300, least: 260 },
 ]
 
+const rows = [Pane { label: "Views", least: 160 }, Pane { label: "Details", size: 210, least: 90 }]
+
+const narrow = "(max-width: 899px)"
+
+var is_narrow = Window.matches_media(narrow)
+
+task follow_width {
+  loop {
+    await Window.wait_for(["resize"])
+    @is_narrow = Window.matches_media(narrow)
+  }
+}
+
 view Page() {
   <div class="app" on.keydown={commands.press(event)}>
     <TopBar/>
@@ -27,11 +40,7 @@ view Page() {
       </p>
     }
     <main>
-      <Panes panes={columns}>
-        view pane(index) {
-          if index == 0 { <Outline/> } else if index == 1 { <Drawings/> } else { <Inspector/> }
-        }
-      </Panes>
+      if @is_narrow { <Stacked/> } else { <Columns/> }
     </main>
     <Ghost/>
     <Finder/>
@@ -41,4 +50,24 @@ view Page() {
     <toasts.ToastList/>
     <tooltips.Tooltips/>
   </div>
+}
+
+view Columns() {
+  <Panes panes={columns}>
+    view pane(index) {
+      match index {
+        0 => <Outline/>
+        1 => <Drawings has_outline={false}/>
+        else => <Inspector/>
+      }
+    }
+  </Panes>
+}
+
+view Stacked() {
+  <Panes panes={rows} is_stacked>
+    view pane(index) {
+      if index == 0 { <Drawings has_outline/> } else { <Inspector/> }
+    }
+  </Panes>
 }

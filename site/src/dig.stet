@@ -52,7 +52,9 @@ pub fn regroup(change: Change) -> ignorable Bool {
 }
 
 // Puts the same groups on a changed record, and returns whether the change was made.
-pub fn amend(amended: Record) -> ignorable Bool { heed(Project { record: amended, grouping: @grouping }.judge()) }
+pub fn amend(amended: Record) -> ignorable Bool {
+  heed(Project { record: amended, grouping: @grouping }.judge())
+}
 
 pub fn open(other: Project) { _ = heed(other.judge()) }
 

@@ -11,15 +11,24 @@ pub fn deposit_number(text: Str) -> Int {
 }
 
 fn year(text: Str) -> Year {
-  years.parse(text) else fail Unusable { reason: "Write each year with its era, as in 1259 BC or AD 43." }
+  years.parse(text)
+    else fail Unusable { reason: "Write each year with its era, as in 1259 BC or AD 43." }
 }
 
 pub fn add_observation(edit record: Record, upper: Str, lower: Str, source: Str) {
   (over, under) = (deposit_number(upper), deposit_number(lower))
-  record.observe(over, under, source.trim()) catch mistake { fail Unusable { reason: mistake.message() } }
+  record.observe(over, under, source.trim()) catch mistake {
+    fail Unusable { reason: mistake.message() }
+  }
 }
 
-pub data DateEntry { deposit: Text = "", earliest: Text = "", latest: Text = "", is_reused: Bool = false, source: Text = "" }
+pub data DateEntry {
+  deposit: Text = "",
+  earliest: Text = "",
+  latest: Text = "",
+  is_reused: Bool = false,
+  source: Text = "",
+}
 
 // A date with no latest year is exact.
 pub fn add_date(edit record: Record, entry: DateEntry) {

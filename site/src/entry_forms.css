@@ -4,3 +4,4 @@ label.long { flex: 2 1 10rem }
 label.tick { flex-basis: 18rem; align-self: center }
 label:not(.tick) > * { width: 100%; min-width: 0 }
 p { flex-basis: 100% }
+button { align-self: end }

@@ -11,14 +11,23 @@ pub view DepositForm(editing: Deposit?, on.done) {
   var problem = ""
 
   fn submit() {
-    parsed = entries.deposit_number(@number) catch e { @problem = e.reason; return }
+    parsed = entries.deposit_number(@number) catch e {
+      @problem = e.reason
+      return
+    }
+
     if editing is none and dig.record.deposits.has(parsed) {
       @problem = "There is already a deposit {parsed}."
       return
     }
 
     var record = copy dig.record
-    record.describe(Deposit { number: parsed, material: @material, description: @description.trim() })
+    record.describe(Deposit {
+      number: parsed,
+      material: @material,
+      description: @description.trim(),
+    })
+
     dig.amend(record)
     (@number, @description, @problem) = ("", "", "")
     Window.focus("first-field")
@@ -26,16 +35,30 @@ pub view DepositForm(editing: Deposit?, on.done) {
   }
 
   <form on.submit={submit()}>
-    <label>"Number" <input id="first-field" inputmode="numeric" disabled={editing is not none} value={edit @number}/></label>
+    <label>
+      "Number"
+      <input
+        id="first-field"
+        inputmode="numeric"
+        disabled={editing is not none}
+        value={edit @number}
+      />
+    </label>
     <label>
       "Made of"
       <select value={edit @material}>
         for choice in Material.all { <option value={choice.name}>{choice.label}</option> }
       </select>
     </label>
-    <label class="long">"What it is" <input autofocus={editing is not none} value={edit @description}/></label>
-    <button class="primary">if editing is none { "Add" } else { "Save" }</button>
-    if editing is not none { <button type="button" on.click={on.done()}>"Cancel"</button> }
+    <label class="long">
+      "What it is" <input autofocus={editing is not none} value={edit @description}/>
+    </label>
+    <button class="primary">
+      if editing is none { "Add" } else { "Save" }
+    </button>
+    if editing is not none {
+      <button type="button" on.click={on.done()}>"Cancel"</button>
+    }
     <Problem text={@problem}/>
   </form>
 }
@@ -49,7 +72,11 @@ pub view ObservationForm() {
   // The source stays, since the next observation is likely to be from the same drawing.
   fn submit() {
     var record = copy dig.record
-    entries.add_observation(edit record, @upper, @lower, @source) catch e { @problem = e.reason; return }
+    entries.add_observation(edit record, @upper, @lower, @source) catch e {
+      @problem = e.reason
+      return
+    }
+
     @problem = ""
     if not dig.amend(record) { return }
     (@upper, @lower) = ("", "")
@@ -71,7 +98,11 @@ pub view DateForm() {
 
   fn submit() {
     var record = copy dig.record
-    entries.add_date(edit record, @entry) catch e { @problem = e.reason; return }
+    entries.add_date(edit record, @entry) catch e {
+      @problem = e.reason
+      return
+    }
+
     @problem = ""
     if not dig.amend(record) { return }
     @entry = DateEntry {}
@@ -79,11 +110,18 @@ pub view DateForm() {
   }
 
   <form on.submit={submit()}>
-    <label>"This deposit" <input id="first-field" inputmode="numeric" value={edit @entry.deposit}/></label>
+    <label>
+      "This deposit" <input id="first-field" inputmode="numeric" value={edit @entry.deposit}/>
+    </label>
     <label>"Dates from" <input placeholder="1410 BC" value={edit @entry.earliest}/></label>
     <label>"To" <input placeholder="if a range" value={edit @entry.latest}/></label>
-    <label class="long">"Dated by" <input placeholder="Tree rings" value={edit @entry.source}/></label>
-    <label class="tick"><input type="checkbox" checked={edit @entry.is_reused}/>"Reused wood, so the deposit may be later"</label>
+    <label class="long">
+      "Dated by" <input placeholder="Tree rings" value={edit @entry.source}/>
+    </label>
+    <label class="tick">
+      <input type="checkbox" checked={edit @entry.is_reused}/>
+      "Reused wood, so the deposit may be later"
+    </label>
     <button class="primary">"Add"</button>
     <Problem text={@problem}/>
   </form>

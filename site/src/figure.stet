@@ -1,4 +1,5 @@
-// What the drawings share: a frame to zoom in, and shapes that can be selected, dragged and dropped on.
+// What the drawings share: a frame to zoom in, and shapes that can be selected, dragged and dropped
+// on.
 import extra/zoomable { Zoomable }
 import ./carrying
 import ./dig
@@ -19,7 +20,11 @@ pub view Figure(label: Str, caption: Str, width: F64, height: F64, children: vie
   <figure>
     <div class="canvas">
       <Zoomable label={label} fills wheel_zooms most={max(4.0, max(@across, @down) / 200.0)}>
-        <svg viewBox="{(width - @across) / 2.0} {(height - @down) / 2.0} {@across} {@down}" role="img" aria-label={label}>
+        <svg
+          viewBox="{(width - @across) / 2.0} {(height - @down) / 2.0} {@across} {@down}"
+          role="img"
+          aria-label={label}
+        >
           children()
         </svg>
       </Zoomable>
@@ -39,7 +44,13 @@ pub view Shape(item: Item, x: F64, y: F64, children: view(), ...g) {
     transform="translate({x} {y})"
     data-item={row_id(item)}
     role="presentation"
-    on.click={if event.shift or event.ctrl or event.meta { selection.toggle(item) } else { selection.select(item) }}
+    on.click={
+      if event.shift or event.ctrl or event.meta {
+        selection.toggle(item)
+      } else {
+        selection.select(item)
+      }
+    }
     on.pointerdown={
       // A finger, or a drag that begins on a phase, is left to pan the drawing.
       if event.touch or @is_phase { return }

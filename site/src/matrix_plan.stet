@@ -6,7 +6,12 @@ import ./record { Observation }
 
 const strays_per_row = 12
 
-pub data Plan { deposits: List<(Int, Frame)>, lines: List<(Observation, Text)>, width: F64, height: F64 }
+pub data Plan {
+  deposits: List<(Int, Frame)>,
+  lines: List<(Observation, Text)>,
+  width: F64,
+  height: F64,
+}
 
 pub fn plan(phasing: Phasing) -> Plan {
   numbers = phasing.record.deposits.keys().sorted()

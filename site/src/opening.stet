@@ -19,20 +19,34 @@ pub view OpenDialog(on.close) {
   action take_in(files: List<File>) {
     skip if running
 
-    sheets = await read_all(files) catch e { @problem = e.reason; return }
-    bring_in(sheets) catch e { @problem = e.reason; return }
+    sheets = await read_all(files) catch e {
+      @problem = e.reason
+      return
+    }
+
+    bring_in(sheets) catch e {
+      @problem = e.reason
+      return
+    }
+
     await on.close()
   }
 
   <dialog.Dialog aria-label="Open or import" on.close={on.close()}>
     <h2>"Open or import"</h2>
-    <p>"A saved copy (.json) replaces this site. Lists (.csv) like these are added to its record."</p>
+    <p>
+      "A saved copy (.json) replaces this site. Lists (.csv) like these are added to its record."
+    </p>
     for (title, text) in examples key title { <div><h3>{title}</h3><pre>{text}</pre></div> }
     <uploads.DropZone class="empty" on.files={take_in(value)}>
-      <uploads.FileButton class="primary" accept=".json,.csv" on.files={take_in(value)}>"Choose files"</uploads.FileButton>
+      <uploads.FileButton class="primary" accept=".json,.csv" on.files={take_in(value)}>
+        "Choose files"
+      </uploads.FileButton>
       "or drop them here"
     </uploads.DropZone>
-    if not @problem.is_empty() { <p class="danger" role="alert">"Nothing was changed. {@problem}"</p> }
+    if not @problem.is_empty() {
+      <p class="danger" role="alert">"Nothing was changed. {@problem}"</p>
+    }
     <footer><button on.click={on.close()}>"Close"</button></footer>
   </dialog.Dialog>
 }
@@ -50,7 +64,8 @@ fn read_all(files: [File]) -> List<Sheet> {
 
 fn bring_in(sheets: [Sheet]) {
   if sheets is [only] and only.name.lower_ascii().ends_with(".json") {
-    dig.open(json.try_decode<Project>(only.text) else fail Unusable { reason: "{only.name} isn't a saved copy of a site." })
+    dig.open(json.try_decode<Project>(only.text)
+      else fail Unusable { reason: "{only.name} isn't a saved copy of a site." })
   } else {
     dig.amend(spreadsheets.imported(dig.record, sheets))
   }

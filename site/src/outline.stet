@@ -12,7 +12,7 @@ import ./marks { Mark }
 import ./outline_rows { deposit_rows, group_rows, item_of, row_id }
 import ./selection
 
-const halves = [Pane { label: "Groups", least: 120 }, Pane { label: "Tray", size: 250, least: 120 }]
+const halves = [Pane { label: "Groups", least: 120 }, Pane { label: "Tray", size: 232, least: 120 }]
 
 pub view Outline() {
   <Panes panes={halves} is_stacked>

@@ -23,11 +23,23 @@ pub fn plan(phasing: Phasing, parent: Int? = none) -> Plan {
     nodes.push(Node { row, width, height })
   }
 
-  gaps = if parent is none { Gaps { across: 22.0, down: 26.0 } } else { Gaps { across: 8.0, down: 13.0 } }
+  gaps = if parent is none {
+    Gaps { across: 22.0, down: 26.0 }
+  } else {
+    Gaps { across: 8.0, down: 13.0 }
+  }
+
   drawn = arrange(nodes, ends, gaps)
   Plan {
-    groups: List.filled_by(ids.size, i => Placed { id: ids[i], frame: drawn.frames[i], inside: insides[i] }),
-    lines: List.filled_by(ends.size, i => line(phasing, ids[ends[i].1], ids[ends[i].0], drawn.paths[i])),
+    groups: List.filled_by(ids.size, i => Placed {
+      id: ids[i],
+      frame: drawn.frames[i],
+      inside: insides[i],
+    }),
+    lines: List.filled_by(
+      ends.size,
+      i => line(phasing, ids[ends[i].1], ids[ends[i].0], drawn.paths[i]),
+    ),
     width: drawn.width,
     height: drawn.height,
   }
@@ -44,7 +56,10 @@ fn size_of(phasing: Phasing, id: Int, inside: Plan) -> (F64, F64) {
   letters = F64(shortened(group.name).char_count())
   match group.kind {
     :structure => (max(126.0, 38.0 + 6.8 * letters), 27.0)
-    :phase => (max(inside.width + 2.0 * padding, max(250.0, 125.0 + 8.6 * letters)), title_height + inside.height + padding)
+    :phase => (
+      max(inside.width + 2.0 * padding, max(250.0, 125.0 + 8.6 * letters)),
+      title_height + inside.height + padding,
+    )
   }
 }
 

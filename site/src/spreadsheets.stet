@@ -21,6 +21,7 @@ pub fn imported(record: Record, sheets: [Sheet]) -> Record {
           Unusable(problem) => problem.reason
           csv.ParseError(problem) => "{problem}"
         }
+
         fail Unusable { reason: "{sheet.name}: {reason}" }
       }
     }
@@ -35,7 +36,9 @@ fn read_if(wanted: Contents, text: Str, edit record: Record) {
   if contents_of(rows.names) != wanted { return }
   while rows.next() {
     if rows.row.all(it => it.is_blank()) { continue }
-    add_row(wanted, rows, edit record) catch e { fail Unusable { reason: "line {rows.line}: {e.reason}" } }
+    add_row(wanted, rows, edit record) catch e {
+      fail Unusable { reason: "line {rows.line}: {e.reason}" }
+    }
   }
 }
 
@@ -55,7 +58,12 @@ fn add_row(contents: Contents, row: csv.Reader, edit record: Record) {
       material: Material.from_name(cell(row, "material").lower_ascii()) else Material.other,
       description: cell(row, "description"),
     })
-    :observations => entries.add_observation(edit record, cell(row, "upper"), cell(row, "lower"), cell(row, "source"))
+    :observations => entries.add_observation(
+      edit record,
+      cell(row, "upper"),
+      cell(row, "lower"),
+      cell(row, "source"),
+    )
     :dates => entries.add_date(edit record, DateEntry {
       deposit: cell(row, "deposit"),
       earliest: cell(row, "earliest"),
@@ -78,7 +86,9 @@ fn is_yes(answer: Str) -> Bool {
 pub fn report(phasing: Phasing) -> Text {
   (grouping, spans) = (phasing.grouping, Spans(phasing))
   var out = csv.Writer.for_people(',')
-  out.write_row(["Group", "Kind", "Phase", "Possible dates", "Directly before", "Unordered with", "Deposits"])
+  out.write_row([
+    "Group", "Kind", "Phase", "Possible dates", "Directly before", "Unordered with", "Deposits",
+  ])
   for id in phasing.outline_order() {
     out.write_row([
       grouping.group(id).name,
@@ -95,4 +105,6 @@ pub fn report(phasing: Phasing) -> Text {
   "\u{feff}{out.take_text()}"
 }
 
-fn names(grouping: Grouping, ids: [Int]) -> Text { ids.map(id => grouping.name_of(:group(id))).join("; ") }
+fn names(grouping: Grouping, ids: [Int]) -> Text {
+  ids.map(id => grouping.name_of(:group(id))).join("; ")
+}

@@ -6,8 +6,18 @@ import ./site_menu { SiteMenu }
 pub view TopBar() {
   <header>
     <Emblem/>
-    <div class="titles"><h1>"Phasing a Bog Excavation"</h1><input aria-label="Name of the site" value={dig.record.title} on.change={retitle(value)}/></div>
-    <button class="ghost icon" aria-label="Find" data-tip="Find a deposit or a group" on.click={commands.find()}><Icon name={icons.search}/></button>
+    <div class="titles">
+      <h1>"Phasing a Bog Excavation"</h1>
+      <input aria-label="Name of the site" value={dig.record.title} on.change={retitle(value)}/>
+    </div>
+    <button
+      class="ghost icon"
+      aria-label="Find"
+      data-tip="Find a deposit or a group"
+      on.click={commands.find()}
+    >
+      <Icon name={icons.search}/>
+    </button>
     <button
       class="ghost icon"
       aria-label="Undo"

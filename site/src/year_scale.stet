@@ -39,4 +39,5 @@ fn round_spacing(least: Int) -> Int {
   }
 }
 
-expect Scale { first: -120, last: 120 }.ticks().map(year => years.show(year)) == ["100 BC", "50 BC", "AD 50", "AD 100"]
+expect Scale { first: -120, last: 120 }.ticks().map(year => years.show(year))
+  == ["100 BC", "50 BC", "AD 50", "AD 100"]
