@@ -23,3 +23,5 @@ header input { width: 9rem; height: 1.9rem; min-height: 0 }
   font-variant-numeric: tabular-nums;
   color: var(--muted-foreground);
 }
+
+.tree input { margin-inline-start: 0.4rem }

@@ -2,6 +2,6 @@
 
 /* Deposits sort as numbers, but read as names. */
 .register :global(:is(th, td)) { text-align: start }
-.register :global(td .name) { max-width: 11rem; overflow: hidden; text-overflow: ellipsis; white-space: nowrap }
+.register :global(td .name) { max-width: 9.5rem; overflow: hidden; text-overflow: ellipsis; white-space: nowrap }
 .register :global(th button) { flex-direction: row }
 .register :global(input[type="search"]) { max-width: 12rem }

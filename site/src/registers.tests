@@ -76,3 +76,8 @@ test "a deposit can be added, described again and removed, but not added twice" 
   tab.click(deposit_row(115))
   expect tab.is_visible("Nothing was recorded over it.")
 }
+
+test "the last column of each table is in sight" {
+  tab = open_register(each("Deposits", "Observations", "Dates"))
+  expect tab.bounding_box(css("table")).width < tab.bounding_box(css(".register")).width
+}

@@ -38,11 +38,17 @@ view Lane(id: Int, scale: Scale) {
 
   <button
     class="plain lane {group.kind.name} {tone(dig.grouping, :group(id))}"
+    class.outermost={group.parent is none}
     class.picked={selection.items.has(:group(id))}
     aria-label="{group.name}, {@span.text()}"
     on.click={selection.select(:group(id))}
   >
-    <span class="name">{group.name}</span>
+    <span class="label">
+      <span class="name">{group.name}</span>
+      if not dig.phasing.unordered_with(id).is_empty() {
+        <small class="warning">"unordered"</small>
+      }
+    </span>
     <span class="track">
       for year in scale.ticks() {
         <span class="tick" style.left="{scale.percent(year)}%"></span>

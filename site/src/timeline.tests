@@ -21,5 +21,6 @@ test "bars and timbers line up with their years on the axis" with test_tabs {
   }
 
   expect tab.texts(css(".lane:has(.open-start)")) == ["Lake and fen", "Fen wood", "Lake bed"]
-  expect tab.texts(css(".lane:has(.reused)")) == ["Oak walkway"]
+  expect tab.texts(css(".lane:has(.reused) .name")) == ["Oak walkway"]
+  expect tab.texts(css(".outermost:has(.warning) .name")) == ["Plank road", "Pool offerings"]
 }

@@ -12,6 +12,7 @@ input:hover { border-color: #6b5a45 }
 @media (width < 640px) {
   .emblem { display: none }
   .titles { flex-direction: column; gap: 0; margin: 0 }
-  h1 { font-size: 1.1rem }
+  header { gap: 0; padding-inline-end: 0.25rem }
+  h1 { font-size: 1rem }
   input { flex: none; width: 100%; height: auto; min-height: 0; padding: 0; font-size: 0.85rem }
 }
