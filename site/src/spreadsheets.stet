@@ -53,11 +53,7 @@ fn cell(row: csv.Reader, column: Str) -> Text { (row.get(column) else "").trim()
 
 fn add_row(contents: Contents, row: csv.Reader, edit record: Record) {
   match contents {
-    :deposits => record.describe(Deposit {
-      number: entries.deposit_number(cell(row, "deposit")),
-      material: Material.from_name(cell(row, "material").lower_ascii()) else Material.other,
-      description: cell(row, "description"),
-    })
+    :deposits => record.describe(deposit_in(row, record))
     :observations => entries.add_observation(
       edit record,
       cell(row, "upper"),
@@ -71,6 +67,18 @@ fn add_row(contents: Contents, row: csv.Reader, edit record: Record) {
       is_reused: is_yes(cell(row, "reused")),
       source: cell(row, "source"),
     })
+  }
+}
+
+// A blank cell doesn't erase what the record already says about a deposit.
+fn deposit_in(row: csv.Reader, record: Record) -> Deposit {
+  number = entries.deposit_number(cell(row, "deposit"))
+  known = record.deposits.get(number) else Deposit { number }
+  description = cell(row, "description")
+  Deposit {
+    number,
+    material: Material.from_name(cell(row, "material").lower_ascii()) else known.material,
+    description: if description.is_empty() { known.description } else { description },
   }
 }
 
