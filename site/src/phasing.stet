@@ -157,6 +157,17 @@ pub proof fn time_runs_one_way(phasing: Phasing, out: [Step], back: [Step], a: I
 
   if phasing.supports(out, a, b) { misses_no_order(phasing, out, a, b) }
   if phasing.supports(back, b, a) { misses_no_order(phasing, back, b, a) }
+  never_both_ways(phasing, a, b)
+}
+
+proof fn never_both_ways(phasing: Phasing, a: Int, b: Int) {
+  claim not (phasing.is_before(a, b) and phasing.is_before(b, a))
+
+  // Both questions are put to the same order, which has no circle.
+  pair = peers(phasing.grouping, a, b)
+  if phasing.orders.get(pair.parent) is some(found) {
+    prove not found.are_tangled(pair.first, pair.second)
+  }
 }
 
 // The groups under a parent, with the latest first, as they'd be met in digging down. A list has
