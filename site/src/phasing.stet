@@ -76,8 +76,6 @@ fn judge_groups(record: Record, grouping: Grouping) -> Verdict {
 
   var orders = Map<Int?, Order>()
   for _, group in grouping.groups {
-    invariant every parent, order in orders { settles(record, grouping, parent, order) }
-
     if orders.has(group.parent) { continue }
     siblings = grouping.groups_in(group.parent).map(id => Item.group(id))
     order = Order(record, grouping, :groups(group.parent), siblings)

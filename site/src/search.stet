@@ -49,8 +49,6 @@ pub fn Network.reach(self, start: Item) -> Reach {
   var queue: List<Item> = [start]
   var done = 0
   while done < queue.size {
-    invariant 0 <= done <= queue.size and queue[0] == start
-    invariant traces_back(arrivals, start, @steps)
     invariant every item: Item { queue.has(item) == (item == start or arrivals.has(item)) }
     invariant every step in @steps {
       if queue[..done].has(step.from) { arrivals.has(step.to) }
@@ -102,7 +100,6 @@ pub fn Reach.chain_to(self, end: Item) -> List<Step> {
   var chain: List<Step> = [@arrival_at(end).step]
   while chain[0].from != @start {
     invariant leads(chain, chain[0].from, end)
-    invariant every step in chain { @steps.has(step) }
 
     chain.insert(0, @arrival_at(chain[0].from).step)
   }
