@@ -5,3 +5,6 @@
 .register :global(td .name) { max-width: 9.5rem; overflow: hidden; text-overflow: ellipsis; white-space: nowrap }
 .register :global(th button) { flex-direction: row }
 .register :global(input[type="search"]) { max-width: 12rem }
+
+/* The pane is narrow, so cells wrap and keep close, or the last column would be cut off. */
+.register :global(:is(th, td):not(:last-child)) { padding-inline: 0 0.75rem; white-space: normal }
