@@ -88,12 +88,16 @@ pub fn Grouping.groups_in(self, parent: Int?) -> List<Int> {
 }
 
 pub fn Grouping.children(self, id: Int) -> List<Item> {
+  claim every item: Item { result.has(item) == (@parent_of(item) == id) }
+
   deposits = @homes.keys().filter(number => @homes.get(number) == id)
   @groups_in(id).map(inner => Item.group(inner)) + deposits.map(number => Item.deposit(number))
 }
 
 // Every deposit in a group, including those in its structures.
 pub fn Grouping.deposits_in(self, id: Int) -> List<Int> {
+  claim every number: Int { result.has(number) == @holders(:deposit(number)).has(id) }
+
   inner = @groups_in(id)
   var found = List<Int>()
   for number, home in @homes {
@@ -125,8 +129,83 @@ pub fn Grouping.unused_name(self, wanted: Str) -> Text {
   name
 }
 
-// This only keeps the outline in shape. It's `Site.regroup` that asks whether the evidence agrees.
+pub spec fn Grouping.kind_of(self, id: Int) -> Kind? { @groups.get(id)?.kind }
+
+// A deposit can go in any group, a structure only in a phase, and a phase in nothing.
+pub spec fn Grouping.can_put(self, item: Item, into: Int?) -> Bool {
+  match (item, into) {
+    (:deposit(_), none) => true
+    (:deposit(_), some(host)) => @groups.has(host)
+    (:group(id), none) => @groups.has(id)
+    (:group(id), some(host)) => @kind_of(id) == Kind.structure and @kind_of(host) == Kind.phase
+  }
+}
+
+pub spec fn Grouping.allows(self, change: Change) -> Bool {
+  match change {
+    :move(items, into) => every item in items { @can_put(item, into) }
+    :gather(items, :phase, _, parent) => parent is none and every item in items {
+      if item is :group(id) { @kind_of(id) == Kind.structure }
+    }
+    :gather(items, :structure, _, parent) => (every item in items { item is :deposit(_) })
+      and (if parent is some(host) { @kind_of(host) == Kind.phase })
+    :rename(id, _) | :dissolve(id) => @groups.has(id)
+  }
+}
+
+// Where a change should leave an item. `made` is the id of the group that it makes, if it makes
+// one.
+pub spec fn Grouping.parent_after(self, change: Change, made: Int, item: Item) -> Int? {
+  match change {
+    :move(items, into) if items.has(item) => into
+    :gather(items, _, _, _) if items.has(item) => made
+    :gather(_, _, _, parent) if item == :group(made) => parent
+    :dissolve(id) if item == :group(id) => none
+    :dissolve(id) if @parent_of(item) == id => @parent_of(:group(id))
+    else => @parent_of(item)
+  }
+}
+
+// All that there is to a group, apart from where it is and what's in it.
+pub data Label { kind: Kind, name: Text }
+
+pub spec fn Grouping.label_of(self, id: Int) -> Label? {
+  group = try @groups.get(id)
+  Label { kind: group.kind, name: group.name }
+}
+
+pub spec fn Grouping.label_after(self, change: Change, made: Int, id: Int) -> Label? {
+  match change {
+    :gather(_, kind, name, _) if id == made => Label { kind, name }
+    :rename(renamed, name) if id == renamed => Label { kind: try @kind_of(id), name }
+    :dissolve(gone) if id == gone => none
+    else => @label_of(id)
+  }
+}
+
+// This only keeps the outline in shape. It's `Phasing.regroup` that asks whether the evidence
+// agrees.
 pub fn Grouping.changed(self, change: Change) -> Grouping {
+  claim succeeds == @allows(change)
+
+  // What was named goes where it was sent, and everything else stays as it was.
+  claim if succeeds {
+    every item: Item {
+      result.parent_of(item) == @parent_after(change, result.newest, item)
+    }
+  }
+
+  claim if succeeds {
+    every id: Int {
+      result.label_of(id) == @label_after(change, result.newest, id)
+    }
+  }
+
+  // A new group never takes the place of another, even of one that has gone.
+  claim if succeeds {
+    result.newest == @newest + Int(change is :gather(_, _, _, _))
+  }
+
   var next = copy self
   match change {
     :move(items, into) => next.move_all(items, into)
@@ -150,6 +229,14 @@ fn Grouping.add(edit self, kind: Kind, name: Str) -> Int {
 }
 
 fn Grouping.move_all(edit self, items: [Item], into: Int?) {
+  claim succeeds == every item in items { (old self).can_put(item, into) }
+  claim @newest == old @newest and every id: Int { @label_of(id) == (old self).label_of(id) }
+  claim if succeeds {
+    every item: Item {
+      @parent_of(item) == if items.has(item) { into } else { (old self).parent_of(item) }
+    }
+  }
+
   for item in items { @move(item, into) }
 }
 
@@ -196,5 +283,10 @@ fn Grouping.dissolve(edit self, id: Int) {
 }
 
 pub fn Grouping.keep_only(edit self, deposits: Set<Int>) {
+  claim identical(@groups, old @groups)
+  claim every number: Int {
+    @homes.get(number) == if deposits.has(number) { (old @homes).get(number) } else { none }
+  }
+
   @homes.retain((number, _) => deposits.has(number))
 }
