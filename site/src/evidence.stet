@@ -89,6 +89,18 @@ pub spec fn shows(
   leads(chain, from, to) and every step in chain { is_evidence(record, grouping, level, step) }
 }
 
+// The links lead from a deposit back to itself, with no help from any group.
+pub spec fn is_circle(record: Record, circle: [Link]) -> Bool {
+  circle.size > 0
+    and circle[circle.size - 1].later() == circle[0].earlier()
+    and (every i in 1..circle.size { circle[i - 1].later() == circle[i].earlier() })
+    and every link in circle { is_recorded(record, link) }
+}
+
+pub spec fn is_consistent(record: Record) -> Bool {
+  every circle: List<Link> { not is_circle(record, circle) }
+}
+
 pub fn links(record: Record) -> List<Link> {
   claim every link: Link { result.has(link) == is_recorded(record, link) }
 

@@ -87,6 +87,10 @@ pub fn Grouping.groups_in(self, parent: Int?) -> List<Int> {
   found
 }
 
+pub spec fn Grouping.has_group_in(self, parent: Int?, item: Item) -> Bool {
+  item is :group(id) and @groups.has(id) and @parent_of(item) == parent
+}
+
 pub fn Grouping.children(self, id: Int) -> List<Item> {
   claim every item: Item { result.has(item) == (@parent_of(item) == id) }
 

@@ -1,5 +1,5 @@
 // The order of the items at one level of the outline, or the contradiction that leaves them none.
-import ./evidence { Level, Step, is_evidence, shows }
+import ./evidence { Level, Link, Step, carry_up, is_circle, is_evidence, shows }
 import ./grouping { Grouping, Item }
 import ./record { Record }
 import ./search { Network, Reach }
@@ -76,9 +76,25 @@ pub spec fn Order.has_no_circle(self) -> Bool {
   }
 }
 
+// A circle in the record puts the two deposits of its first link each before the other.
+pub proof fn misses_no_circle(order: Order, circle: [Link]) {
+  require order.level == :deposits and is_circle(order.record, circle)
+  require every number, _ in order.record.deposits { order.reaches.has(:deposit(number)) }
+  claim not order.has_no_circle()
+
+  chain = circle.map(link => carry_up(order.grouping, :deposits, link))
+  (a, b) = (Item.deposit(circle[0].earlier()), Item.deposit(circle[0].later()))
+  misses_no_chain(order, chain[..1], a, b)
+  misses_no_chain(order, chain[1..], b, a)
+  prove order.are_tangled(a, b)
+}
+
 // Of all the circles, this reports one with the fewest records, which is the easiest to check.
 pub fn Order.contradiction(self) -> Contradiction? {
   claim if result is some(found) { is_real(@record, @grouping, found) } else { @has_no_circle() }
+  claim if result is some(found) {
+    found.level == @level and @are_tangled(found.first, found.second)
+  }
 
   (first, second) = try @clearest(@tangled_pairs())
   Contradiction {

@@ -1,6 +1,6 @@
 // A record together with a grouping that agrees with it. The page only ever holds one of these, so
 // it can't come to show a grouping in which time runs in a circle.
-import ./evidence { Step, shows }
+import ./evidence { Link, Step, is_circle, is_consistent, shows }
 import ./grouping { Change, Grouping, Item }
 import ./order { Contradiction, Order, is_real }
 import ./record { Record }
@@ -12,6 +12,8 @@ pub type Phasing {
   // The order among the groups that share each parent.
   orders: Map<Int?, Order>,
 }
+  // No chain of observations and dates leads from a deposit back to itself.
+  claim is_consistent(@record)
   claim every _, group in @grouping.groups { @orders.has(group.parent) }
   claim every parent, order in @orders { settles(@record, @grouping, parent, order) }
 
@@ -31,6 +33,13 @@ pub type Refusal {
 }
   // Every reported contradiction lists the actual records that form it.
   claim is_real(@record, @grouping, @contradiction)
+  // A grouping is only blamed if the record is sound, and then for a circle between two of its
+  // groups. So a loose deposit in the middle of a group is never a reason to refuse.
+  claim if @contradiction.level is :groups(parent) {
+    is_consistent(@record)
+      and @grouping.has_group_in(parent, @contradiction.first)
+      and @grouping.has_group_in(parent, @contradiction.second)
+  }
 
 pub type Verdict = accepted(Phasing) | refused(Refusal)
 
@@ -45,12 +54,26 @@ pub spec fn is_about(verdict: Verdict, record: Record, grouping: Grouping) -> Bo
 pub fn judge(record: Record, grouping: Grouping) -> Verdict {
   claim is_about(result, record, grouping)
 
-  deposits = record.deposits.keys().map(number => Item.deposit(number))
-  if Order(record, grouping, :deposits, deposits).contradiction() is some(contradiction) {
-    return :refused(Refusal { record, grouping, contradiction })
+  contradiction = own_contradiction(record, grouping) else return judge_groups(record, grouping)
+  :refused(Refusal { record, grouping, contradiction })
+}
+
+fn own_contradiction(record: Record, grouping: Grouping) -> Contradiction? {
+  claim if result is some(found) {
+    found.level == :deposits and is_real(record, grouping, found)
+  } else {
+    is_consistent(record)
   }
 
-  judge_groups(record, grouping)
+  deposits = record.deposits.keys().map(number => Item.deposit(number))
+  among_deposits = Order(record, grouping, :deposits, deposits)
+  prove every circle: List<Link> {
+    if is_circle(record, circle) { not among_deposits.has_no_circle() }
+  } by {
+    order.misses_no_circle(among_deposits, circle)
+  }
+
+  among_deposits.contradiction()
 }
 
 pub fn Phasing.regroup(self, change: Change) -> Verdict {
@@ -72,6 +95,7 @@ pub fn Refusal.retry(self, grouping: Grouping) -> Verdict {
 }
 
 fn judge_groups(record: Record, grouping: Grouping) -> Verdict {
+  proved require is_consistent(record)
   claim is_about(result, record, grouping)
 
   var orders = Map<Int?, Order>()
