@@ -68,6 +68,13 @@ pub proof fn misses_no_chain(order: Order, chain: [Step], a: Item, b: Item) {
   if order.reaches.get(a) is some(reach) { search.misses_nothing(reach, chain, b) }
 }
 
+pub spec fn Order.way(self, a: Item, b: Item) -> [Step] {
+  claim if @is_before(a, b) { shows(@record, @grouping, @level, result, a, b) }
+
+  reach = @reaches.get(a) else return []
+  reach.way_to(b)
+}
+
 pub fn Order.are_tangled(self, a: Item, b: Item) -> Bool { @is_before(a, b) and @is_before(b, a) }
 
 pub spec fn Order.has_no_circle(self) -> Bool {

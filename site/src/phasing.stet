@@ -161,6 +161,18 @@ fn Phasing.observed_chain(self, pair: Peers) -> List<Step>? {
   if reach.has(pair.second) { reach.chain_to(pair.second) } else { none }
 }
 
+// That holds of every order, and not just of those for which a reason is asked and given.
+pub proof fn every_order_has_a_chain(phasing: Phasing, a: Int, b: Int) {
+  require phasing.is_before(a, b)
+  claim phasing.supports(phasing.way(a, b), a, b)
+}
+
+pub spec fn Phasing.way(self, a: Int, b: Int) -> [Step] {
+  pair = peers(@grouping, a, b)
+  order = @orders.get(pair.parent) else return []
+  order.way(pair.first, pair.second)
+}
+
 // They're left unordered only when there's no such chain, however long.
 pub proof fn misses_no_order(phasing: Phasing, chain: [Step], a: Int, b: Int) {
   require phasing.grouping.groups.has(a) and phasing.supports(chain, a, b)

@@ -34,11 +34,14 @@ pub type Reach {
     if step.from == @start or @arrivals.has(step.from) { @arrivals.has(step.to) }
   }
 
+// The chains get shorter on the way back, so each really does come from `start`.
 spec fn traces_back(arrivals: Map<Item, Arrival>, start: Item, steps: [Step]) -> Bool {
   every item, arrival in arrivals {
     steps.has(arrival.step)
       and arrival.step.to == item
-      and (arrival.step.from == start or arrivals.has(arrival.step.from))
+      and arrival.length > 0
+      and (arrival.step.from == start
+        or (arrivals.get(arrival.step.from) is some(before) and before.length < arrival.length))
   }
 }
 
@@ -73,9 +76,13 @@ fn Network.spread(self, from: Item, length: Int, edit arrivals: Map<Item, Arriva
     if step.from == from { arrivals.has(step.to) }
   }
 
+  claim every item, arrival in old arrivals { arrivals.get(item) == arrival }
   claim every item, arrival in arrivals {
     (old arrivals).get(item) == arrival
-      or (@steps.has(arrival.step) and arrival.step.from == from and arrival.step.to == item)
+      or (@steps.has(arrival.step)
+        and arrival.step.from == from
+        and arrival.step.to == item
+        and arrival.length == length)
   }
 
   var found = List<Item>()
@@ -118,4 +125,17 @@ pub proof fn misses_nothing(reach: Reach, chain: [Step], end: Item) {
 
   last = chain.size - 1
   if last > 0 { misses_nothing(reach, chain[..last], chain[last].from) }
+}
+
+// The chain that `chain_to` finds, for proofs that can't wait for a call to return.
+pub spec fn Reach.way_to(self, end: Item) -> [Step] {
+  claim if @has(end) {
+    leads(result, @start, end) and every step in result { @steps.has(step) }
+  }
+
+  decreases @arrivals.get(end)?.length else 0
+
+  arrival = @arrivals.get(end) else return []
+  last = arrival.step
+  if last.from == @start { [last] } else { @way_to(last.from) + [last] }
 }
