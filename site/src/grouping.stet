@@ -79,6 +79,10 @@ pub fn Grouping.groups_in(self, parent: Int?) -> List<Int> {
     result.has(id) == (@groups.get(id) is some(group) and group.parent == parent)
   }
 
+  claim every j in 0..result.size {
+    every i in 0..j { result[i] != result[j] }
+  }
+
   var found = List<Int>()
   for id, group in @groups {
     if group.parent == parent { found.push(id) }
@@ -89,6 +93,10 @@ pub fn Grouping.groups_in(self, parent: Int?) -> List<Int> {
 
 pub spec fn Grouping.has_group_in(self, parent: Int?, item: Item) -> Bool {
   item is :group(id) and @groups.has(id) and @parent_of(item) == parent
+}
+
+pub spec fn Grouping.are_siblings(self, a: Int, b: Int) -> Bool {
+  @groups.has(a) and @groups.has(b) and @parent_of(:group(a)) == @parent_of(:group(b))
 }
 
 pub fn Grouping.children(self, id: Int) -> List<Item> {

@@ -1,14 +1,13 @@
 // What the inspector shows while nothing is selected: how far the work has got.
 import ./dig
 import ./marks { Mark }
-import ./phasing { Phasing }
 import ./selection
 
 const most_pairs_listed = 12
 
 pub view Overview() {
   live grouped = dig.record.deposits.size - dig.loose.size
-  live pairs = unordered_pairs(dig.phasing)
+  live pairs = dig.phasing.unordered_pairs()
 
   <section>
     <h3>"The record"</h3>
@@ -39,11 +38,4 @@ pub view Overview() {
     }
     if @pairs.is_empty() { <p class="muted">"No two groups are left unordered."</p> }
   </section>
-}
-
-// Those at the top of the outline come first, since they matter most.
-fn unordered_pairs(phasing: Phasing) -> List<(Int, Int)> {
-  top = phasing.latest_first(none)
-  ids = top + top.flat_map(id => phasing.latest_first(id))
-  ids.flat_map(a => phasing.unordered_with(a).filter(b => a < b).map(b => (a, b)))
 }

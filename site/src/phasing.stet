@@ -6,6 +6,8 @@ import ./order { Contradiction, Order, is_real }
 import ./record { Record }
 import ./search { Network }
 
+part proofs/phasing
+
 pub type Phasing {
   pub readonly record: Record,
   pub readonly grouping: Grouping,
@@ -194,38 +196,119 @@ pub proof fn time_runs_one_way(phasing: Phasing, out: [Step], back: [Step], a: I
   never_both_ways(phasing, a, b)
 }
 
-proof fn never_both_ways(phasing: Phasing, a: Int, b: Int) {
-  claim not (phasing.is_before(a, b) and phasing.is_before(b, a))
-
-  // Both questions are put to the same order, which has no circle.
-  pair = peers(phasing.grouping, a, b)
-  if phasing.orders.get(pair.parent) is some(found) {
-    prove not found.are_tangled(pair.first, pair.second)
-  }
-}
-
 // The groups under a parent, with the latest first, as they'd be met in digging down. A list has
 // to put even unordered groups in some order, so whatever shows it has to mark those.
 pub fn Phasing.latest_first(self, parent: Int?) -> List<Int> {
+  claim every id: Int { result.has(id) == @grouping.has_group_in(parent, :group(id)) }
+
+  // No group is listed twice, or above one that's later than it.
+  claim every below in 0..result.size {
+    every above in 0..below {
+      result[above] != result[below] and not @is_before(result[above], result[below])
+    }
+  }
+
   siblings = @grouping.groups_in(parent)
-  ranked = siblings.map(id => (siblings.count(other => @is_before(id, other)), id))
+  prove every a in siblings {
+    every b in siblings {
+      if @is_before(a, b) { @count_later(siblings, b) < @count_later(siblings, a) }
+    }
+  } by {
+    fewer_are_later(self, siblings, a, b)
+  }
+
+  ranked = siblings.map(id => (@count_later(siblings, id), id))
   ranked.sorted().map(((_, id)) => id)
+}
+
+fn Phasing.count_later(self, siblings: [Int], id: Int) -> Int {
+  siblings.count(other => @is_before(id, other))
 }
 
 // Every group, with each phase followed by its structures.
 pub fn Phasing.outline_order(self) -> List<Int> {
-  @latest_first(none).flat_map(id => [id] + @latest_first(id))
+  claim every id: Int { result.has(id) == @grouping.groups.has(id) }
+
+  var ids = List<Int>()
+  top = @latest_first(none)
+  for at, outer in top {
+    invariant every id: Int {
+      ids.has(id)
+        == (top[..at].has(id)
+          or (@grouping.parent_of(:group(id)) is some(phase) and top[..at].has(phase)))
+    }
+
+    ids.push(outer)
+    ids.append(@latest_first(outer))
+  }
+
+  ids
 }
 
 // The groups under the same parent that are neither before nor after this one.
 pub fn Phasing.unordered_with(self, id: Int) -> List<Int> {
+  claim if @grouping.groups.has(id) {
+    every other: Int { result.has(other) == @are_unordered(id, other) }
+  }
+
   siblings = @grouping.groups_in(@grouping.parent_of(:group(id)))
   siblings.filter(other => other != id and not @is_before(id, other) and not @is_before(other, id))
 }
 
+pub spec fn Phasing.are_unordered(self, a: Int, b: Int) -> Bool {
+  a != b and @grouping.are_siblings(a, b) and not @is_before(a, b) and not @is_before(b, a)
+}
+
+// Each unordered pair once. Those at the top of the outline come first, since they matter most.
+pub fn Phasing.unordered_pairs(self) -> List<(Int, Int)> {
+  claim every a: Int {
+    every b: Int { result.has((a, b)) == (a < b and @are_unordered(a, b)) }
+  }
+
+  ids = @outline_order().sorted_by(id => @grouping.parent_of(:group(id)) is not none)
+  var pairs = List<(Int, Int)>()
+  for at, first in ids {
+    invariant every a: Int {
+      every b: Int {
+        pairs.has((a, b)) == (ids[..at].has(a) and a < b and @are_unordered(a, b))
+      }
+    }
+
+    pairs.append(@unordered_with(first).filter(other => first < other).map(other => (first, other)))
+  }
+
+  pairs
+}
+
 // The groups under the same parent that come after this one, with no other between.
 pub fn Phasing.next_after(self, id: Int) -> List<Int> {
+  claim if @grouping.groups.has(id) {
+    every other: Int { result.has(other) == @is_just_before(id, other) }
+  }
+
+  // Only these are drawn and exported, so every order has to follow from them.
+  claim every last: Int {
+    if @grouping.are_siblings(id, last) and @is_before(id, last) {
+      any next in result { next == last or @is_before(next, last) }
+    }
+  }
+
   later =
     @grouping.groups_in(@grouping.parent_of(:group(id))).filter(other => @is_before(id, other))
+  prove every last in later {
+    any next in later {
+      (next == last or @is_before(next, last))
+        and every between in later { not @is_before(between, next) }
+    }
+  } by {
+    one_is_first(self, later, last)
+  }
+
   later.filter(other => not later.any(between => @is_before(between, other)))
+}
+
+pub spec fn Phasing.is_just_before(self, a: Int, b: Int) -> Bool {
+  @grouping.are_siblings(a, b) and @is_before(a, b) and every between: Int {
+    not (@grouping.are_siblings(a, between) and @is_before(a, between) and @is_before(between, b))
+  }
 }
