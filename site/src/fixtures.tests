@@ -4,6 +4,7 @@ import ./evidence { Step }
 import ./grouping { Grouping, Item, Kind }
 import ./phasing { Phasing, Refusal, judge }
 import ./record { Deposit, Record }
+import ./remedies { suggest }
 
 // Deposits 1 to 9. Each pile lists some from the bottom up.
 pub fn record_of(piles: [List<Int>]) -> Record {
@@ -46,6 +47,15 @@ pub fn deposits_along(chain: [Step]) -> List<(Int, Int)> {
 pub fn random_site(seed: u32, size: Int) -> (Record, Grouping) {
   var rng = random.new(seed)
   (random_record(edit rng, size), random_grouping(edit rng, size))
+}
+
+// A random site, split where it has to be. There's none if its record contradicts itself.
+pub fn random_phasing(seed: u32, size: Int) -> Phasing? {
+  (record, grouping) = random_site(seed, size)
+  match judge(record, grouping) {
+    :accepted(phasing) => phasing
+    :refused(refusal) => suggest(refusal).first()?.outcome
+  }
 }
 
 fn random_record(edit rng: random.Rng, size: Int) -> Record {

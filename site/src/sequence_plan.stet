@@ -12,14 +12,24 @@ pub data Placed { key id: Int, frame: Frame, inside: Plan }
 pub data Plan { groups: List<Placed>, lines: List<Line>, width: F64, height: F64 }
 
 pub fn plan(phasing: Phasing, parent: Int? = none) -> Plan {
+  claim every drawn in result.lines { is_joined(phasing, parent, drawn.earlier, drawn.later) }
+  claim every a: Int {
+    every b: Int {
+      if is_joined(phasing, parent, a, b) {
+        any drawn in result.lines { drawn.earlier == a and drawn.later == b }
+      }
+    }
+  }
+
   ids = phasing.latest_first(parent)
+  pairs = joined_pairs(phasing, parent)
+  ends = pairs.map(((earlier, later)) => (position(ids, later), position(ids, earlier)))
   insides = ids.map(id => plan(phasing, id))
-  var nodes = List<Node>(), ends = List<(Int, Int)>()
+  var nodes = List<Node>()
   for at, id in ids {
-    uppers = phasing.next_after(id).filter_map(next => ids.find(next))
-    for upper in uppers { ends.push((upper, at)) }
     (width, height) = size_of(phasing, id, insides[at])
-    row = uppers.map(upper => nodes[upper].row + 1).max() else 0
+    lines_up = ends.filter(((_, lower)) => lower == at)
+    row = lines_up.map(((upper, _)) => nodes[upper].row + 1).max() else 0
     nodes.push(Node { row, width, height })
   }
 
@@ -36,13 +46,43 @@ pub fn plan(phasing: Phasing, parent: Int? = none) -> Plan {
       frame: drawn.frames[i],
       inside: insides[i],
     }),
-    lines: List.filled_by(
-      ends.size,
-      i => line(phasing, ids[ends[i].1], ids[ends[i].0], drawn.paths[i]),
-    ),
+    lines: lines_for(phasing, pairs, drawn.paths),
     width: drawn.width,
     height: drawn.height,
   }
+}
+
+spec fn is_joined(phasing: Phasing, parent: Int?, earlier: Int, later: Int) -> Bool {
+  phasing.grouping.has_group_in(parent, :group(earlier)) and phasing.is_just_before(earlier, later)
+}
+
+fn joined_pairs(phasing: Phasing, parent: Int?) -> List<(Int, Int)> {
+  claim every a: Int {
+    every b: Int { result.has((a, b)) == is_joined(phasing, parent, a, b) }
+  }
+
+  ids = phasing.latest_first(parent)
+  var pairs = List<(Int, Int)>()
+  for at, id in ids {
+    invariant every a: Int {
+      every b: Int {
+        pairs.has((a, b)) == (ids[..at].has(a) and phasing.is_just_before(a, b))
+      }
+    }
+
+    pairs.append(phasing.next_after(id).map(next => (id, next)))
+  }
+
+  pairs
+}
+
+fn position(ids: [Int], id: Int) -> Int { ids.find(id) else panic("a line joins siblings") }
+
+fn lines_for(phasing: Phasing, pairs: [(Int, Int)], paths: [Text]) -> List<Line> {
+  claim result.size == pairs.size
+  claim every i, pair in pairs { (result[i].earlier, result[i].later) == pair }
+
+  List.filled_by(pairs.size, i => line(phasing, pairs[i].0, pairs[i].1, paths[i]))
 }
 
 fn line(phasing: Phasing, earlier: Int, later: Int, path: Str) -> Line {

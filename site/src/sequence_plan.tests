@@ -1,0 +1,28 @@
+import ./fixtures { random_phasing }
+
+fn frame_of(level: Plan, id: Int) -> Frame {
+  (level.groups.first_where(placed => placed.id == id) else panic("it is drawn")).frame
+}
+
+fn check_level(phasing: Phasing, level: Plan, parent: Int?) {
+  expect level.groups.map(placed => placed.id).sorted()
+    == phasing.grouping.groups_in(parent).sorted()
+  for drawn in level.lines {
+    (upper, lower) = (frame_of(level, drawn.later), frame_of(level, drawn.earlier))
+    expect upper.y + upper.height < lower.y
+    expect drawn.path.starts_with("M{middle(upper)} {upper.y + upper.height}")
+    expect drawn.path.split('C').list().last()?.contains(" {middle(lower)} ") == true
+    expect drawn.path.ends_with("V{lower.y}")
+  }
+
+  for placed in level.groups { check_level(phasing, placed.inside, placed.id) }
+}
+
+fn middle(frame: Frame) -> Text { (frame.x + frame.width / 2.0).to_fixed(1) }
+
+test "every group is drawn, and each line runs down from its later group to its earlier" (
+  seed: u32,
+) {
+  phasing = random_phasing(seed, 12) else return
+  check_level(phasing, plan(phasing), none)
+}
