@@ -1,4 +1,4 @@
-import test_tabs { css, open_tab }
+import test_tabs { css, open_tab, role }
 import ./pages { deposit_row, give_name, group_row, holders, move_to }
 
 with test_tabs
@@ -68,6 +68,18 @@ test "two tabs build on each other's work, and neither can undo the other's" {
   move_to(first, "Oak walkway")
   move_to(second, "Raised bog")
   expect first.is_visible("14 loose deposits") and first.is_disabled("Undo")
+}
+
+test "a deposit that another tab has just removed isn't put in a group" {
+  (first, second) = (open_tab("/"), open_tab("/"))
+  first.click(deposit_row(115))
+  move_to(first, "A new structure…")
+  second.click(role(:tab, "Deposits"))
+  second.click("Remove 115")
+  second.click("Remove")
+  give_name(first, "Sedge")
+  expect first.has_text(css("body"), "Deposit 115 is no longer in the record.")
+  expect not first.is_visible(group_row("Sedge"))
 }
 
 test "a save that can't be read is owned up to" {

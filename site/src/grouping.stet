@@ -14,11 +14,12 @@ pub type Change =
   | rename(id: Int, name: Text)
   | dissolve(id: Int)
 
-pub type Misfit = gone | nested_phase | nested_structure
+pub type Misfit = gone | unrecorded(deposit: Int) | nested_phase | nested_structure
 
 pub fn Misfit.message(self) -> Text {
   match self {
     :gone => "That group no longer exists."
+    :unrecorded(number) => "Deposit {number} is no longer in the record."
     :nested_phase => "A phase can't go inside another group."
     :nested_structure => "A structure can only go in a phase."
   }

@@ -1,7 +1,7 @@
 // A record together with a grouping that agrees with it. The page only ever holds one of these, so
 // it can't come to show a grouping in which time runs in a circle.
 import ./evidence { Link, Step, is_circle, is_consistent, shows }
-import ./grouping { Change, Grouping, Item }
+import ./grouping { Change, Grouping, Item, Misfit }
 import ./order { Contradiction, Order, is_real }
 import ./record { Record }
 import ./search { Network }
@@ -16,8 +16,19 @@ pub type Phasing {
 }
   // No chain of observations and dates leads from a deposit back to itself.
   claim is_consistent(@record)
+  claim only_groups_recorded(@record, @grouping)
   claim every _, group in @grouping.groups { @orders.has(group.parent) }
   claim every parent, order in @orders { settles(@record, @grouping, parent, order) }
+
+pub spec fn only_groups_recorded(record: Record, grouping: Grouping) -> Bool {
+  every number, _ in grouping.homes { record.deposits.has(number) }
+}
+
+fn unrecorded(record: Record, grouping: Grouping) -> Int? {
+  claim (result is none) == only_groups_recorded(record, grouping)
+
+  grouping.homes.keys().first_where(number => not record.deposits.has(number))
+}
 
 spec fn settles(record: Record, grouping: Grouping, parent: Int?, order: Order) -> Bool {
   order.is_of(record, grouping, :groups(parent))
@@ -35,6 +46,7 @@ pub type Refusal {
 }
   // Every reported contradiction lists the actual records that form it.
   claim is_real(@record, @grouping, @contradiction)
+  claim only_groups_recorded(@record, @grouping)
   // A grouping is only blamed if the record is sound, and then for a circle between two of its
   // groups. So a loose deposit in the middle of a group is never a reason to refuse.
   claim if @contradiction.level is :groups(parent) {
@@ -45,15 +57,27 @@ pub type Refusal {
 
 pub type Verdict = accepted(Phasing) | refused(Refusal)
 
-pub spec fn is_about(verdict: Verdict, record: Record, grouping: Grouping) -> Bool {
-  match verdict {
-    :accepted(it) => identical(it.record, record) and identical(it.grouping, grouping)
-    :refused(it) => identical(it.record, record) and identical(it.grouping, grouping)
+pub spec fn Verdict.record(self) -> Record {
+  match self {
+    :accepted(it) => it.record
+    :refused(it) => it.record
   }
+}
+
+pub spec fn Verdict.grouping(self) -> Grouping {
+  match self {
+    :accepted(it) => it.grouping
+    :refused(it) => it.grouping
+  }
+}
+
+pub spec fn is_about(verdict: Verdict, record: Record, grouping: Grouping) -> Bool {
+  identical(verdict.record(), record) and identical(verdict.grouping(), grouping)
 }
 
 // Checks the record against itself, and then the grouping against the record.
 pub fn judge(record: Record, grouping: Grouping) -> Verdict {
+  require unrecorded(record, grouping) is none
   claim is_about(result, record, grouping)
 
   contradiction = own_contradiction(record, grouping) else return judge_groups(record, grouping)
@@ -81,12 +105,18 @@ fn own_contradiction(record: Record, grouping: Grouping) -> Contradiction? {
 pub fn Phasing.regroup(self, change: Change) -> Verdict {
   // Grouping never alters a recorded observation, or anything else in the record.
   claim if succeeds { is_about(result, @record, @grouping.changed(change)) }
+  claim succeeds
+    == (@grouping.allows(change) and only_groups_recorded(@record, @grouping.changed(change)))
 
-  judge_groups(@record, @grouping.changed(change))
+  // A deposit can be removed, in another tab or by Undo, while it's being dragged or gathered.
+  next = @grouping.changed(change)
+  if unrecorded(@record, next) is some(number) { fail Misfit.unrecorded(number) }
+  judge_groups(@record, next)
 }
 
 // Tries another grouping of the same record.
 pub fn Refusal.retry(self, grouping: Grouping) -> Verdict {
+  require unrecorded(@record, grouping) is none
   claim is_about(result, @record, grouping)
 
   if @contradiction.level == :deposits {
@@ -97,7 +127,7 @@ pub fn Refusal.retry(self, grouping: Grouping) -> Verdict {
 }
 
 fn judge_groups(record: Record, grouping: Grouping) -> Verdict {
-  proved require is_consistent(record)
+  proved require is_consistent(record) and only_groups_recorded(record, grouping)
   claim is_about(result, record, grouping)
 
   var orders = Map<Int?, Order>()

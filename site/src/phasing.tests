@@ -39,3 +39,9 @@ test "a record that contradicts itself is refused, even inside one group" {
   found = refused(record, Grouping()).contradiction
   expect found.before[0].link is :observed(_) and found.after[0].link is :dated(_, _)
 }
+
+test "a deposit that isn't in the record can't be put in a group" {
+  phasing = accepted(record_of([]), groups_of(:phase, [[1]]))
+  expect phasing.regroup(:move([:deposit(2), :deposit(10)], 1)) fails :unrecorded(10)
+  expect phasing.regroup(:gather([:deposit(10)], :structure, "S", 1)) fails :unrecorded(10)
+}

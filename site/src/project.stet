@@ -13,6 +13,12 @@ pub fn Project.of(phasing: Phasing) -> Project {
 
 // A deposit that has left the record leaves its group too.
 pub fn Project.judge(self) -> Verdict {
+  claim identical(result.record(), @record)
+    and identical(result.grouping().groups, @grouping.groups)
+  claim every number, _ in @record.deposits {
+    result.grouping().homes.get(number) == @grouping.homes.get(number)
+  }
+
   var grouping = copy @grouping
   grouping.keep_only(Set.of(@record.deposits.keys()))
   judge(@record, grouping)
