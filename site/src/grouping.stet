@@ -214,6 +214,18 @@ pub fn Grouping.changed(self, change: Change) -> Grouping {
     }
   }
 
+  // A deposit only falls loose if it's sent to no group, or its only group is dissolved.
+  claim if succeeds {
+    every number: Int {
+      result.homes.has(number) == match change {
+        :move(items, into) if items.has(:deposit(number)) => into is not none
+        :gather(items, _, _, _) if items.has(:deposit(number)) => true
+        :dissolve(id) if @homes.get(number) == id => @parent_of(:group(id)) is not none
+        else => @homes.has(number)
+      }
+    }
+  }
+
   // A new group never takes the place of another, even of one that has gone.
   claim if succeeds {
     result.newest == @newest + Int(change is :gather(_, _, _, _))

@@ -1,5 +1,5 @@
-// Ways out of a contradiction. The search for them is only tested, but each one holds a Phasing, so
-// none that's offered can itself have a circle.
+// Ways out of a contradiction. Each one holds a Phasing, so none that's offered can itself have a
+// circle. That the search for them always ends well is only tested.
 import ./evidence { Step, unit_of }
 import ./grouping { Grouping, Item }
 import ./order { Order }
@@ -15,9 +15,31 @@ pub data Cut { group: Int, rival: Int, side: Side, deposits: List<Int> }
 pub type Plan = split(List<(Cut, Int)>) | join(host: Int, others: List<Int>)
 pub data Remedy { plan: Plan, outcome: Phasing }
 
+// The record is just as it was proposed, and no deposit has fallen loose or been drawn in.
+pub spec fn loses_nothing(refusal: Refusal, remedy: Remedy) -> Bool {
+  identical(remedy.outcome.record, refusal.record)
+    and groups_the_same_deposits(remedy.outcome.grouping, refusal.grouping)
+}
+
+pub spec fn groups_the_same_deposits(a: Grouping, b: Grouping) -> Bool {
+  every number: Int { a.homes.has(number) == b.homes.has(number) }
+}
+
 // The split that moves the fewest deposits comes first. There are no remedies for a record that
 // contradicts itself, since no grouping can help that.
 pub fn suggest(refusal: Refusal) -> List<Remedy> {
+  claim if succeeds {
+    every remedy in result { loses_nothing(refusal, remedy) }
+  }
+
+  claim if succeeds {
+    if refusal.contradiction.level == :deposits {
+      result.is_empty()
+    } else {
+      result.size > 0 and result[0].plan is :split(_)
+    }
+  }
+
   :group(first) = refusal.contradiction.first else return []
   :group(second) = refusal.contradiction.second else return []
   var openings =
@@ -43,9 +65,14 @@ fn upheaval(plan: Plan) -> (Int, Int) {
 // One cut may uncover another circle, so this goes on. It ends, since each cut makes a group
 // smaller.
 fn split_until_clear(refusal: Refusal, opening: Cut) -> Remedy {
+  claim if succeeds { result.plan is :split(_) and loses_nothing(refusal, result) }
+
   var current = copy refusal, cut = copy opening
   var cuts = List<(Cut, Int)>()
   loop {
+    invariant identical(current.record, refusal.record)
+    invariant groups_the_same_deposits(current.grouping, refusal.grouping)
+
     grouping = after_cut(current.grouping, cut)
     cuts.push((cut, grouping.newest))
     match current.retry(grouping) {
@@ -110,11 +137,18 @@ fn sides(refusal: Refusal, group: Int, rival: Int, opened: [Int]) -> (List<Int>,
 
 // A structure that the cut passes through is cut too.
 fn after_cut(grouping: Grouping, cut: Cut) -> Grouping {
+  claim if succeeds { groups_the_same_deposits(result, grouping) }
+
   var next = copy grouping
   var leaving = cut.deposits
     .filter(number => grouping.homes.get(number) == cut.group)
     .map(number => Item.deposit(number))
   for id in grouping.groups_in(cut.group) {
+    invariant groups_the_same_deposits(next, grouping)
+    invariant every item in leaving {
+      if item is :deposit(number) { grouping.homes.has(number) }
+    }
+
     members = grouping.deposits_in(id)
     deposits = members.filter(number => cut.deposits.has(number))
     if deposits.is_empty() { continue }
@@ -133,18 +167,31 @@ fn after_cut(grouping: Grouping, cut: Cut) -> Grouping {
 
 // Perhaps the tangled groups are really one. They go into the largest, and a phase for choice.
 fn joined(refusal: Refusal, first: Int) -> Remedy? {
+  claim if succeeds and result is some(remedy) { loses_nothing(refusal, remedy) }
+
   var grouping = copy refusal.grouping
   tangle = [first] + tangled_groups(refusal).filter(((a, _)) => a == first).map(((_, b)) => b)
   host = try tangle.max_by(id => (grouping.group(id).kind == :phase, grouping.deposits_in(id).size))
   others = tangle.filter(id => id != host)
   for id in others {
-    grouping = if grouping.group(id).kind == grouping.group(host).kind {
-      grouping.changed(:move(grouping.children(id), host)).changed(:dissolve(id))
-    } else {
-      grouping.changed(:move([:group(id)], host))
-    }
+    invariant groups_the_same_deposits(grouping, refusal.grouping)
+
+    grouping = absorbed(grouping, id, host)
   }
 
   :accepted(outcome) = refusal.retry(grouping) else return none
   Remedy { plan: :join(host, others), outcome }
+}
+
+// A group of the host's own kind hands over its contents, and a structure goes into a phase whole.
+fn absorbed(grouping: Grouping, id: Int, host: Int) -> Grouping {
+  proved require id != host
+  claim if succeeds { groups_the_same_deposits(result, grouping) }
+
+  if grouping.group(id).kind != grouping.group(host).kind {
+    return grouping.changed(:move([:group(id)], host))
+  }
+
+  emptied = grouping.changed(:move(grouping.children(id), host))
+  emptied.changed(:dissolve(id))
 }

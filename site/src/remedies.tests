@@ -51,3 +51,50 @@ test "every circle of groups has a split, which loses no deposit and alters no r
     expect remedy.outcome.grouping.homes.keys().sorted() == grouping.homes.keys().sorted()
   }
 }
+
+// The group at the top of the outline that each deposit is in.
+fn tops(grouping: Grouping) -> Map<Int, Int?> {
+  Map.of(grouping.homes.keys(), number => (number, grouping.holders(:deposit(number)).last()))
+}
+
+fn check_split(before: Grouping, after: Grouping, cuts: [(Cut, Int)]) {
+  var expected = tops(before)
+  for (cut, made) in cuts {
+    expect not cut.deposits.is_empty() and not before.groups.has(made)
+    expect after.group(made).kind == after.group(cut.group).kind
+    if after.group(made).parent is not none { continue }
+    for number in cut.deposits {
+      expect expected.get(number) == some(some(cut.group))
+      expected[number] = made
+    }
+  }
+
+  expect tops(after) == expected
+  for id, group in before.groups { expect after.group(id).name == group.name }
+
+  // A split never brings together what was apart.
+  for a, home in after.homes {
+    for b in after.homes.keys().filter(other => after.homes.get(other) == home) {
+      expect before.homes.get(a) == before.homes.get(b)
+    }
+  }
+}
+
+fn check_join(before: Grouping, after: Grouping, host: Int, others: [Int]) {
+  joining = ([host] + others).flat_map(id => before.deposits_in(id))
+  expect not others.is_empty() and after.deposits_in(host).sorted() == joining.sorted()
+  for number, home in before.homes {
+    if not others.has(home) { expect after.homes.get(number) == home }
+  }
+}
+
+test "a remedy moves the deposits that it says it will, and no others" (seed: u32) {
+  (record, grouping) = random_site(seed, 6 + seed % 20)
+  :refused(refusal) = judge(record, grouping) else return
+  for remedy in suggest(refusal) {
+    match remedy.plan {
+      :split(cuts) => check_split(grouping, remedy.outcome.grouping, cuts)
+      :join(host, others) => check_join(grouping, remedy.outcome.grouping, host, others)
+    }
+  }
+}
