@@ -10,7 +10,21 @@ import ./inspector { Inspector }
 import ./naming { NameDialog }
 import ./objection { ObjectionDialog }
 import ./outline { Outline }
+import ./registers
+import ./session { Session }
 import ./top_bar { TopBar }
+
+// Grouping never alters a recorded observation. Only the three tables and the top bar can propose
+// another record, and only Undo, Redo and what's saved can bring one back. So no drag, menu, dialog
+// or remedy button can, nor any that's added later.
+claim never uses Session.propose except [
+  registers.Deposits,
+  registers.Observations,
+  registers.Dates,
+  TopBar,
+]
+
+claim never uses Session.new except [TopBar, commands.press, dig.saved_session]
 
 const columns = [
   Pane { label: "Outline", size: 370, least: 280 },

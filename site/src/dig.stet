@@ -3,11 +3,12 @@ import storage
 import extra/undo { History }
 import widgets/toasts
 import ./chronology { Spans }
-import ./grouping { Change }
-import ./phasing { Phasing, Refusal, Verdict }
+import ./grouping { Change, Grouping }
+import ./phasing { Phasing }
 import ./project { Project }
 import ./record { Record }
 import ./sample
+import ./session { Session }
 
 live saved = storage.slot(
   "excavation",
@@ -17,10 +18,11 @@ live saved = storage.slot(
   on.outside_change: follow_other_tab(),
 )
 
-pub var phasing = reopen(@saved.value)
-pub var refusal: Refusal? = none
+var session = saved_session()
 var history = History<Project>.new(200)
 
+pub live phasing = @session.phasing
+pub live refusal = @session.refusal
 pub live record = @phasing.record
 pub live grouping = @phasing.grouping
 pub live spans = Spans(@phasing)
@@ -34,58 +36,64 @@ fn reopen(earlier: Project) -> Phasing {
   opened
 }
 
+fn saved_session() -> Session { Session(reopen(@saved.value)) }
+
 // Undo and any remedy on offer are forgotten, since they would erase the other tab's work.
 fn follow_other_tab() {
-  @phasing = reopen(@saved.value)
+  @session = saved_session()
   @history.clear()
-  @refusal = none
 }
 
 // Returns whether the change was made.
 pub fn regroup(change: Change) -> ignorable Bool {
-  verdict = @phasing.regroup(change) catch misfit {
+  before = Project.of(@phasing)
+  @session.regroup(change) catch misfit {
     toasts.show(misfit.message(), kind: :warning)
     return false
   }
 
-  heed(verdict)
+  keep_if_accepted(before)
 }
+
+// Makes the refused change with this grouping in place of its own.
+pub fn resolve(remedied: Grouping) {
+  before = Project.of(@phasing)
+  @session.resolve(remedied)
+  keep_if_accepted(before)
+}
+
+pub fn dismiss_refusal() { @session.dismiss() }
 
 // Puts the same groups on a changed record, and returns whether the change was made.
 pub fn amend(amended: Record) -> ignorable Bool {
-  heed(Project { record: amended, grouping: @grouping }.judge())
+  open(Project { record: amended, grouping: @grouping })
 }
 
-pub fn open(other: Project) { _ = heed(other.judge()) }
-
-fn heed(verdict: Verdict) -> Bool {
-  match verdict {
-    :accepted(next) => adopt(next)
-    :refused(reason) => @refusal = reason
-  }
-
-  verdict is :accepted(_)
+pub fn open(other: Project) -> ignorable Bool {
+  before = Project.of(@phasing)
+  @session.propose(other)
+  keep_if_accepted(before)
 }
 
-pub fn adopt(next: Phasing) {
-  if Project.of(next) != Project.of(@phasing) { @history.record(Project.of(@phasing)) }
-  show(next)
+fn keep_if_accepted(before: Project) -> ignorable Bool {
+  if @refusal is not none { return false }
+  after = Project.of(@phasing)
+  if after != before { @history.record(before) }
+  @saved.set(after)
+  true
 }
-
-fn show(next: Phasing) {
-  @saved.set(Project.of(next))
-  @phasing = next
-  @refusal = none
-}
-
-pub fn dismiss_refusal() { @refusal = none }
 
 pub fn undo() {
   var present = Project.of(@phasing)
-  if @history.undo(edit present) { show(reopen(present)) }
+  if @history.undo(edit present) { restore(present) }
 }
 
 pub fn redo() {
   var present = Project.of(@phasing)
-  if @history.redo(edit present) { show(reopen(present)) }
+  if @history.redo(edit present) { restore(present) }
+}
+
+fn restore(earlier: Project) {
+  @session = Session(reopen(earlier))
+  @saved.set(earlier)
 }

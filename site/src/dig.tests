@@ -1,5 +1,5 @@
-import test_tabs { css, open_tab, role }
-import ./pages { deposit_row, give_name, group_row, holders, move_to }
+import test_tabs { BrowserTab, css, open_tab, role }
+import ./pages { deposit_row, give_name, group_row, holders, move_to, saved_project }
 
 with test_tabs
 
@@ -80,6 +80,36 @@ test "a deposit that another tab has just removed isn't put in a group" {
   give_name(first, "Sedge")
   expect first.has_text(css("body"), "Deposit 115 is no longer in the record.")
   expect not first.is_visible(group_row("Sedge"))
+}
+
+// Expects the last step to have saved another grouping of the sample's own record.
+fn expect_regrouped(tab: BrowserTab, edit last: Project) {
+  now = saved_project(tab)
+  expect now.record == last.record and now.grouping != last.grouping
+  last = now
+}
+
+test "each way of grouping saves the new groups, and the record as it was" {
+  tab = open_tab("/")
+  var last = Project.of(sample.excavation())
+  tab.click(deposit_row(305))
+  move_to(tab, "Oak walkway")
+  tab.click("Split Plank road")
+  expect_regrouped(tab, edit last)
+  tab.drag(deposit_row(508), group_row("Oak walkway"))
+  expect_regrouped(tab, edit last)
+  tab.click(group_row("Sphagnum peat"))
+  tab.click(deposit_row(103))
+  move_to(tab, "Drained surface")
+  tab.click("Join them")
+  expect_regrouped(tab, edit last)
+  tab.click(group_row("Great flood"))
+  tab.click("Ungroup")
+  expect_regrouped(tab, edit last)
+  for button in ["Undo", "Redo"] {
+    tab.click(button)
+    expect_regrouped(tab, edit last)
+  }
 }
 
 test "a save that can't be read is owned up to" {

@@ -54,7 +54,7 @@ view Offer(refusal: Refusal, remedy: Remedy, is_best: Bool) {
         :join(host, others) => <p>{wording.join_sentence(refusal.grouping, host, others)}</p>
       }
     </div>
-    <button class.primary={is_best} on.click={dig.adopt(remedy.outcome)}>
+    <button class.primary={is_best} on.click={dig.resolve(remedy.outcome.grouping)}>
       <Icon name={if remedy.plan is :split(_) { icons.scissors } else { icons.merge }}/>
       {wording.plan_title(refusal.grouping, remedy.plan)}
     </button>

@@ -1,5 +1,7 @@
 // Targets and steps that the page tests share.
+import json
 import test_tabs { BrowserTab, css, role }
+import ./project { Project }
 
 pub fn group_row(name: Str) -> Text { css(".groups .name", text: name) }
 pub fn deposit_row(number: Int) -> Text { css("[role=treeitem] .number", text: "{number}") }
@@ -17,3 +19,8 @@ pub fn give_name(tab: BrowserTab, name: Str) {
 
 // The groups that the selected deposit is in.
 pub fn holders(tab: BrowserTab) -> List<Text> { tab.texts(css(".holders .name")) }
+
+pub fn saved_project(tab: BrowserTab) -> Project {
+  text = tab.stored(:unsent, "excavation") else panic("something was saved")
+  json.try_decode<Project>(text) else panic("it can be read")
+}

@@ -1,5 +1,6 @@
 import test_tabs { BrowserTab, css, open_tab, role }
-import ./pages { deposit_row }
+import ./pages { deposit_row, move_to, saved_project }
+import ./sample
 
 with test_tabs
 
@@ -55,6 +56,16 @@ test "a date that contradicts the grouping is recorded along with a split" {
   expect tab.texts(css(".objection .dated cite b")) == ["D9", "D6"]
   tab.click("Split Plank road")
   expect tab.texts(css("tbody tr"))[0] == "D9 707 Flagstones 900 BC"
+}
+
+test "a date that was refused doesn't slip in with the remedy for a later move" {
+  tab = open_register("Dates")
+  date(tab, "707", "900 BC")
+  tab.click("Leave things as they were")
+  tab.click(deposit_row(305))
+  move_to(tab, "Oak walkway")
+  tab.click("Split Plank road")
+  expect saved_project(tab).record == sample.excavation().record
 }
 
 test "a deposit can be added, described again and removed, but not added twice" {

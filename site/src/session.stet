@@ -1,0 +1,59 @@
+// The accepted phasing, and any refused change that's waiting for an answer. The page keeps both in
+// one of these, so it can only change them by the functions here. Just `new` and `propose` can
+// bring in another record, and app.stet says which parts of the page may use those.
+import ./grouping { Change, Grouping }
+import ./phasing { Phasing, Refusal, Verdict }
+import ./project { Project }
+import ./record { Record }
+
+pub type Session { pub readonly phasing: Phasing, pub readonly refusal: Refusal? = none }
+
+pub fn Session.new(take phasing: Phasing) -> Session { Session { phasing } }
+
+// The record as it will be if the latest change goes through.
+pub spec fn Session.wanted_record(self) -> Record { @refusal?.record else @phasing.record }
+
+pub spec fn Session.wanted_grouping(self) -> Grouping { @refusal?.grouping else @phasing.grouping }
+
+pub fn Session.regroup(edit self, change: Change) {
+  // Grouping never alters the record, either now or by a remedy that's taken later.
+  claim identical(@phasing.record, old @phasing.record)
+  claim if succeeds { identical(@wanted_record(), old @phasing.record) }
+  claim if succeeds {
+    identical(@wanted_grouping(), (old @phasing.grouping).changed(change))
+  }
+
+  claim if fails or @refusal is not none { identical(@phasing, old @phasing) }
+
+  @heed(@phasing.regroup(change))
+}
+
+// Makes the refused change after all, with a remedy's grouping. That's all that is taken from the
+// remedy, and a grouping holds no evidence.
+pub fn Session.resolve(edit self, grouping: Grouping) {
+  claim identical(@wanted_record(), (old self).wanted_record())
+  claim if old @refusal is not none { identical(@wanted_grouping(), grouping) }
+  claim if old @refusal is none or @refusal is not none { identical(@phasing, old @phasing) }
+
+  if @refusal is some(refusal) { @heed(refusal.retry(grouping)) }
+}
+
+pub fn Session.dismiss(edit self) {
+  claim identical(@phasing, old @phasing) and @refusal is none
+
+  @refusal = none
+}
+
+pub fn Session.propose(edit self, project: Project) {
+  claim identical(@wanted_record(), project.record)
+  claim if @refusal is not none { identical(@phasing, old @phasing) }
+
+  @heed(project.judge())
+}
+
+fn Session.heed(edit self, take verdict: Verdict) {
+  match take verdict {
+    :accepted(next) => (@phasing, @refusal) = (next, none)
+    :refused(reason) => @refusal = reason
+  }
+}
