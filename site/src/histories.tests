@@ -1,11 +1,11 @@
 // A slow model that knows nothing of chains. It tries every order in which the deposits could have
 // been laid, keeps those that fit, and reads the answers off them. The proofs say that the code
 // follows chains correctly, and this says that chains are the right thing to follow.
-import ./chronology { Spans }
-import ./fixtures { random_site }
+import ./chronology { Span, Spans }
+import ./fixtures { accepted, groups_of, random_site }
 import ./grouping { Grouping }
 import ./phasing { Phasing, judge }
-import ./record { Record }
+import ./record { Deposit, Record }
 
 // The deposits' numbers, from the first that was laid to the last.
 type History = List<Int>
@@ -69,8 +69,8 @@ fn fits(record: Record, grouping: Grouping, history: History) -> Bool {
   true
 }
 
-fn check_group(phasing: Phasing, histories: [History], id: Int) {
-  (record, grouping) = (phasing.record, phasing.grouping)
+fn check_order(phasing: Phasing, histories: [History], id: Int) {
+  grouping = phasing.grouping
   for other, _ in grouping.groups {
     is_always_before = histories.all(
       history => place(grouping, history, id) is some((_, ends))
@@ -79,29 +79,123 @@ fn check_group(phasing: Phasing, histories: [History], id: Int) {
     )
     expect phasing.is_before(id, other) == is_always_before
   }
-
-  unlimited = 1000
-  var earliest = unlimited, latest = -unlimited
-  for history in histories {
-    (begins, ends) = extent(grouping, history, id) else return
-    earliest = min(earliest, earliest_at(record, history, begins) else (-unlimited))
-    latest = max(latest, latest_at(record, history, ends) else unlimited)
-  }
-
-  span = Spans(phasing).of(:group(id))
-  expect (span.not_before?.earliest else (-unlimited)) == earliest
-  expect (span.not_after?.latest else unlimited) == latest
 }
 
-test "refusals, orders and date ranges are just what the possible histories give" (seed: u32) {
-  set_time_limit(2m)
-  (record, grouping) = random_site(seed, 5)
+const unlimited = 1000
+
+// The first and last years in which any of the deposits could have been laid.
+fn possible_years(record: Record, histories: [History], deposits: [Int]) -> (Int, Int) {
+  var earliest = unlimited, latest = -unlimited
+  for history in histories {
+    for at, number in history {
+      if not deposits.has(number) { continue }
+      earliest = min(earliest, earliest_at(record, history, at) else (-unlimited))
+      latest = max(latest, latest_at(record, history, at) else unlimited)
+    }
+  }
+
+  (earliest, latest)
+}
+
+fn years_of(span: Span) -> (Int, Int) {
+  (span.not_before?.earliest else (-unlimited), span.not_after?.latest else unlimited)
+}
+
+fn is_never_after(histories: [History], a: Int, b: Int) -> Bool {
+  histories.all(history => (history.find(a) else 0) <= (history.find(b) else 0))
+}
+
+// A date that's cited is in the record, and limits one of the deposits in every history.
+fn check_citations(record: Record, histories: [History], deposits: [Int], span: Span) {
+  if span.not_before is some(date) {
+    expect record.dates.get(date.id) == date
+    expect deposits.any(number => is_never_after(histories, date.deposit, number))
+  }
+
+  if span.not_after is some(date) {
+    expect record.dates.get(date.id) == date and not date.is_reused
+    expect deposits.any(number => is_never_after(histories, number, date.deposit))
+  }
+}
+
+fn check_ranges(phasing: Phasing, histories: [History]) {
+  (record, grouping, spans) = (phasing.record, phasing.grouping, Spans(phasing))
+  for id, _ in grouping.groups {
+    (members, span) = (grouping.deposits_in(id), spans.of(:group(id)))
+    check_citations(record, histories, members, span)
+    if not members.is_empty() {
+      expect years_of(span) == possible_years(record, histories, members)
+    }
+  }
+
+  for number, _ in record.deposits {
+    span = spans.of(:deposit(number))
+    check_citations(record, histories, [number], span)
+    expect years_of(span) == deposit_years(phasing, histories, number)
+  }
+}
+
+// A deposit that's later than part of each of two groups is later than the whole of one of them.
+// But no one date says so, so there its range is just what the single dates leave it.
+fn deposit_years(phasing: Phasing, histories: [History], number: Int) -> (Int, Int) {
+  numbers = phasing.record.deposits.keys()
+  earlier = numbers.filter(other => is_never_after(histories, other, number))
+  later = numbers.filter(other => is_never_after(histories, number, other))
+  dates = phasing.record.dates.values()
+
+  var (earliest, latest) = possible_years(phasing.record, histories, [number])
+  if has_part_of_two(phasing.grouping, earlier, number) {
+    floors = dates.filter(date => earlier.has(date.deposit))
+    earliest = floors.map(date => Int(date.earliest)).max() else (-unlimited)
+  }
+
+  if has_part_of_two(phasing.grouping, later, number) {
+    ceilings = dates.filter(date => later.has(date.deposit) and not date.is_reused)
+    latest = ceilings.map(date => Int(date.latest)).min() else unlimited
+  }
+
+  (earliest, latest)
+}
+
+// The deposits include some but not all of two groups under one parent, neither holding `outsider`.
+fn has_part_of_two(grouping: Grouping, deposits: [Int], outsider: Int) -> Bool {
+  parted = grouping.groups.values().filter(group => {
+    members = grouping.deposits_in(group.id)
+    not members.has(outsider) and 0 < members.count(number => deposits.has(number)) < members.size
+  })
+
+  parted.any(a => parted.any(b => a.id != b.id and a.parent == b.parent))
+}
+
+fn check_site(record: Record, grouping: Grouping) {
   histories = every_history(5).filter(history => fits(record, grouping, history))
   match judge(record, grouping) {
     :refused(_) => expect histories.is_empty()
     :accepted(phasing) => {
       expect not histories.is_empty()
-      for id, _ in grouping.groups { check_group(phasing, histories, id) }
+      for id, _ in grouping.groups { check_order(phasing, histories, id) }
+      check_ranges(phasing, histories)
     }
   }
+}
+
+test "refusals, orders and date ranges are just what the possible histories give" (seed: u32) {
+  set_time_limit(2m)
+  (record, grouping) = random_site(seed, 5)
+  check_site(record, grouping)
+}
+
+test "a loose deposit under parts of two unordered phases isn't limited by either's date" {
+  var record = Record()
+  for number in 0..5 { record.describe(Deposit { number }) }
+  record.observe(2, 1)
+  record.observe(3, 1)
+  record.date(0, 5, 6)
+  record.date(4, 4, 5)
+  grouping = groups_of(:phase, [[0, 3], [2, 4]])
+  check_site(record, grouping)
+
+  histories = every_history(5).filter(history => fits(record, grouping, history))
+  expect possible_years(record, histories, [1]) == (-unlimited, 6)
+  expect Spans(accepted(record, grouping)).of(:deposit(1)).text() == "undated"
 }
