@@ -1,36 +1,9 @@
-// Puts deposits and groups on one thread of time, to find how early and how late each can be.
-import graph
-import ./evidence
+// How early and how late each deposit and group can be.
+import ./events { Event, successions }
 import ./grouping { Item }
 import ./phasing { Phasing }
 import ./record { Dating }
 import ./years
-
-pub type Event = laid(deposit: Int) | begins(group: Int) | ends(group: Int)
-
-// Pairs of events whose first can't be later than their second. Every pair that leads into an event
-// comes before those that lead out of it, so one pass carries a fact all the way along.
-pub fn successions(phasing: Phasing) -> List<(Event, Event)> {
-  var pairs = evidence.links(phasing.record)
-    .map(link => (Event.laid(link.earlier()), Event.laid(link.later())))
-  var events = phasing.record.deposits.keys().map(number => Event.laid(number))
-  for id, _ in phasing.grouping.groups {
-    events.extend([:begins(id), :ends(id)])
-    for next in phasing.next_after(id) { pairs.push((:ends(id), :begins(next))) }
-  }
-
-  for number, _ in phasing.record.deposits {
-    for id in phasing.grouping.holders(:deposit(number)) {
-      pairs.extend([(:begins(id), :laid(number)), (:laid(number), :ends(id))])
-    }
-  }
-
-  :sorted(last_first) = graph.dependency_order(events, pairs) else panic("a phasing has no circle")
-  var from_end = Map<Event, Int>()
-  for at, event in last_first { from_end[event] = at }
-  pairs.sort_by(((first, _)) => -(from_end.get(first) else panic("every event was sorted")))
-  pairs
-}
 
 // The years that something can fall in. Each limit is kept as the date that sets it.
 pub data Span { not_before: Dating? = none, not_after: Dating? = none }

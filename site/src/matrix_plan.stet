@@ -1,5 +1,5 @@
 // Where each deposit goes in the Harris matrix, which has one line for each observation.
-import ./chronology { Event, successions }
+import ./events { Event, successions }
 import ./layout { Frame, Gaps, Node, arrange }
 import ./phasing { Phasing }
 import ./record { Observation }
