@@ -3,7 +3,7 @@
 import ./evidence { Link, Step, is_circle, is_consistent, shows }
 import ./grouping { Change, Grouping, Item, Misfit }
 import ./order { Contradiction, Order, is_real }
-import ./record { Record }
+import ./record { Dating, Observation, Record }
 import ./search { Network }
 
 part proofs/phasing
@@ -214,6 +214,36 @@ pub proof fn misses_no_order(phasing: Phasing, chain: [Step], a: Int, b: Int) {
   if phasing.orders.get(pair.parent) is some(found) {
     order.misses_no_chain(found, chain, pair.first, pair.second)
   }
+}
+
+// The claims above share `peers` and `unit_of` with the code. These two use neither: a group is
+// before another whenever it holds a deposit that was seen under, or dated before, one of the
+// other's.
+pub proof fn heeds_observation(phasing: Phasing, seen: Observation, a: Int, b: Int) {
+  require phasing.record.observations.get(seen.id) == seen
+  require holds_apart(phasing.grouping, a, seen.lower, b, seen.upper)
+  claim phasing.is_before(a, b)
+
+  heeds_link(phasing, :observed(seen), a, b)
+}
+
+pub proof fn heeds_dates(phasing: Phasing, older: Dating, newer: Dating, a: Int, b: Int) {
+  require phasing.record.dates.get(older.id) == older
+    and phasing.record.dates.get(newer.id) == newer
+  require not older.is_reused and older.latest < newer.earliest
+  require holds_apart(phasing.grouping, a, older.deposit, b, newer.deposit)
+  claim phasing.is_before(a, b)
+
+  heeds_link(phasing, :dated(older, newer), a, b)
+}
+
+// Each group holds its deposit, and neither group is, or is in, the other.
+pub spec fn holds_apart(grouping: Grouping, a: Int, in_a: Int, b: Int, in_b: Int) -> Bool {
+  grouping.holders(:deposit(in_a)).has(a)
+    and grouping.holders(:deposit(in_b)).has(b)
+    and a != b
+    and grouping.parent_of(:group(a)) != b
+    and grouping.parent_of(:group(b)) != a
 }
 
 // No evidence at all can put a group both before and after another in a grouping that was accepted.

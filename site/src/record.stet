@@ -93,6 +93,17 @@ pub fn Record.describe(edit self, deposit: Deposit) { @deposits[deposit.number] 
 
 // Adding the very same observation again does nothing, so a file can be imported twice.
 pub fn Record.observe(edit self, upper: Int, lower: Int, source: Str = "") {
+  claim succeeds == (upper != lower and (old @deposits).has(upper) and (old @deposits).has(lower))
+  claim every id, seen in old @observations { @observations.get(id) == seen }
+  claim every id, seen in @observations {
+    (old @observations).has(id)
+      or (id > old @last_observation and seen == Observation { id, upper, lower, source })
+  }
+
+  claim if succeeds {
+    any _, seen in @observations { seen.upper == upper and seen.lower == lower }
+  }
+
   if not @deposits.has(upper) { fail Mistake.unknown_deposit(upper) }
   if not @deposits.has(lower) { fail Mistake.unknown_deposit(lower) }
   if upper == lower { fail Mistake.over_itself(upper) }
@@ -116,6 +127,14 @@ pub fn Record.date(
   is_reused: Bool = false,
   source: Str = "",
 ) {
+  claim every id, date in old @dates { @dates.get(id) == date }
+  claim identical(@observations, old @observations)
+  claim if succeeds {
+    any id, date in @dates {
+      date == Dating { id, deposit, earliest, latest, is_reused, source }
+    }
+  }
+
   if not @deposits.has(deposit) { fail Mistake.unknown_deposit(deposit) }
   if earliest > latest { fail Mistake.years_reversed }
   date = Dating { id: @last_date + 1, deposit, earliest, latest, is_reused, source }
@@ -130,13 +149,32 @@ pub fn Record.date(
 
 // The deposit's observations and dates go with it.
 pub fn Record.remove_deposit(edit self, number: Int) {
+  claim every id, seen in old @observations {
+    seen.upper == number or seen.lower == number or @observations.get(id) == seen
+  }
+
+  claim every id, date in old @dates { date.deposit == number or @dates.get(id) == date }
+  claim every other: Int {
+    @deposits.has(other) == (other != number and (old @deposits).has(other))
+  }
+
   @observations.retain((_, seen) => seen.upper != number and seen.lower != number)
   @dates.retain((_, date) => date.deposit != number)
   @deposits.retain((other, _) => other != number)
 }
 
 pub fn Record.remove_observation(edit self, id: Int) {
+  claim every other: Int {
+    @observations.get(other) == if other == id { none } else { (old @observations).get(other) }
+  }
+
   @observations.retain((other, _) => other != id)
 }
 
-pub fn Record.remove_date(edit self, id: Int) { @dates.retain((other, _) => other != id) }
+pub fn Record.remove_date(edit self, id: Int) {
+  claim every other: Int {
+    @dates.get(other) == if other == id { none } else { (old @dates).get(other) }
+  }
+
+  @dates.retain((other, _) => other != id)
+}

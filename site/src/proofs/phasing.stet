@@ -75,3 +75,12 @@ proof fn one_is_first(phasing: Phasing, ids: [Int], last: Int) {
     }
   }
 }
+
+proof fn heeds_link(phasing: Phasing, link: Link, a: Int, b: Int) {
+  require evidence.is_recorded(phasing.record, link)
+  require holds_apart(phasing.grouping, a, link.earlier(), b, link.later())
+  claim phasing.is_before(a, b)
+
+  level = evidence.Level.groups(peers(phasing.grouping, a, b).parent)
+  misses_no_order(phasing, [evidence.carry_up(phasing.grouping, level, link)], a, b)
+}
