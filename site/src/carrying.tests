@@ -1,5 +1,6 @@
 import test_tabs { BrowserTab, css, open_tab, wait }
-import ./pages { deposit_row, group_row }
+import ./fixtures { record_of, two_phases }
+import ./pages { deposit_row, group_row, open_site, saved_holders, select_also }
 
 with test_tabs
 
@@ -15,8 +16,10 @@ test "a drag says whether it will fit before it is dropped" {
   hold_over(tab, deposit_row(205), group_row("Oak walkway"))
   expect tab.texts(css(".carried span"))
     == ["Plank road would be both before and after Great flood"]
+  expect tab.texts(css(".item.drop-circle .name")) == ["Oak walkway"]
   tab.point_at(group_row("Sphagnum peat"), 5.0, 5.0)
   expect tab.texts(css(".carried span")) == ["Fits in Sphagnum peat"]
+  expect tab.texts(css(".item.drop-fits .name")) == ["Sphagnum peat"]
   tab.pointer_up()
   expect tab.is_visible("15 loose deposits") and tab.is_visible("A structure of 18 deposits")
   expect tab.count(css(".carried")) == 0
@@ -47,6 +50,33 @@ test "a structure dropped on another joins its phase, and one dropped in the tra
     and tab.is_visible("A phase of 33 deposits")
   tab.drag(group_row("Pool mud"), deposit_row(204))
   expect tab.texts(css(".inspector .before .name")) == ["Raised bog"]
+}
+
+test "a structure that is dragged along with one of its deposits keeps that deposit" {
+  tab = open_site(record_of([]), two_phases())
+  tab.click(group_row("A"))
+  select_also(tab, deposit_row(1))
+  tab.drag(deposit_row(1), group_row("Q"))
+  expect saved_holders(tab, 1) == ["A", "Q"]
+}
+
+test "a drop on a deposit goes in its structure, even if part of what is dropped is there" {
+  tab = open_site(record_of([]), two_phases())
+  tab.click(group_row("A"))
+  tab.click(deposit_row(1))
+  select_also(tab, deposit_row(5))
+  hold_over(tab, deposit_row(5), deposit_row(2))
+  expect tab.texts(css(".carried > *")) == ["2 items", "Fits in A"]
+  tab.pointer_up()
+  for number in [1, 2, 5] { expect saved_holders(tab, number) == ["A", "P"] }
+}
+
+test "any part of the tray takes a deposit out of its group" {
+  tab = open_site(record_of([]), two_phases())
+  hold_over(tab, deposit_row(4), css(".tray h2"))
+  expect tab.texts(css(".carried span")) == ["Take out of its group"]
+  tab.pointer_up()
+  expect saved_holders(tab, 4).is_empty() and saved_holders(tab, 3) == ["B", "Q"]
 }
 
 test "a drag that is called off, or goes nowhere, changes nothing" {

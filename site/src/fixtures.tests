@@ -29,6 +29,13 @@ pub fn groups_of(kind: Kind, members: [List<Int>]) -> Grouping {
   grouping
 }
 
+// Phase P holds structure A, of deposits 1 and 2. Phase Q holds deposit 4, and structure B, of 3.
+pub fn two_phases() -> Grouping {
+  groups_of(:structure, [[1, 2], [3]])
+    .changed(:gather([:group(1)], :phase, "P", none))
+    .changed(:gather([:group(2), :deposit(4)], :phase, "Q", none))
+}
+
 pub fn accepted(record: Record, grouping: Grouping) -> Phasing {
   :accepted(phasing) = judge(record, grouping) else panic("it should be accepted")
   phasing

@@ -1,11 +1,27 @@
 // Targets and steps that the page tests share.
 import json
-import test_tabs { BrowserTab, css, role }
+import test_tabs { BrowserTab, css, open_tab, role }
+import ./grouping { Grouping }
 import ./project { Project }
+import ./record { Record }
+
+// Opens the page on this site, as if it had been saved on an earlier visit.
+pub fn open_site(record: Record, grouping: Grouping) -> BrowserTab {
+  tab = open_tab("/")
+  tab.store(:unsent, "excavation", json.encode(Project { record, grouping }))
+  tab.reload()
+  tab
+}
 
 pub fn group_row(name: Str) -> Text { css(".groups .name", text: name) }
 pub fn deposit_row(number: Int) -> Text { css("[role=treeitem] .number", text: "{number}") }
 pub fn picked(tab: BrowserTab) -> List<Text> { tab.texts(css(".item.picked .number")) }
+
+pub fn select_also(tab: BrowserTab, row: Str) {
+  tab.key_down("ctrl")
+  tab.click(row)
+  tab.key_up("ctrl")
+}
 
 pub fn move_to(tab: BrowserTab, name: Str) {
   tab.click("Move to")
@@ -23,4 +39,10 @@ pub fn holders(tab: BrowserTab) -> List<Text> { tab.texts(css(".holders .name"))
 pub fn saved_project(tab: BrowserTab) -> Project {
   text = tab.stored(:unsent, "excavation") else panic("something was saved")
   json.try_decode<Project>(text) else panic("it can be read")
+}
+
+// The names of the groups that a deposit was saved in, innermost first.
+pub fn saved_holders(tab: BrowserTab, number: Int) -> List<Text> {
+  grouping = saved_project(tab).grouping
+  grouping.holders(:deposit(number)).map(id => grouping.name_of(:group(id)))
 }
