@@ -1,5 +1,6 @@
 import test_tabs { BrowserTab, css, open_tab }
-import ./pages { deposit_row, group_row }
+import ./fixtures { groups_of, record_of }
+import ./pages { deposit_row, group_row, open_site, picked, select_also }
 
 with test_tabs
 
@@ -55,4 +56,38 @@ test "the overview lists the unordered pairs, and any two groups can be compared
   tab.key_down("ctrl")
   tab.click(group_row("Bronze hoard"))
   expect tab.is_visible("Bronze hoard comes before Great flood.")
+}
+
+test "a chain that passes through a group says so, whichever end it is asked from" {
+  tab = open_site(record_of([[1, 2], [3, 4]]), groups_of(:phase, [[1], [2, 3], [4]]))
+  (first, second) = each(("A", "C"), ("C", "A"))
+  chain: List<Text> = ["4 C", "lies over O2", "3 B", "is in B with", "2 B", "lies over O1", "1 A"]
+  tab.click(group_row(first))
+  ask_why(tab, second)
+  expect tab.texts(css(".chain li")) == chain
+
+  select_also(tab, group_row(second))
+  expect tab.texts(css(".comparison p")) == ["A comes before C."]
+  expect tab.texts(css(".chain li")) == chain
+}
+
+test "a structure is ordered among its phase's others, and not against the phase itself" {
+  tab = open_tab("/")
+  tab.click(group_row("Brushwood bed"))
+  expect tab.texts(css(".before .name")) == ["Oak walkway", "Stone landing"]
+  expect tab.count(css(".after .name")) == 0
+  select_also(tab, group_row("Plank road"))
+  expect tab.texts(css(".comparison p")) == ["Neither, since one is part of the other."]
+}
+
+test "a deposit cites its observations, and leads to the deposit whose date limits it" {
+  var record = record_of([[5, 6, 7]])
+  record.date(7, 10, 20)
+  tab = open_site(record, groups_of(:phase, []))
+  tab.click(deposit_row(6))
+  expect tab.texts(css(".under .line")) == ["7 O2"] and tab.texts(css(".over .line")) == ["5 O1"]
+  expect tab.texts(css(".years small"))
+    == ["No date stops it being earlier", "No later than AD 20, by D1 on 7"]
+  tab.click(css(".years .link"))
+  expect picked(tab) == ["7"]
 }

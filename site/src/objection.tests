@@ -1,5 +1,6 @@
 import test_tabs { BrowserTab, css, open_tab }
-import ./pages { deposit_row, group_row, holders, move_to }
+import ./fixtures { groups_of, record_of }
+import ./pages { deposit_row, group_row, holders, move_to, open_site, saved_holders, select_also }
 
 with test_tabs
 
@@ -20,6 +21,8 @@ test "a refused move shows the records on both sides, and changes nothing" {
     "107 Oak plank, north Oak walkway · Plank road",
   ]
   expect tab.texts(css(".objection .after .layer b")) == ["305", "307", "308"]
+  expect tab.texts(css(".objection .after .layer small"))
+    == ["Oak walkway · Plank road", "Loose", "Pool mud · Great flood"]
   expect tab.texts(css(".ring .stop")) == ["107", "106", "308", "307", "305"]
   expect tab.count(css(".ring .arrow")) == 3 and tab.count(css(".ring .bond")) == 2
 
@@ -40,12 +43,55 @@ test "the suggested split does what it says, as one step" {
   expect holders(tab).is_empty() and tab.is_disabled("Undo")
 }
 
+const no_grouping_helps = "These records contradict each other however they're grouped."
+
+test "a circle is shown in the groups that were proposed, and its ring cites the same records" {
+  var record = record_of([[4, 5], [1, 2]])
+  record.date(2, 10, 20)
+  record.date(3, 30, 40, is_reused: true)
+  tab = open_site(record, groups_of(:phase, [[3, 9], [2]]))
+  tab.click(deposit_row(1))
+  move_to(tab, "A")
+  expect tab.texts(css(".objection .before li")) == ["2 B", "lies over O2", "1 A"]
+  expect tab.texts(css(".objection .after li"))
+    == ["3 A", "is dated after D2 dates 3 to AD 30–40 or later D1 dates 2 to AD 10–20", "2 B"]
+  expect tab.texts(css(".ring .cite")) == ["O2", "D1, D2"]
+  expect tab.texts(css(".offer p"))[0]
+    == "Move 3 out of A into a new phase, “A (later)”, which comes after B."
+  expect not tab.has_text(css(".objection"), no_grouping_helps)
+}
+
+test "a record that contradicts itself is said to be beyond any grouping" {
+  tab = open_site(record_of([[1, 2]]), groups_of(:phase, []))
+  tab.click("Observations")
+  tab.type("This deposit", "1")
+  tab.type("Lies over", "2")
+  tab.click("Add")
+  expect tab.has_text(css(".objection"), no_grouping_helps)
+}
+
+test "a split of several cuts tells of each one, and of the side that it goes to" {
+  tab = open_site(record_of([[1, 2, 3, 4, 5]]), groups_of(:phase, [[1, 3, 4], []]))
+  tab.click(deposit_row(2))
+  select_also(tab, deposit_row(5))
+  move_to(tab, "B")
+  expect tab.texts(css(".offer:has(.primary) p")) == [
+    "Move 2 out of B into a new phase, “B (earlier)”, which comes before A.",
+    "Move 1 out of A into a new phase, “A (earlier)”, which comes before B (earlier).",
+  ]
+  tab.click(css(".offer .primary"))
+  expect [1, 2, 3, 4, 5].flat_map(number => saved_holders(tab, number))
+    == ["A (earlier)", "B (earlier)", "A", "A", "B"]
+}
+
 test "structures in one phase can form a circle too, and be joined" {
   tab = open_tab("/")
   tab.click(group_row("Sphagnum peat"))
   tab.click(deposit_row(103))
   move_to(tab, "Drained surface")
   expect tab.is_visible("Drained surface would be both before and after Sphagnum peat")
+  expect tab.texts(css(".offer p")).last()
+    == "Make Drained surface part of Sphagnum peat, if they were really one episode."
   tab.click("Join them")
   expect not tab.is_visible(group_row("Drained surface"))
   expect holders(tab) == ["Sphagnum peat", "Raised bog"]
