@@ -21,6 +21,8 @@ test "the matrix has the whole record, and lights up the selected group" with te
   expect tab.count(css(".cell.loose")) == 16 and tab.count(css(".cell circle")) == 8
   tab.click(group_row("Bronze hoard"))
   expect tab.texts(css(".cell.lit text")) == ["807", "808", "809"]
+  expect tab.count(css(".observation.lit")) == 7
+  expect tab.name_of(css(".observation:first-of-type")) == "O1: 101 over 102"
   tab.drag(css(".cell[data-item=d508]"), group_row("Oak walkway"))
   expect tab.count(css(".cell.loose")) == 15
 }

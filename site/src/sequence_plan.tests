@@ -1,4 +1,4 @@
-import ./fixtures { random_phasing }
+import ./fixtures { accepted, groups_of, random_phasing, record_of }
 
 fn frame_of(level: Plan, id: Int) -> Frame {
   (level.groups.first_where(placed => placed.id == id) else panic("it is drawn")).frame
@@ -25,4 +25,15 @@ test "every group is drawn, and each line runs down from its later group to its 
 ) {
   phasing = random_phasing(seed, 12) else return
   check_level(phasing, plan(phasing), none)
+}
+
+test "a line is dashed if any link of its chain is a date, unless observations would do" {
+  var record = record_of([[1, 2]])
+  record.date(2, 10, 20)
+  record.date(3, 30, 40)
+  grouping = groups_of(:phase, [[1], [3]])
+  expect plan(accepted(record, grouping)).lines.map(it => it.needs_dates) == [true]
+
+  for (upper, lower) in [(4, 1), (5, 4), (3, 5)] { record.observe(upper, lower) }
+  expect plan(accepted(record, grouping)).lines.map(it => it.needs_dates) == [false]
 }

@@ -24,3 +24,13 @@ test "bars and timbers line up with their years on the axis" with test_tabs {
   expect tab.texts(css(".lane:has(.reused) .name")) == ["Oak walkway"]
   expect tab.texts(css(".outermost:has(.warning) .name")) == ["Plank road", "Pool offerings"]
 }
+
+test "a bar with no limit runs to that end of the axis" with test_tabs {
+  tab = open_tab("/")
+  tab.click("Timeline")
+  track = tab.bounding_box(css("[aria-label^='Lake bed,'] .track"))
+  first = tab.bounding_box(css("[aria-label^='Lake bed,'] .bar"))
+  last = tab.bounding_box(css("[aria-label^='Raised bog,'] .bar"))
+  expect (first.x - track.x).abs() < 1.0
+  expect (last.x + last.width - track.x - track.width).abs() < 1.0
+}
