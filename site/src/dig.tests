@@ -1,5 +1,6 @@
 import test_tabs { BrowserTab, css, open_tab, role }
-import ./pages { deposit_row, give_name, group_row, holders, move_to, saved_project }
+import ./fixtures { record_of }
+import ./pages { deposit_row, give_name, group_row, holders, move_to, open_site, saved_project }
 
 with test_tabs
 
@@ -116,5 +117,10 @@ test "a save that can't be read is owned up to" {
   tab = open_tab("/")
   tab.store(:unsent, "excavation", "not an excavation")
   tab.reload()
+  expect tab.has_text(css(".alert"), "can't be read") and tab.is_visible("16 loose deposits")
+}
+
+test "a save that contradicts itself counts as unreadable" {
+  tab = open_site(record_of([[1, 2, 1]]), Grouping())
   expect tab.has_text(css(".alert"), "can't be read") and tab.is_visible("16 loose deposits")
 }

@@ -1,5 +1,6 @@
 import test_tabs { BrowserTab, css, open_tab, role }
 import ./pages { deposit_row, move_to, saved_project }
+import ./record { Dating, Observation }
 import ./sample
 
 with test_tabs
@@ -46,6 +47,8 @@ test "an observation that contradicts others is refused with all of them" {
   observe(tab, "103", "101")
   expect tab.texts(css(".objection cite b")).sorted() == ["O1", "O2", "O214"]
   expect tab.count(css(".offer")) == 0
+  tab.click("Leave things as they were")
+  expect tab.value("This deposit") == "103" and tab.value("Lies over") == "101"
 }
 
 test "a date that contradicts the grouping is recorded along with a split" {
@@ -86,6 +89,58 @@ test "a deposit can be added, described again and removed, but not added twice" 
   tab.click("Remove")
   tab.click(deposit_row(115))
   expect tab.is_visible("Nothing was recorded over it.")
+}
+
+test "all that is typed about an observation is recorded, and can be undone" {
+  tab = open_register("Observations")
+  tab.type("Seen in", "Plan 4")
+  observe(tab, "812", "707")
+  expect saved_project(tab).record.observations.get(214)
+    == Observation { id: 214, upper: 812, lower: 707, source: "Plan 4" }
+  tab.click("Undo")
+  expect saved_project(tab).record == sample.excavation().record
+}
+
+test "all that is typed about a date is recorded, and removing it takes nothing else" {
+  tab = open_register("Dates")
+  tab.type("To", "1401 BC")
+  tab.type("Dated by", "Radiocarbon")
+  tab.click("Reused wood, so the deposit may be later")
+  date(tab, "305", "1501 BC")
+  expect saved_project(tab).record.dates.get(9) == Dating {
+    id: 9,
+    deposit: 305,
+    earliest: -1500,
+    latest: -1400,
+    is_reused: true,
+    source: "Radiocarbon",
+  }
+
+  expect tab.texts(css("tbody tr"))[0] == "D9 305 Oak plank, askew 1501–1401 BC, reused Radiocarbon"
+
+  tab.click("Remove D9")
+  (now, before) = (saved_project(tab).record, sample.excavation().record)
+  expect now.dates == before.dates and now.observations == before.observations
+}
+
+test "describing a deposit again keeps what it is made of" {
+  tab = open_register("Deposits")
+  tab.click("Edit 107")
+  tab.type("What it is", "Ash plank")
+  tab.click("Save")
+  expect saved_project(tab).record.deposits.get(107)
+    == Deposit { number: 107, material: :timber, description: "Ash plank" }
+}
+
+test "a deposit is only removed after a yes, and is then no longer selected" {
+  tab = open_register("Deposits")
+  tab.click(deposit_row(115))
+  tab.click("Remove 115")
+  tab.click("Cancel")
+  expect tab.is_disabled("Undo") and not tab.is_visible("Still unordered")
+  tab.click("Remove 115")
+  tab.click("Remove")
+  expect tab.is_visible("15 loose deposits") and tab.is_visible("Still unordered")
 }
 
 test "the last column of each table is in sight" {

@@ -1,5 +1,6 @@
 import csv
 import test_tabs { BrowserTab, css, open_tab, role }
+import ./fixtures { groups_of, record_of }
 
 with test_tabs
 
@@ -66,6 +67,28 @@ test "a saved copy brings back the record, the groups and the title" {
   bring(tab, [("excavation.json", first.downloads()[0].body.utf8_lossy())])
   expect tally(tab) == ["191", "213", "8"] and tab.is_visible("175 of 191 grouped")
   expect tab.value("Name of the site") == "Corlea"
+}
+
+test "the site is only replaced after a yes" {
+  tab = open_tab("/")
+  choose(tab, "Start an empty site")
+  tab.click("Cancel")
+  expect tally(tab) == ["191", "213", "8"] and tab.is_disabled("Undo")
+}
+
+test "a file that isn't a saved copy is refused" {
+  tab = open_tab("/")
+  bring(tab, [("notes.json", "[1, 2]")])
+  expect tab.is_visible("Nothing was changed. notes.json isn't a saved copy of a site.")
+}
+
+test "a copy whose groups form a circle only replaces the site along with a split" {
+  tab = open_tab("/")
+  circular = Project { record: record_of([[1, 2, 3]]), grouping: groups_of(:phase, [[1, 3], [2]]) }
+  bring(tab, [("excavation.json", json.encode(circular))])
+  expect tally(tab) == ["191", "213", "8"]
+  tab.click("Split A")
+  expect tally(tab) == ["9", "2", "0"]
 }
 
 test "the exported phasing marks what is unordered" {

@@ -1,4 +1,5 @@
-import ./fixtures { random_phasing }
+import ./fixtures { random_phasing, record_of }
+import ./record { Dating, Observation }
 
 test "a second list keeps whatever it doesn't mention" {
   record = imported(Record(), [
@@ -9,6 +10,24 @@ test "a second list keeps whatever it doesn't mention" {
     Deposit { number: 1, material: :timber, description: "Oak plank" },
     Deposit { number: 2, material: :peat, description: "Moss" },
   ]
+}
+
+test "every column of an observation and of a date is read" {
+  record = imported(record_of([]), [
+    Sheet { name: "a.csv", text: "source,lower,upper\nPlan 4,1,2\n" },
+    Sheet { name: "b.csv", text: "deposit,earliest,latest,reused,source\n1,AD 5,AD 9,Yes,Rings\n" },
+  ])
+  expect record.observations.values()
+    == [Observation { id: 1, upper: 2, lower: 1, source: "Plan 4" }]
+  expect record.dates.values()
+    == [Dating { id: 1, deposit: 1, earliest: 5, latest: 9, is_reused: true, source: "Rings" }]
+}
+
+test "an unclear answer about reuse isn't taken for a no" {
+  sheet = Sheet { name: "a.csv", text: "deposit,earliest,reused\n1,AD 5,probably\n" }
+  expect imported(record_of([]), [sheet]) fails Unusable {
+    reason: "a.csv: line 2: Write yes or no under “reused”.",
+  }
 }
 
 fn names_in(cell: Str) -> List<Text> {
