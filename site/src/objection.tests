@@ -46,16 +46,16 @@ test "the suggested split does what it says, as one step" {
 const no_grouping_helps = "These records contradict each other however they're grouped."
 
 test "a circle is shown in the groups that were proposed, and its ring cites the same records" {
-  var record = record_of([[4, 5], [1, 2]])
+  var record = record_of([[4, 5, 6], [1, 2]])
   record.date(2, 10, 20)
   record.date(3, 30, 40, is_reused: true)
   tab = open_site(record, groups_of(:phase, [[3, 9], [2]]))
   tab.click(deposit_row(1))
   move_to(tab, "A")
-  expect tab.texts(css(".objection .before li")) == ["2 B", "lies over O2", "1 A"]
+  expect tab.texts(css(".objection .before li")) == ["2 B", "lies over O3", "1 A"]
   expect tab.texts(css(".objection .after li"))
     == ["3 A", "is dated after D2 dates 3 to AD 30–40 or later D1 dates 2 to AD 10–20", "2 B"]
-  expect tab.texts(css(".ring .cite")) == ["O2", "D1, D2"]
+  expect tab.texts(css(".ring .cite")) == ["O3", "D1, D2"]
   expect tab.texts(css(".offer p"))[0]
     == "Move 3 out of A into a new phase, “A (later)”, which comes after B."
   expect not tab.has_text(css(".objection"), no_grouping_helps)
