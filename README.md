@@ -41,34 +41,83 @@ The brief leaves these open, so they were decided here.
 - A loose deposit carries evidence along, but may fall in the middle of a group.
 - A date range is the years that a group can fall in, as things are grouped now. It isn't how long
   the group lasted, and radiocarbon ranges are taken as hard limits.
+- Each limit is set by one date. So a deposit that's in no structure, and lies over or under parts
+  of two unordered groups, may be shown a wider range than those groups together leave it.
 - A new record that contradicts the grouping goes in together with a split or a join. One that
   contradicts other records is refused until one of them is removed.
 - Deposits have whole numbers, and a year needs its era, as in 1259 BC.
 
 ## What's proved
 
-These hold for every record and grouping, whenever the call returns. The claims are in
-`site/src/phasing.stet`, and `shows` in `evidence.stet` defines a chain.
+These hold for every record and grouping. They're about calls that return, so they don't rule out a
+panic or a hang. The files are in `site/src`, where `shows` in `evidence.stet` defines a chain.
 
-- **Grouping never alters a recorded observation.** Moving, gathering, renaming and ungrouping leave
-  the whole record identical.
-- **Two groups are put in order only when a chain of observations or dates supports it,** and the
-  reason given for the order is such a chain. They're left unordered only when there is none.
-- **Every reported contradiction lists actual records.** It has two chains that run opposite ways
-  between the same two things, and each link is an entry of the record that was proposed.
-- **In an accepted grouping, no chains put a group both before and after another.**
+**Grouping never alters a recorded observation** (`session.stet`, `app.stet`).
+
+- Moving, gathering, renaming and ungrouping leave the whole record identical, and so does a split or
+  a join that's taken when one of them is refused. If it was a new record that was refused, a remedy
+  brings in just that record.
+- Only the three tables, the top bar, Undo, Redo and loading what's saved can change the record. The
+  compiler checks that of the whole page, so no drag, Move to, Ungroup or remedy button can.
+- Adding an observation or a date keeps the others of its kind, and so does removing one. Removing a
+  deposit takes only its own entries (`record.stet`).
+
+**A change of grouping does just what was asked** (`grouping.stet`, `remedies.stet`).
+
+- What was named goes where it was sent. Everything else keeps its place, its kind and its name, and
+  an ungrouped group's contents go up one level.
+- A change is only turned down if it names something that's gone, nests groups wrongly or meets a
+  circle. The phasing is then as it was.
+- A suggested split or join has no circle, leaves no deposit loose and draws no loose one in.
+
+**Two groups are put in order only when a chain of observations or dates supports it, and otherwise
+remain marked as unordered** (`phasing.stet`).
+
+- Every order has such a chain, the reason that's given is one, and every chain gives an order.
+- Among groups that share a parent, those listed as unordered are exactly those with no chain either
+  way. That the marks, the overview and the export show those lists is only tested.
+- The outline's list of a parent's groups has each of them once, and none above a later one.
+- The Sequence's plan has a line exactly where one such group comes before another with none between,
+  and every order among them follows from those lines (`sequence_plan.stet`).
+
+**Every reported contradiction lists actual records** (`phasing.stet`).
+
+- It has two chains that run opposite ways between the same two things, and each link is an entry of
+  the record that was proposed. Those are two groups under one parent, unless the record
+  contradicts itself.
+- In what's accepted, no chain leads from a deposit back to itself, no chains put a group both before
+  and after another, and every grouped deposit is in the record.
 - Observations and dates only name deposits that exist, one deposit's dates agree, and only a
   structure can be inside another group, which is a phase.
 
+**A date range never rules out a possible year** (`chronology.stet`). `Timing.fits` in `events.stet`
+defines what's possible.
+
+- The date cited for a deposit's limit is in the record, and its timber was laid on that side of the
+  deposit in every possible timing. A reused timber is never cited for a latest year.
+- A deposit's range keeps to the limits of its own dates. It begins no earlier than that of a deposit
+  seen under it, or in a group just before its own, and likewise ends no later than one that follows.
+- A group's range just covers those of its deposits, and cites their dates.
+
+## What's checked as it runs
+
+- A saved copy, or what's saved in the browser, is checked for the shape above as it's read, and then
+  for circles.
+- A grouping that's handed to `judge` or `retry` has to name only recorded deposits.
+- The date ranges and the Matrix panic if the deposits and groups can't be put in one order. The
+  circles that would cause that are proved absent, but not that they're the only cause.
+
 ## What's only tested
 
-- Date ranges, and that a record which contradicts itself is always caught. `histories.tests` compares
-  those, and the orders and refusals too, with a model that tries every order in which five deposits
-  could have been laid.
-- That every circle of groups gets a suggested split, which loses no deposit and alters no record.
-  Each suggestion is checked for circles before it's offered. It may not be the smallest there is.
-- All that's drawn, listed or worded, including the "unordered" marks, and dragging, forms, files,
-  undo and saving.
+- That chains are the right thing to follow, and that a range is no wider than it has to be.
+  `histories.tests` compares refusals, orders, the ranges of groups and deposits, and the dates that
+  they cite, with a model that tries every order in which five deposits could have been laid.
+- That the search for a split always ends with one, and that a remedy moves just the deposits that
+  it says. A split may not be the smallest there is.
+- That a drag or a menu asks for the change that was meant, and that forms and files are read rightly.
+- All that's drawn or worded. No claim covers a view or the export's text, so tests read back the
+  marks, lines, chains and cells, on the sample and on small or random sites.
+- Undo, saving, and two tabs at once.
 
 ## Stet's parts
 
