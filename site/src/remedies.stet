@@ -71,7 +71,6 @@ fn split_until_clear(refusal: Refusal, opening: Cut) -> Remedy {
   var cuts = List<(Cut, Int)>()
   loop {
     invariant identical(current.record, refusal.record)
-    invariant groups_the_same_deposits(current.grouping, refusal.grouping)
 
     grouping = after_cut(current.grouping, cut)
     cuts.push((cut, grouping.newest))

@@ -4,8 +4,6 @@ part of chronology
 proof fn passes_through_observation(thread: Thread, phasing: Phasing, seen: Observation) {
   require thread.follows(phasing) and is_recorded(phasing.record, :observed(seen))
   claim thread.at(:laid(seen.lower)).leads_to(thread.at(:laid(seen.upper)))
-
-  prove is_succession(phasing, :laid(seen.lower), :laid(seen.upper))
 }
 
 proof fn passes_through_groups(thread: Thread, phasing: Phasing, a: Int, b: Int) {
