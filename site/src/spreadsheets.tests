@@ -30,6 +30,13 @@ test "an unclear answer about reuse isn't taken for a no" {
   }
 }
 
+test "a range isn't taken for an exact year because of how its column is headed" {
+  sheet = Sheet { name: "a.csv", text: "deposit,earliest,latest date\n1,1400 BC,1100 BC\n" }
+  expect imported(record_of([]), [sheet]) fails Unusable {
+    reason: "a.csv: line 2: The column “latest date” isn't read, and none is called “latest”. Rename the column that means that, or add an empty one.",
+  }
+}
+
 fn names_in(cell: Str) -> List<Text> {
   if cell.is_empty() { [] } else { cell.split_text("; ").map(name => "{name}").sorted() }
 }
