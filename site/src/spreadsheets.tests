@@ -1,5 +1,6 @@
 import ./fixtures { random_phasing, record_of }
 import ./record { Dating, Observation }
+import ./years { Year }
 
 test "a second list keeps whatever it doesn't mention" {
   record = imported(Record(), [
@@ -35,6 +36,55 @@ test "a range isn't taken for an exact year because of how its column is headed"
   expect imported(record_of([]), [sheet]) fails Unusable {
     reason: "a.csv: line 2: The column “latest date” isn't read, and none is called “latest”. Rename the column that means that, or add an empty one.",
   }
+}
+
+// A list of one row, from pairs of a heading and its cell.
+fn sheet_of(columns: [(Text, Text)]) -> Sheet {
+  (headings, cells) = (columns.map(it => it.0), columns.map(it => it.1))
+  Sheet { name: "a.csv", text: "{headings.join(",")}\n{cells.join(",")}\n" }
+}
+
+table Spelling | latest: Str   | reused: Str | is_known: Bool {
+  plain        | "latest"      | "reused"    | true
+  capitals     | " LATEST"     | "Reused "   | true
+  longer       | "latest date" | "reused?"   | false
+  other_words  | "to"          | "old wood"  | false
+  blank        | ""            | ""          | false
+}
+
+test "however a list is headed, a date goes in as it was meant or not at all" (
+  a: Year,
+  b: Year,
+  is_reused: Bool,
+  of_latest: Spelling?,
+  of_reused: Spelling?,
+  has_extra: Bool,
+) {
+  var meant = Dating { id: 1, deposit: 1, earliest: min(a, b), latest: min(a, b) }
+  var columns: List<(Text, Text)> = [
+    ("deposit", "1"),
+    ("earliest", years.show(meant.earliest)),
+    ("notes", ""),
+  ]
+  if of_latest is some(spelling) {
+    meant.latest = max(a, b)
+    columns.push((spelling.latest, years.show(meant.latest)))
+  }
+
+  if of_reused is some(spelling) {
+    meant.is_reused = is_reused
+    columns.push((spelling.reused, "{is_reused}"))
+  }
+
+  if has_extra { columns.push(("lab code", "UBA-1")) }
+
+  is_clear = [of_latest, of_reused].all(it => it?.is_known else (not has_extra))
+  record = imported(record_of([]), [sheet_of(columns)]) catch _ {
+    expect not is_clear
+    return
+  }
+
+  expect record.dates.values() == [meant]
 }
 
 fn names_in(cell: Str) -> List<Text> {
