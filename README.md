@@ -46,6 +46,8 @@ The brief leaves these open, so they were decided here.
 - A new record that contradicts the grouping goes in together with a split or a join. One that
   contradicts other records is refused until one of them is removed.
 - Deposits have whole numbers, and a year needs its era, as in 1259 BC.
+- An import leaves out columns that it doesn't know. A list of dates that fills in such a column must
+  also have `latest` and `reused`, even if empty, so that neither is missed under another heading.
 
 ## What's proved
 

@@ -35,7 +35,7 @@ pub view OpenDialog(on.close) {
   <dialog.Dialog aria-label="Open or import" on.close={on.close()}>
     <h2>"Open or import"</h2>
     <p>
-      "A saved copy (.json) replaces this site. Lists (.csv) like these are added to its record."
+      "A saved copy (.json) replaces this site. Lists (.csv) like these are added to its record, and any other columns are left out."
     </p>
     for (title, text) in examples key title { <div><h3>{title}</h3><pre>{text}</pre></div> }
     <uploads.DropZone class="empty" on.files={take_in(value)}>

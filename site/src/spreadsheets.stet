@@ -60,13 +60,7 @@ fn add_row(contents: Contents, row: csv.Reader, edit record: Record) {
       cell(row, "lower"),
       cell(row, "source"),
     )
-    :dates => entries.add_date(edit record, DateEntry {
-      deposit: cell(row, "deposit"),
-      earliest: cell(row, "earliest"),
-      latest: cell(row, "latest"),
-      is_reused: is_yes(cell(row, "reused")),
-      source: cell(row, "source"),
-    })
+    :dates => entries.add_date(edit record, date_in(row))
   }
 }
 
@@ -79,6 +73,29 @@ fn deposit_in(row: csv.Reader, record: Record) -> Deposit {
     number,
     material: Material.from_name(cell(row, "material").lower_ascii()) else known.material,
     description: if description.is_empty() { known.description } else { description },
+  }
+}
+
+const date_columns: List<Text> = ["deposit", "earliest", "latest", "reused", "source"]
+
+// With no "latest" a date is exact, and with no "reused" its wood was fresh. Either can put groups
+// in order, so neither is assumed if the row may say otherwise under another heading.
+fn date_in(row: csv.Reader) -> DateEntry {
+  if ["latest", "reused"].first_where(name => not row.names.has(name)) is some(missing) {
+    for at, name in row.names {
+      if date_columns.has(name) or row.row[at].is_blank() { continue }
+      fail Unusable {
+        reason: "The column “{name}” isn't read, and none is called “{missing}”. Rename the column that means that, or add an empty one.",
+      }
+    }
+  }
+
+  DateEntry {
+    deposit: cell(row, "deposit"),
+    earliest: cell(row, "earliest"),
+    latest: cell(row, "latest"),
+    is_reused: is_yes(cell(row, "reused")),
+    source: cell(row, "source"),
   }
 }
 
