@@ -13,6 +13,23 @@ test "a second list keeps whatever it doesn't mention" {
   ]
 }
 
+test "a material is read as the page writes it, and one that isn't known is pointed out" {
+  sheet = Sheet { name: "a.csv", text: "deposit,description,material\n1,Mud,Silt or clay\n" }
+  expect imported(Record(), [sheet]).deposits.get(1)?.material == Material.silt
+  expect imported(Record(), [
+    Sheet { ..sheet, text: "{sheet.text}2,Plank,wood\n" },
+  ]) fails Unusable {
+    reason: "a.csv: line 3: “wood” isn't one of the materials: peat, silt, sand, stone, brushwood, timber, stake, find, other.",
+  }
+}
+
+test "a number that a list gives to two deposits doesn't make them one" {
+  sheet = Sheet { name: "a.csv", text: "deposit,description\n1,Plank\n2,Moss\n1,Gravel\n" }
+  expect imported(Record(), [sheet]) fails Unusable {
+    reason: "a.csv: line 4: An earlier line describes deposit 1 differently.",
+  }
+}
+
 test "every column of an observation and of a date is read" {
   record = imported(record_of([]), [
     Sheet { name: "a.csv", text: "source,lower,upper\nPlan 4,1,2\n" },
