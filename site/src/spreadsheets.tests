@@ -30,6 +30,41 @@ test "a number that a list gives to two deposits doesn't make them one" {
   }
 }
 
+type Few = Int where 0 <= it <= 3
+type MaterialCell = blank | by_name(Material) | by_label(Material) | unknown
+data DepositLine { number: Few, description: Few?, material: MaterialCell }
+
+fn DepositLine.text(self) -> Text {
+  material: Text = match @material {
+    :blank => ""
+    :by_name(it) => it.name
+    :by_label(it) => it.label
+    :unknown => "wood"
+  }
+
+  "{@number},{@description.map(it => "Layer {it}") else ""},{material}\n"
+}
+
+test "all that a list says of its deposits is recorded, or the list is refused" (
+  first: DepositLine,
+  second: DepositLine,
+  third: DepositLine,
+) {
+  lines = [first, second, third, first]
+  text = "deposit,description,material\n{lines.map(line => line.text()).join("")}"
+  record = imported(record_of([]), [Sheet { name: "a.csv", text }]) catch _ {
+    expect lines.any(a => a.material == :unknown or lines.any(b => a.number == b.number and a != b))
+    return
+  }
+
+  for line in lines {
+    deposit = record.deposits.get(line.number) else panic("it was imported")
+    if line.description is some(it) { expect deposit.description == "Layer {it}" }
+    if line.material is :by_name(it) | :by_label(it) { expect deposit.material == it }
+    expect line.material != :unknown
+  }
+}
+
 test "every column of an observation and of a date is read" {
   record = imported(record_of([]), [
     Sheet { name: "a.csv", text: "source,lower,upper\nPlan 4,1,2\n" },
