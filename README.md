@@ -48,6 +48,8 @@ The brief leaves these open, so they were decided here.
 - Deposits have whole numbers, and a year needs its era, as in 1259 BC.
 - An import leaves out columns that it doesn't know. A list of dates that fills in such a column must
   also have `latest` and `reused`, even if empty, so that neither is missed under another heading.
+- A list is refused if it has an unknown material, or describes one deposit in two ways. It may
+  describe again a deposit that's already in the record.
 
 ## What's proved
 

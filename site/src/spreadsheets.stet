@@ -34,9 +34,11 @@ fn read_if(wanted: Contents, text: Str, edit record: Record) {
   var rows = csv.named_reader(text, csv.guess_separator(text))
   rows.rename_columns(name => name.trim().lower_ascii())
   if contents_of(rows.names) != wanted { return }
+
+  var listed = Set<Int>()
   while rows.next() {
     if rows.row.all(it => it.is_blank()) { continue }
-    add_row(wanted, rows, edit record) catch e {
+    add_row(wanted, rows, edit record, edit listed) catch e {
       fail Unusable { reason: "line {rows.line}: {e.reason}" }
     }
   }
@@ -51,9 +53,10 @@ fn contents_of(columns: [Text]) -> Contents {
 
 fn cell(row: csv.Reader, column: Str) -> Text { (row.get(column) else "").trim() }
 
-fn add_row(contents: Contents, row: csv.Reader, edit record: Record) {
+// `listed` has the deposits that this sheet has described so far.
+fn add_row(contents: Contents, row: csv.Reader, edit record: Record, edit listed: Set<Int>) {
   match contents {
-    :deposits => record.describe(deposit_in(row, record))
+    :deposits => add_deposit(deposit_in(row, record), edit record, edit listed)
     :observations => entries.add_observation(
       edit record,
       cell(row, "upper"),
@@ -64,15 +67,31 @@ fn add_row(contents: Contents, row: csv.Reader, edit record: Record) {
   }
 }
 
+fn add_deposit(deposit: Deposit, edit record: Record, edit listed: Set<Int>) {
+  if listed.has(deposit.number) and record.deposits.get(deposit.number) != deposit {
+    fail Unusable { reason: "An earlier line describes deposit {deposit.number} differently." }
+  }
+
+  listed.add(deposit.number)
+  record.describe(deposit)
+}
+
 // A blank cell doesn't erase what the record already says about a deposit.
 fn deposit_in(row: csv.Reader, record: Record) -> Deposit {
   number = entries.deposit_number(cell(row, "deposit"))
   known = record.deposits.get(number) else Deposit { number }
-  description = cell(row, "description")
+  (material, description) = (cell(row, "material"), cell(row, "description"))
   Deposit {
     number,
-    material: Material.from_name(cell(row, "material").lower_ascii()) else known.material,
+    material: if material.is_empty() { known.material } else { material_called(material) },
     description: if description.is_empty() { known.description } else { description },
+  }
+}
+
+fn material_called(word: Str) -> Material {
+  wanted = word.lower_ascii()
+  Material.all.first_where(it => it.name == wanted or it.label.lower_ascii() == wanted) else fail Unusable {
+    reason: "“{word}” isn't one of the materials: {Material.all.map(it => it.name).join(", ")}.",
   }
 }
 
