@@ -83,6 +83,20 @@ test "a deposit that another tab has just removed isn't put in a group" {
   expect not first.is_visible(group_row("Sedge"))
 }
 
+test "a name that was meant for one group isn't given to another" {
+  (first, second) = (open_tab("/"), open_tab("/"))
+  second.click("Add a phase")
+  give_name(second, "Repairs")
+  first.click(group_row("Repairs"))
+  first.click("Rename")
+  second.click("Undo")
+  second.click("Add a structure")
+  give_name(second, "Drain")
+  give_name(first, "Late repairs")
+  expect first.is_visible(group_row("Drain"))
+  expect first.has_text(css("body"), "Repairs has been changed or removed meanwhile.")
+}
+
 // Expects the last step to have saved another grouping of the sample's own record.
 fn expect_regrouped(tab: BrowserTab, edit last: Project) {
   now = saved_project(tab)

@@ -132,6 +132,18 @@ test "describing a deposit again keeps what it is made of" {
     == Deposit { number: 107, material: :timber, description: "Ash plank" }
 }
 
+test "a deposit that is removed while it is being edited isn't brought back" {
+  tab = open_register("Deposits")
+  tab.click("Edit 107")
+  tab.type("What it is", "Ash plank")
+  tab.click("Remove 107")
+  tab.click("Remove")
+  tab.click("Save")
+  expect not saved_project(tab).record.deposits.has(107)
+  expect tab.is_visible("Deposit 107 has been changed or removed since you began to edit it.")
+  expect tab.value("What it is") == "Ash plank"
+}
+
 test "a deposit is only removed after a yes, and is then no longer selected" {
   tab = open_register("Deposits")
   tab.click(deposit_row(115))
