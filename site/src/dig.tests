@@ -1,6 +1,8 @@
+import json
 import test_tabs { BrowserTab, css, open_tab, role }
-import ./fixtures { record_of }
+import ./fixtures { record_of, two_phases }
 import ./pages { deposit_row, give_name, group_row, holders, move_to, open_site, saved_project }
+import ./record { Deposit }
 
 with test_tabs
 
@@ -95,6 +97,41 @@ test "a name that was meant for one group isn't given to another" {
   give_name(first, "Late repairs")
   expect first.is_visible(group_row("Drain"))
   expect first.has_text(css("body"), "Repairs has been changed or removed meanwhile.")
+}
+
+type Form = edit_deposit | rename | gather_deposit | gather_structure
+
+fn begin_form(tab: BrowserTab, form: Form) {
+  tab.click(if form == :gather_deposit { deposit_row(9) } else { group_row("A") })
+  match form {
+    :edit_deposit => {
+      tab.click(role(:tab, "Deposits"))
+      tab.click("Edit 9")
+    }
+    :rename => tab.click("Rename")
+    :gather_deposit | :gather_structure => move_to(tab, "A new phase…")
+  }
+
+  tab.type(if form == :edit_deposit { "What it is" } else { "Name" }, "Typed")
+}
+
+test "a form is saved just if what it was opened on is still the same" {
+  set_time_limit(2m)
+  (form, is_replaced) = (each(Form.all), each(false, true))
+  var other = Project { record: record_of([]), grouping: two_phases() }
+  tab = open_site(other.record, other.grouping)
+  begin_form(tab, form)
+
+  other.record.observe(8, 7)
+  if is_replaced {
+    other.record.describe(Deposit { number: 9, description: "Another deposit" })
+    other.grouping = other.grouping.changed(:rename(1, "Another structure"))
+  }
+
+  tab.store(:unsent, "excavation", json.encode(other))
+  tab.click("Save")
+  expect (saved_project(tab) == other) == is_replaced
+  expect saved_project(tab).record.observations == other.record.observations
 }
 
 // Expects the last step to have saved another grouping of the sample's own record.
