@@ -21,6 +21,11 @@ pub view DepositForm(editing: Deposit?, on.done) {
       return
     }
 
+    if editing is not none and dig.record.deposits.get(parsed) != editing {
+      @problem = "Deposit {parsed} has been changed or removed since you began to edit it."
+      return
+    }
+
     var record = copy dig.record
     record.describe(Deposit {
       number: parsed,

@@ -1,6 +1,7 @@
 // The dialog that names a new group, or renames one.
 import unicode
 import widgets/dialog
+import widgets/toasts
 import ./dig
 import ./grouping { Item, Kind }
 import ./selection
@@ -9,7 +10,26 @@ pub type Request = new(kind: Kind, items: List<Item>, parent: Int?) | rename(id:
 
 var request: Request? = none
 
-pub fn ask(wanted: Request) { @request = wanted }
+// What the request is about, and what each was called then. While the dialog is open, another tab may
+// put something else under the same number.
+var subjects = Map<Item, Text?>()
+
+pub fn ask(wanted: Request) {
+  items: List<Item> = match wanted {
+    :new(_, gathered, _) => gathered
+    :rename(id) => [:group(id)]
+  }
+
+  @subjects = Map.of(items, item => (item, called(item)))
+  @request = wanted
+}
+
+fn called(item: Item) -> Text? {
+  match item {
+    :deposit(number) => "{number} {(try dig.record.deposits.get(number)).description}"
+    :group(id) => dig.grouping.groups.get(id)?.name
+  }
+}
 
 pub view NameDialog() {
   if @request is some(asked) { <NameForm asked={asked}/> }
@@ -41,6 +61,13 @@ view NameForm(asked: Request) {
 
 fn finish(take asked: Request, take name: Text) {
   @request = none
+  for item, before in @subjects {
+    if before is some(was) and called(item) is some(now) and now != was {
+      toasts.show("{was} has been changed or removed meanwhile.", kind: :warning)
+      return
+    }
+  }
+
   match asked {
     :rename(id) => dig.regroup(:rename(id, name))
     :new(kind, items, parent) => if dig.regroup(:gather(items, kind, name, parent)) {

@@ -30,7 +30,7 @@ pub view Deposits() {
   live table = data_table.table(@rows, row => "{row.number}", @columns, default_sort: "number")
 
   <div class="register">
-    <DepositForm key={@editing?.number} editing={@editing} on.done={@editing = none}/>
+    <DepositForm key={@editing} editing={@editing} on.done={@editing = none}/>
     <DataTable
       table={@table}
       label="Recorded deposits"
