@@ -42,6 +42,19 @@ test "a slip is explained, and what was typed is kept" {
   expect tab.is_visible("A deposit's number is missing.") and tab.is_disabled("Undo")
 }
 
+test "an observation waits in its form while its missing deposit is added" {
+  tab = open_register("Observations")
+  tab.type("Seen in", "Plan 4")
+  observe(tab, "101", "999")
+  tab.click(role(:tab, "Deposits"))
+  tab.type("Number", "999")
+  tab.click("Add")
+  tab.click(role(:tab, "Observations"))
+  tab.click("Add")
+  expect saved_project(tab).record.observations.get(214)
+    == Observation { id: 214, upper: 101, lower: 999, source: "Plan 4" }
+}
+
 test "an observation that contradicts others is refused with all of them" {
   tab = open_register("Observations")
   observe(tab, "103", "101")
@@ -59,6 +72,17 @@ test "a date that contradicts the grouping is recorded along with a split" {
   expect tab.texts(css(".objection .dated cite b")) == ["D9", "D6"]
   tab.click("Split Plank road")
   expect tab.texts(css("tbody tr"))[0] == "D9 707 Flagstones 900 BC"
+}
+
+test "a date that goes in with a split leaves nothing behind for the next one" {
+  tab = open_register("Dates")
+  tab.type("To", "880 BC")
+  tab.click("Reused wood, so the deposit may be later")
+  date(tab, "707", "900 BC")
+  tab.click("Split Plank road")
+  date(tab, "305", "961 BC")
+  expect saved_project(tab).record.dates.get(10)
+    == Dating { id: 10, deposit: 305, earliest: -960, latest: -960 }
 }
 
 test "a date that was refused doesn't slip in with the remedy for a later move" {

@@ -69,6 +69,17 @@ test "a saved copy brings back the record, the groups and the title" {
   expect tab.value("Name of the site") == "Corlea"
 }
 
+test "the page asks before it is left with the site's name still being typed" {
+  tab = open_tab("/")
+  tab.type("Name of the site", "Corlea")
+  tab.press("enter")
+  tab.reload()
+  expect tab.value("Name of the site") == "Corlea" and tab.browser_messages().is_empty()
+  tab.type("Name of the site", "Corlea 1")
+  tab.reload()
+  expect tab.browser_messages() == ["Leave site?"]
+}
+
 test "the site is only replaced after a yes" {
   tab = open_tab("/")
   choose(tab, "Start an empty site")
