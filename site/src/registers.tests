@@ -55,6 +55,42 @@ test "an observation waits in its form while its missing deposit is added" {
     == Observation { id: 214, upper: 101, lower: 999, source: "Plan 4" }
 }
 
+table Register | title: Str     | fields: [Str] {
+  deposits     | "Deposits"     | ["Number", "What it is"]
+  observations | "Observations" | ["This deposit", "Lies over", "Seen in"]
+  dates        | "Dates"        | ["This deposit", "Dates from", "To", "Dated by"]
+}
+
+test "every field keeps its text through other views, an edit and a turn of the screen" {
+  tab = open_tab("/")
+  for register in Register.all {
+    tab.click(role(:tab, register.title))
+    for field in register.fields { tab.type(field, "{register.title}: {field}") }
+  }
+
+  tab.click(role(:tab, "Deposits"))
+  tab.click("Edit 107")
+  tab.type("What it is", "Ash plank")
+  tab.resize(800, 1280)
+  tab.click(role(:tab, "Deposits"))
+  expect tab.value("What it is") == "Ash plank"
+  tab.click("Save")
+
+  for register in Register.all {
+    tab.click(role(:tab, register.title))
+    for field in register.fields { expect tab.value(field) == "{register.title}: {field}" }
+  }
+}
+
+test "a refused entry leaves its form just if a remedy brings it in" {
+  (name, answer) =
+    (each("Observations", "Dates"), each(css(".offer .primary"), "Leave things as they were"))
+  tab = open_register(name)
+  if name == "Dates" { date(tab, "707", "900 BC") } else { observe(tab, "707", "106") }
+  tab.click(answer)
+  expect tab.value("This deposit") == if tab.is_disabled("Undo") { "707" } else { "" }
+}
+
 test "an observation that contradicts others is refused with all of them" {
   tab = open_register("Observations")
   observe(tab, "103", "101")
