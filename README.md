@@ -22,7 +22,8 @@ It opens on an invented trackway of 191 deposits.
 - **Select** a group to see which dates limit it, and press **Why?** for the chain behind an order.
   Select two groups to compare them.
 - **Sequence**, **Timeline** and **Matrix** draw the result. **Deposits**, **Observations** and
-  **Dates** hold the record, and are where you add to it.
+  **Dates** hold the record, and are where you add to it. What's typed in their forms stays until
+  it's accepted or the page is reloaded.
 - The **Site** menu starts an empty site, imports CSV lists, saves or opens a copy, and exports the
   phasing.
 - Ctrl+K finds a deposit or a group, Ctrl+Z undoes, and Ctrl+Shift+Z redoes.

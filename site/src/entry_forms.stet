@@ -1,17 +1,65 @@
-// The forms that add to the record. Each keeps what was typed until it has been accepted.
+// The forms that add to the record. Each keeps what was typed until it has been accepted. That's kept
+// outside the views, which go whenever another tab is chosen or the screen is turned.
 import ./dig
 import ./entries { DateEntry }
-import ./record { Deposit, Material }
+import ./record { Deposit, Material, Record }
 
-// With `editing`, the form describes that deposit again.
-pub view DepositForm(editing: Deposit?, on.done) {
-  var number: Text = editing.map(deposit => "{deposit.number}") else ""
-  var material = editing?.material else Material.peat
-  var description: Text = editing?.description else ""
+data DepositEntry { number: Text = "", material: Material = :peat, description: Text = "" }
+data ObservationEntry { upper: Text = "", lower: Text = "", source: Text = "" }
+
+var new_deposit = DepositEntry {}
+var new_observation = ObservationEntry {}
+var new_date = DateEntry {}
+
+// The deposit that's being described again, as it was when that began, and what's typed about it.
+var original: Deposit? = none
+var revision = DepositEntry {}
+
+pub fn begin_editing(number: Int) {
+  deposit = dig.record.deposits.get(number) else return
+  @original = deposit
+  @revision = DepositEntry { number: "{number}", material: deposit.material, description: deposit.description }
+}
+
+type Form = observation | date
+
+// A form whose entry met a circle, and the record that there will be if a remedy is taken.
+var disputed: (Form, Record)? = none
+
+task settle_dispute {
+  run while @disputed is not none and dig.refusal is none
+
+  if @disputed is some((form, wanted)) and wanted == dig.record { empty(form) }
+  @disputed = none
+}
+
+fn propose(form: Form, wanted: Record) {
+  if dig.amend(wanted) { empty(form) } else { @disputed = (form, wanted) }
+}
+
+// An observation's source stays, since the next is likely to be from the same drawing.
+fn empty(form: Form) {
+  match form {
+    :observation => @new_observation = ObservationEntry { source: @new_observation.source }
+    :date => @new_date = DateEntry {}
+  }
+
+  Window.focus("first-field")
+}
+
+pub view DepositForm() {
+  if @original is some(deposit) {
+    <DepositFields key={deposit} editing={deposit} entry={edit @revision}/>
+  } else {
+    <DepositFields editing={none} entry={edit @new_deposit}/>
+  }
+}
+
+view DepositFields(editing: Deposit?, edit entry: DepositEntry) {
   var problem = ""
 
   fn submit() {
-    parsed = entries.deposit_number(@number) catch e {
+    parsed = entries.deposit_number(@entry.number) catch e {
       @problem = e.reason
       return
     }
@@ -29,14 +77,14 @@ pub view DepositForm(editing: Deposit?, on.done) {
     var record = copy dig.record
     record.describe(Deposit {
       number: parsed,
-      material: @material,
-      description: @description.trim(),
+      material: @entry.material,
+      description: @entry.description.trim(),
     })
 
     dig.amend(record)
-    (@number, @description, @problem) = ("", "", "")
+    (@entry, @problem) = (DepositEntry {}, "")
     Window.focus("first-field")
-    on.done()
+    @original = none
   }
 
   <form on.submit={submit()}>
@@ -46,85 +94,76 @@ pub view DepositForm(editing: Deposit?, on.done) {
         id="first-field"
         inputmode="numeric"
         disabled={editing is not none}
-        value={edit @number}
+        value={edit @entry.number}
       />
     </label>
     <label>
       "Made of"
-      <select value={edit @material}>
+      <select value={edit @entry.material}>
         for choice in Material.all { <option value={choice.name}>{choice.label}</option> }
       </select>
     </label>
     <label class="long">
-      "What it is" <input autofocus={editing is not none} value={edit @description}/>
+      "What it is" <input autofocus={editing is not none} value={edit @entry.description}/>
     </label>
     <button class="primary">
       if editing is none { "Add" } else { "Save" }
     </button>
     if editing is not none {
-      <button type="button" on.click={on.done()}>"Cancel"</button>
+      <button type="button" on.click={@original = none}>"Cancel"</button>
     }
     <Problem text={@problem}/>
   </form>
 }
 
 pub view ObservationForm() {
-  var upper = ""
-  var lower = ""
-  var source = ""
   var problem = ""
 
-  // The source stays, since the next observation is likely to be from the same drawing.
   fn submit() {
     var record = copy dig.record
-    entries.add_observation(edit record, @upper, @lower, @source) catch e {
+    entries.add_observation(edit record, @new_observation.upper, @new_observation.lower, @new_observation.source) catch e {
       @problem = e.reason
       return
     }
 
     @problem = ""
-    if not dig.amend(record) { return }
-    (@upper, @lower) = ("", "")
-    Window.focus("first-field")
+    propose(:observation, record)
   }
 
   <form on.submit={submit()}>
-    <label>"This deposit" <input id="first-field" inputmode="numeric" value={edit @upper}/></label>
-    <label>"Lies over" <input inputmode="numeric" value={edit @lower}/></label>
-    <label class="long">"Seen in" <input placeholder="Section 3" value={edit @source}/></label>
+    <label>"This deposit" <input id="first-field" inputmode="numeric" value={edit @new_observation.upper}/></label>
+    <label>"Lies over" <input inputmode="numeric" value={edit @new_observation.lower}/></label>
+    <label class="long">"Seen in" <input placeholder="Section 3" value={edit @new_observation.source}/></label>
     <button class="primary">"Add"</button>
     <Problem text={@problem}/>
   </form>
 }
 
 pub view DateForm() {
-  var entry = DateEntry {}
   var problem = ""
 
   fn submit() {
     var record = copy dig.record
-    entries.add_date(edit record, @entry) catch e {
+    entries.add_date(edit record, @new_date) catch e {
       @problem = e.reason
       return
     }
 
     @problem = ""
-    if not dig.amend(record) { return }
-    @entry = DateEntry {}
-    Window.focus("first-field")
+    propose(:date, record)
   }
 
   <form on.submit={submit()}>
     <label>
-      "This deposit" <input id="first-field" inputmode="numeric" value={edit @entry.deposit}/>
+      "This deposit" <input id="first-field" inputmode="numeric" value={edit @new_date.deposit}/>
     </label>
-    <label>"Dates from" <input placeholder="1410 BC" value={edit @entry.earliest}/></label>
-    <label>"To" <input placeholder="if a range" value={edit @entry.latest}/></label>
+    <label>"Dates from" <input placeholder="1410 BC" value={edit @new_date.earliest}/></label>
+    <label>"To" <input placeholder="if a range" value={edit @new_date.latest}/></label>
     <label class="long">
-      "Dated by" <input placeholder="Tree rings" value={edit @entry.source}/>
+      "Dated by" <input placeholder="Tree rings" value={edit @new_date.source}/>
     </label>
     <label class="tick">
-      <input type="checkbox" checked={edit @entry.is_reused}/>
+      <input type="checkbox" checked={edit @new_date.is_reused}/>
       "Reused wood, so the deposit may be later"
     </label>
     <button class="primary">"Add"</button>

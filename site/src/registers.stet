@@ -6,13 +6,11 @@ import widgets/dialog
 import ./dig
 import ./entry_forms { DateForm, DepositForm, ObservationForm }
 import ./marks { ItemButton }
-import ./record { Deposit }
 
 data DepositRow { number: Int, description: Text, material: Text, group: Text }
 DepositRow is fields.Fields
 
 pub view Deposits() {
-  var editing: Deposit? = none
   live rows = dig.record.deposits.values().map(deposit => DepositRow {
     number: deposit.number,
     description: deposit.description,
@@ -30,7 +28,7 @@ pub view Deposits() {
   live table = data_table.table(@rows, row => "{row.number}", @columns, default_sort: "number")
 
   <div class="register">
-    <DepositForm key={@editing} editing={@editing} on.done={@editing = none}/>
+    <DepositForm/>
     <DataTable
       table={@table}
       label="Recorded deposits"
@@ -43,7 +41,7 @@ pub view Deposits() {
             <button
               class="ghost icon small"
               aria-label="Edit {row.number}"
-              on.click={@editing = dig.record.deposits.get(row.number)}
+              on.click={entry_forms.begin_editing(row.number)}
             >
               <Icon name={icons.pencil}/>
             </button>

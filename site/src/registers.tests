@@ -1,6 +1,6 @@
 import test_tabs { BrowserTab, css, open_tab, role }
 import ./pages { deposit_row, move_to, saved_project }
-import ./record { Dating, Observation }
+import ./record { Dating, Deposit, Observation }
 import ./sample
 
 with test_tabs

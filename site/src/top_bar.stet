@@ -1,4 +1,5 @@
 import icons { Icon }
+import router
 import ./commands
 import ./dig
 import ./site_menu { SiteMenu }
@@ -8,7 +9,7 @@ pub view TopBar() {
     <Emblem/>
     <div class="titles">
       <h1>"Phasing a Bog Excavation"</h1>
-      <input aria-label="Name of the site" value={dig.record.title} on.change={retitle(value)}/>
+      <SiteName/>
     </div>
     <button
       class="ghost icon"
@@ -38,6 +39,27 @@ pub view TopBar() {
     </button>
     <SiteMenu/>
   </header>
+}
+
+// The name is only saved at Enter or when the focus leaves, so that Undo takes it back in one step.
+view SiteName() {
+  var unsaved: Text? = none
+
+  task warn_of_loss {
+    run while @unsaved is not none
+
+    await router.ask_before_leaving("Leave without saving the site's name?")
+  }
+
+  <input
+    aria-label="Name of the site"
+    value={@unsaved else dig.record.title}
+    on.input={@unsaved = if value == dig.record.title { none } else { value }}
+    on.change={
+      retitle(value)
+      @unsaved = none
+    }
+  />
 }
 
 fn retitle(title: Str) {
