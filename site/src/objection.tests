@@ -34,6 +34,7 @@ test "the suggested split does what it says, as one step" {
   tab = misplace_plank()
   expect tab.texts(css(".offer p")) == [
     "Move 305 out of Plank road into a new phase, “Plank road (later)”, which comes after Great flood.",
+    "That splits Oak walkway too: 305 will be in “Oak walkway (later)”.",
   ]
   tab.click("Split Plank road")
   expect holders(tab) == ["Oak walkway (later)", "Plank road (later)"]
