@@ -1,6 +1,11 @@
+import json
 import test_tabs { BrowserTab, css, open_tab }
-import ./fixtures { groups_of, record_of }
-import ./pages { deposit_row, group_row, holders, move_to, open_site, saved_holders, select_also }
+import ./fixtures { groups_of, random_site, record_of }
+import ./pages {
+  deposit_row, group_row, holders, move_to, open_site, saved_holders, saved_project, select_also,
+}
+import ./phasing { judge }
+import ./project { Project }
 
 with test_tabs
 
@@ -83,6 +88,24 @@ test "a split of several cuts tells of each one, and of the side that it goes to
   tab.click(css(".offer .primary"))
   expect [1, 2, 3, 4, 5].flat_map(number => saved_holders(tab, number))
     == ["A (earlier)", "B (earlier)", "A", "A", "B"]
+}
+
+test "an offer names every group that taking it makes" (seed: u32) {
+  set_time_limit(2m)
+  (record, grouping) = random_site(seed, 20)
+  :refused(refusal) = judge(record, grouping) else return
+  if refusal.contradiction.level == :deposits { return }
+
+  tab = open_tab("/")
+  tab.click("Site")
+  tab.click("Open or import…")
+  tab.add_file("a.json", "text/plain", json.encode(Project { record, grouping }).bytes)
+  tab.drop_files(css(".drop-zone"), ["a.json"])
+  said = tab.texts(css(".offer:has(.primary) p")).join(" ")
+  tab.click(css(".offer .primary"))
+  for id, group in saved_project(tab).grouping.groups {
+    expect said.contains("“{group.name}”") == not grouping.groups.has(id)
+  }
 }
 
 test "structures in one phase can form a circle too, and be joined" {
