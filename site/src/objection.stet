@@ -48,8 +48,11 @@ view Offer(refusal: Refusal, remedy: Remedy, is_best: Bool) {
   <div class="offer">
     <div>
       match remedy.plan {
-        :split(cuts) => for i, (cut, made) in cuts key i {
-          <p>{wording.cut_sentence(remedy.outcome, cut, made)}</p>
+        :split(cuts) => for i, sentence in wording.split_sentences(
+          refusal.grouping, remedy.outcome, cuts,
+        )
+            key i {
+          <p>{sentence}</p>
         }
         :join(host, others) => <p>{wording.join_sentence(refusal.grouping, host, others)}</p>
       }

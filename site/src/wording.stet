@@ -50,8 +50,22 @@ pub fn plan_title(grouping: Grouping, plan: Plan) -> Text {
   }
 }
 
+// There's a sentence for every new group. One that no cut names is part of a structure that the cut
+// of a phase passed through.
+pub fn split_sentences(proposed: Grouping, outcome: Phasing, cuts: [(Cut, Int)]) -> List<Text> {
+  offcuts = outcome.grouping.groups.keys().filter(id => not proposed.groups.has(id) and cuts.all(((_, made)) => made != id))
+  cuts.map(((cut, made)) => cut_sentence(outcome, cut, made)) + offcuts.map(id => offcut_sentence(proposed, outcome.grouping, id))
+}
+
+fn offcut_sentence(proposed: Grouping, outcome: Grouping, made: Int) -> Text {
+  numbers = outcome.deposits_in(made).sorted()
+  source = proposed.homes.get(numbers[0]) else panic("a split draws in no loose deposit")
+  deposits = listed(numbers.map(number => "{number}"))
+  "That splits {proposed.group(source).name} too: {deposits} will be in “{outcome.group(made).name}”."
+}
+
 // The order is read from the outcome, since a later cut may have moved the rival's deposits too.
-pub fn cut_sentence(outcome: Phasing, cut: Cut, made: Int) -> Text {
+fn cut_sentence(outcome: Phasing, cut: Cut, made: Int) -> Text {
   deposits = listed(cut.deposits.map(number => "{number}"))
   (source, target) = (outcome.grouping.group(cut.group), outcome.grouping.group(made))
   rival = outcome.grouping.group(cut.rival).name
