@@ -37,3 +37,9 @@ test "a line is dashed if any link of its chain is a date, unless observations w
   for (upper, lower) in [(4, 1), (5, 4), (3, 5)] { record.observe(upper, lower) }
   expect plan(accepted(record, grouping)).lines.map(it => it.needs_dates) == [false]
 }
+
+test "a long name keeps as many letters in any alphabet" {
+  letter = each("a", "ó", "Γ")
+  expect shortened(letter.repeat(26)) == letter.repeat(26)
+  expect shortened(letter.repeat(27)) == "{letter.repeat(25)}…"
+}
