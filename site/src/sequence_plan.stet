@@ -104,5 +104,5 @@ fn size_of(phasing: Phasing, id: Int, inside: Plan) -> (F64, F64) {
 }
 
 pub fn shortened(name: Str) -> Text {
-  if name.char_count() <= longest_name { name } else { "{name.first_bytes(longest_name - 1)}…" }
+  if name.char_count() <= longest_name { name } else { "{name.first_chars(longest_name - 1)}…" }
 }
