@@ -1,5 +1,5 @@
-// The forms that add to the record. Each keeps what was typed until it has been accepted. That's kept
-// outside the views, which go whenever another tab is chosen or the screen is turned.
+// The forms that add to the record. Each keeps what was typed until it has been accepted. That's
+// kept outside the views, which go whenever another tab is chosen or the screen is turned.
 import ./dig
 import ./entries { DateEntry }
 import ./record { Deposit, Material, Record }
@@ -18,7 +18,11 @@ var revision = DepositEntry {}
 pub fn begin_editing(number: Int) {
   deposit = dig.record.deposits.get(number) else return
   @original = deposit
-  @revision = DepositEntry { number: "{number}", material: deposit.material, description: deposit.description }
+  @revision = DepositEntry {
+    number: "{number}",
+    material: deposit.material,
+    description: deposit.description,
+  }
 }
 
 type Form = observation | date
@@ -121,7 +125,12 @@ pub view ObservationForm() {
 
   fn submit() {
     var record = copy dig.record
-    entries.add_observation(edit record, @new_observation.upper, @new_observation.lower, @new_observation.source) catch e {
+    entries.add_observation(
+      edit record,
+      @new_observation.upper,
+      @new_observation.lower,
+      @new_observation.source,
+    ) catch e {
       @problem = e.reason
       return
     }
@@ -131,9 +140,14 @@ pub view ObservationForm() {
   }
 
   <form on.submit={submit()}>
-    <label>"This deposit" <input id="first-field" inputmode="numeric" value={edit @new_observation.upper}/></label>
+    <label>
+      "This deposit"
+      <input id="first-field" inputmode="numeric" value={edit @new_observation.upper}/>
+    </label>
     <label>"Lies over" <input inputmode="numeric" value={edit @new_observation.lower}/></label>
-    <label class="long">"Seen in" <input placeholder="Section 3" value={edit @new_observation.source}/></label>
+    <label class="long">
+      "Seen in" <input placeholder="Section 3" value={edit @new_observation.source}/>
+    </label>
     <button class="primary">"Add"</button>
     <Problem text={@problem}/>
   </form>

@@ -10,8 +10,8 @@ pub type Request = new(kind: Kind, items: List<Item>, parent: Int?) | rename(id:
 
 var request: Request? = none
 
-// What the request is about, and what each was called then. While the dialog is open, another tab may
-// put something else under the same number.
+// What the request is about, and what each was called then. While the dialog is open, another tab
+// may put something else under the same number.
 var subjects = Map<Item, Text?>()
 
 pub fn ask(wanted: Request) {

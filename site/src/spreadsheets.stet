@@ -90,9 +90,10 @@ fn deposit_in(row: csv.Reader, record: Record) -> Deposit {
 
 fn material_called(word: Str) -> Material {
   wanted = word.lower_ascii()
-  Material.all.first_where(it => it.name == wanted or it.label.lower_ascii() == wanted) else fail Unusable {
-    reason: "“{word}” isn't one of the materials: {Material.all.map(it => it.name).join(", ")}.",
-  }
+  Material.all.first_where(it => it.name == wanted or it.label.lower_ascii() == wanted)
+    else fail Unusable {
+      reason: "“{word}” isn't one of the materials: {Material.all.map(it => it.name).join(", ")}.",
+    }
 }
 
 const date_columns: List<Text> = ["deposit", "earliest", "latest", "reused", "source"]

@@ -53,8 +53,10 @@ pub fn plan_title(grouping: Grouping, plan: Plan) -> Text {
 // There's a sentence for every new group. One that no cut names is part of a structure that the cut
 // of a phase passed through.
 pub fn split_sentences(proposed: Grouping, outcome: Phasing, cuts: [(Cut, Int)]) -> List<Text> {
-  offcuts = outcome.grouping.groups.keys().filter(id => not proposed.groups.has(id) and cuts.all(((_, made)) => made != id))
-  cuts.map(((cut, made)) => cut_sentence(outcome, cut, made)) + offcuts.map(id => offcut_sentence(proposed, outcome.grouping, id))
+  offcuts = outcome.grouping.groups.keys()
+    .filter(id => not proposed.groups.has(id) and cuts.all(((_, made)) => made != id))
+  cuts.map(((cut, made)) => cut_sentence(outcome, cut, made))
+    + offcuts.map(id => offcut_sentence(proposed, outcome.grouping, id))
 }
 
 fn offcut_sentence(proposed: Grouping, outcome: Grouping, made: Int) -> Text {
