@@ -53,7 +53,7 @@ pub type Record {
   pub readonly deposits: Map<Int, Deposit> = Map(),
   pub readonly observations: Map<Int, Observation> = Map(),
   pub readonly dates: Map<Int, Dating> = Map(),
-  // An id is never given out twice, so one that has been cited never comes to mean another record.
+  // The id of a removed entry isn't given out again, though that of a refused or undone one is.
   last_observation: Int = 0,
   last_date: Int = 0,
 }
@@ -89,11 +89,20 @@ pub fn Record.dates_of(self, number: Int) -> List<Dating> {
 }
 
 // Adds a deposit, or describes again the one that has its number.
-pub fn Record.describe(edit self, deposit: Deposit) { @deposits[deposit.number] = deposit }
+pub fn Record.describe(edit self, deposit: Deposit) {
+  claim identical(@observations, old @observations) and identical(@dates, old @dates)
+  claim every number: Int {
+    @deposits.get(number)
+      == if number == deposit.number { some(deposit) } else { (old @deposits).get(number) }
+  }
+
+  @deposits[deposit.number] = deposit
+}
 
 // Adding the very same observation again does nothing, so a file can be imported twice.
 pub fn Record.observe(edit self, upper: Int, lower: Int, source: Str = "") {
   claim succeeds == (upper != lower and (old @deposits).has(upper) and (old @deposits).has(lower))
+  claim identical(@deposits, old @deposits) and identical(@dates, old @dates)
   claim every id, seen in old @observations { @observations.get(id) == seen }
   claim every id, seen in @observations {
     (old @observations).has(id)
@@ -128,7 +137,11 @@ pub fn Record.date(
   source: Str = "",
 ) {
   claim every id, date in old @dates { @dates.get(id) == date }
-  claim identical(@observations, old @observations)
+  claim every id, date in @dates {
+    (old @dates).has(id) or date == Dating { id, deposit, earliest, latest, is_reused, source }
+  }
+
+  claim identical(@deposits, old @deposits) and identical(@observations, old @observations)
   claim if succeeds {
     any id, date in @dates {
       date == Dating { id, deposit, earliest, latest, is_reused, source }
@@ -155,7 +168,7 @@ pub fn Record.remove_deposit(edit self, number: Int) {
 
   claim every id, date in old @dates { date.deposit == number or @dates.get(id) == date }
   claim every other: Int {
-    @deposits.has(other) == (other != number and (old @deposits).has(other))
+    @deposits.get(other) == if other == number { none } else { (old @deposits).get(other) }
   }
 
   @observations.retain((_, seen) => seen.upper != number and seen.lower != number)
@@ -164,6 +177,7 @@ pub fn Record.remove_deposit(edit self, number: Int) {
 }
 
 pub fn Record.remove_observation(edit self, id: Int) {
+  claim identical(@deposits, old @deposits) and identical(@dates, old @dates)
   claim every other: Int {
     @observations.get(other) == if other == id { none } else { (old @observations).get(other) }
   }
@@ -172,6 +186,7 @@ pub fn Record.remove_observation(edit self, id: Int) {
 }
 
 pub fn Record.remove_date(edit self, id: Int) {
+  claim identical(@deposits, old @deposits) and identical(@observations, old @observations)
   claim every other: Int {
     @dates.get(other) == if other == id { none } else { (old @dates).get(other) }
   }

@@ -2,13 +2,17 @@
 // one of these, so it can only change them by the functions here. Just `new` and `propose` can
 // bring in another record, and app.stet says which parts of the page may use those.
 import ./grouping { Change, Grouping }
-import ./phasing { Phasing, Refusal, Verdict }
+import ./phasing { Phasing, Refusal, Verdict, only_groups_recorded }
 import ./project { Project }
 import ./record { Record }
 
 pub type Session { pub readonly phasing: Phasing, pub readonly refusal: Refusal? = none }
 
-pub fn Session.new(take phasing: Phasing) -> Session { Session { phasing } }
+pub fn Session.new(take phasing: Phasing) -> Session {
+  claim identical(result.phasing, old phasing) and result.refusal is none
+
+  Session { phasing }
+}
 
 // The record as it will be if the latest change goes through.
 pub spec fn Session.wanted_record(self) -> Record { @refusal?.record else @phasing.record }
@@ -23,6 +27,9 @@ pub fn Session.regroup(edit self, change: Change) {
     identical(@wanted_grouping(), (old @phasing.grouping).changed(change))
   }
 
+  claim succeeds
+    == ((old @phasing.grouping).allows(change)
+      and only_groups_recorded(old @phasing.record, (old @phasing.grouping).changed(change)))
   claim if fails or @refusal is not none { identical(@phasing, old @phasing) }
 
   @heed(@phasing.regroup(change))
@@ -46,6 +53,11 @@ pub fn Session.dismiss(edit self) {
 
 pub fn Session.propose(edit self, project: Project) {
   claim identical(@wanted_record(), project.record)
+  claim identical(@wanted_grouping().groups, project.grouping.groups)
+  claim every number, _ in project.record.deposits {
+    @wanted_grouping().homes.get(number) == project.grouping.homes.get(number)
+  }
+
   claim if @refusal is not none { identical(@phasing, old @phasing) }
 
   @heed(project.judge())
