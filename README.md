@@ -41,7 +41,8 @@ The brief leaves these open, so they were decided here.
   the phases, so one that falls in the middle of a phase has to join it or split it.
 - A loose deposit carries evidence along, but may fall in the middle of a group.
 - A date range is the years that a group can fall in, as things are grouped now. It isn't how long
-  the group lasted, and radiocarbon ranges are taken as hard limits.
+  the group lasted, and radiocarbon ranges are taken as hard limits. A timber doesn't date the rest of
+  its group, so a group is "undated" if any one of its deposits is.
 - Each limit is set by one date. So a deposit that's in no structure, and lies over or under parts
   of two unordered groups, may be shown a wider range than those groups together leave it.
 - A new record that contradicts the grouping goes in together with a split or a join. One that
@@ -63,9 +64,11 @@ panic or a hang. The files are in `site/src`, where `shows` in `evidence.stet` d
   a join that's taken when one of them is refused. If it was a new record that was refused, a remedy
   brings in just that record.
 - Only the three tables, the top bar, Undo, Redo and loading what's saved can change the record. The
-  compiler checks that of the whole page, so no drag, Move to, Ungroup or remedy button can.
-- Adding an observation or a date keeps the others of its kind, and so does removing one. Removing a
-  deposit takes only its own entries (`record.stet`).
+  compiler checks that of the whole page, so no drag, Move to, Ungroup or remedy button can. That the
+  same record is then saved is only tested.
+- Adding or removing an observation or a date keeps every other entry, and so does describing a
+  deposit. Removing a deposit takes only its own entries (`record.stet`). The groups that are proposed
+  with a changed record are kept, less any deposit that has gone.
 
 **A change of grouping does just what was asked** (`grouping.stet`, `remedies.stet`).
 
@@ -88,8 +91,8 @@ remain marked as unordered** (`phasing.stet`).
 **Every reported contradiction lists actual records** (`phasing.stet`).
 
 - It has two chains that run opposite ways between the same two things, and each link is an entry of
-  the record that was proposed. Those are two groups under one parent, unless the record
-  contradicts itself.
+  the record that was proposed. That includes an entry that's being refused, which no table will
+  show. The two things are groups under one parent, unless the record contradicts itself.
 - In what's accepted, no chain leads from a deposit back to itself, no chains put a group both before
   and after another, and every grouped deposit is in the record.
 - Observations and dates only name deposits that exist, one deposit's dates agree, and only a
