@@ -33,6 +33,27 @@ pub fn give_name(tab: BrowserTab, name: Str) {
   tab.click("Save")
 }
 
+pub fn choose(tab: BrowserTab, item: Str) {
+  tab.click("Site")
+  tab.click(item)
+}
+
+pub fn bring(tab: BrowserTab, files: [(Str, Str)]) {
+  choose(tab, "Open or import…")
+  for (name, text) in files { tab.add_file(name, "text/plain", text.bytes) }
+  tab.drop_files(css(".drop-zone"), files.map(((name, _)) => name))
+}
+
+// How many deposits, observations and dates the overview says there are.
+pub fn tally(tab: BrowserTab) -> List<Text> { tab.texts(css(".tally dd")) }
+
+pub fn add_observation(tab: BrowserTab, upper: Int, lower: Int) {
+  tab.click(role(:tab, "Observations"))
+  tab.type("This deposit", "{upper}")
+  tab.type("Lies over", "{lower}")
+  tab.click("Add")
+}
+
 // The groups that the selected deposit is in.
 pub fn holders(tab: BrowserTab) -> List<Text> { tab.texts(css(".holders .name")) }
 

@@ -1,13 +1,9 @@
 import csv
 import test_tabs { BrowserTab, css, open_tab, role }
 import ./fixtures { groups_of, record_of }
+import ./pages { bring, choose, tally }
 
 with test_tabs
-
-fn choose(tab: BrowserTab, item: Str) {
-  tab.click("Site")
-  tab.click(item)
-}
 
 fn empty_site() -> BrowserTab {
   tab = open_tab("/")
@@ -15,14 +11,6 @@ fn empty_site() -> BrowserTab {
   tab.click("Replace")
   tab
 }
-
-fn bring(tab: BrowserTab, files: [(Str, Str)]) {
-  choose(tab, "Open or import…")
-  for (name, text) in files { tab.add_file(name, "text/plain", text.bytes) }
-  tab.drop_files(css(".drop-zone"), files.map(((name, _)) => name))
-}
-
-fn tally(tab: BrowserTab) -> List<Text> { tab.texts(css(".tally dd")) }
 
 test "every view of an empty site says what it is waiting for" {
   tab = empty_site()
