@@ -26,6 +26,9 @@ claim never uses Session.propose except [
 
 claim never uses Session.new except [TopBar, commands.press, dig.saved_session]
 
+// No part of the page replaces the site unless the person has said yes.
+claim before dig.open(_) { dialog.confirm returned true }
+
 const columns = [
   Pane { label: "Outline", size: 370, least: 280 },
   Pane { label: "Drawings", least: 300 },

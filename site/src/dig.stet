@@ -66,12 +66,15 @@ pub fn dismiss_refusal() { @session.dismiss() }
 
 // Puts the same groups on a changed record, and returns whether the change was made.
 pub fn amend(amended: Record) -> ignorable Bool {
-  open(Project { record: amended, grouping: @grouping })
+  propose(Project { record: amended, grouping: @grouping })
 }
 
-pub fn open(other: Project) -> ignorable Bool {
+// Puts another site in this one's place.
+pub fn open(other: Project) { propose(other) }
+
+fn propose(wanted: Project) -> ignorable Bool {
   before = Project.of(@phasing)
-  @session.propose(other)
+  @session.propose(wanted)
   keep_if_accepted(before)
 }
 
