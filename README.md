@@ -25,7 +25,7 @@ It opens on an invented trackway of 191 deposits.
   **Dates** hold the record, and are where you add to it. What's typed in their forms stays until
   it's accepted or the page is reloaded.
 - The **Site** menu starts an empty site, imports CSV lists, saves or opens a copy, and exports the
-  phasing.
+  phasing. It asks before it replaces the site.
 - Ctrl+K finds a deposit or a group, Ctrl+Z undoes, and Ctrl+Shift+Z redoes.
 
 ## How evidence is read
@@ -106,6 +106,11 @@ defines what's possible.
 - A deposit's range keeps to the limits of its own dates. It begins no earlier than that of a deposit
   seen under it, or in a group just before its own, and likewise ends no later than one that follows.
 - A group's range just covers those of its deposits, and cites their dates.
+
+**No work is lost unasked** (`app.stet`).
+
+- A saved copy, an empty site or the sample only takes the site's place after a question has been
+  answered yes. What the question says is only tested.
 
 ## What's checked as it runs
 

@@ -96,6 +96,7 @@ test "an offer names every group that taking it makes" {
   tab.click("Open or import…")
   tab.add_file("a.json", "text/plain", json.encode(Project { record, grouping }).bytes)
   tab.drop_files(css(".drop-zone"), ["a.json"])
+  tab.click("Replace")
   said = tab.texts(css(".offer:has(.primary) p")).join(" ")
   tab.click(css(".offer .primary"))
   for id, group in saved_project(tab).grouping.groups {

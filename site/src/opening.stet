@@ -19,17 +19,13 @@ pub view OpenDialog(on.close) {
   action take_in(files: List<File>) {
     skip if running
 
-    sheets = await read_all(files) catch e {
+    @problem = ""
+    is_done = await bring_in(await read_all(files)) catch e {
       @problem = e.reason
       return
     }
 
-    bring_in(sheets) catch e {
-      @problem = e.reason
-      return
-    }
-
-    await on.close()
+    if is_done { await on.close() }
   }
 
   <dialog.Dialog aria-label="Open or import" on.close={on.close()}>
@@ -62,11 +58,25 @@ fn read_all(files: [File]) -> List<Sheet> {
   sheets
 }
 
-fn bring_in(sheets: [Sheet]) {
+// Returns false if the person thinks better of it.
+fn bring_in(sheets: [Sheet]) -> Bool {
   if sheets is [only] and only.name.lower_ascii().ends_with(".json") {
-    dig.open(json.try_decode<Project>(only.text)
-      else fail Unusable { reason: "{only.name} isn't a saved copy of a site." })
+    other = json.try_decode<Project>(only.text)
+      else fail Unusable { reason: "{only.name} isn't a saved copy of a site." }
+    if not await may_replace_with(only.name) { return false }
+    dig.open(other)
   } else {
     dig.amend(spreadsheets.imported(dig.record, sheets))
   }
+
+  true
+}
+
+pub fn may_replace_with(successor: Str) -> Bool {
+  await dialog.confirm(
+    "Replace this site?",
+    detail: "It will be replaced by {successor}. Undo can bring it back until you leave the page. To keep it, save a copy first.",
+    accept: "Replace",
+    is_destructive: true,
+  )
 }

@@ -2,7 +2,6 @@
 import browser
 import icons { Icon }
 import json
-import widgets/dialog
 import widgets/menus
 import ./dig
 import ./grouping { Grouping }
@@ -30,29 +29,22 @@ pub view SiteMenu() {
       "Export the phasing as CSV"
     </menus.MenuItem>
     <hr/>
-    <menus.MenuItem on.click={start_over(Project { record: Record(), grouping: Grouping() })}>
+    <menus.MenuItem
+      on.click={start_over("an empty site", Project { record: Record(), grouping: Grouping() })}
+    >
       "Start an empty site"
     </menus.MenuItem>
-    <menus.MenuItem on.click={start_over(Project.of(sample.excavation()))}>
+    <menus.MenuItem on.click={start_over("the sample", Project.of(sample.excavation()))}>
       "Go back to the sample"
     </menus.MenuItem>
   </menus.Menu>
   if @is_opening { <OpenDialog on.close={@is_opening = false}/> }
 }
 
-action start_over(fresh: Project) {
+action start_over(name: Text, fresh: Project) {
   skip if running
 
-  detail = "Undo can bring it back until you leave the page. To keep it, save a copy first."
-  if not await dialog.confirm(
-    "Replace this site?",
-    detail: detail,
-    accept: "Replace",
-    is_destructive: true,
-  ) {
-    return
-  }
-
+  if not await opening.may_replace_with(name) { return }
   selection.clear()
   dig.open(fresh)
 }

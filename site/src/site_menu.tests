@@ -53,6 +53,7 @@ test "a saved copy brings back the record, the groups and the title" {
   choose(first, "Save a copy")
   tab = empty_site()
   bring(tab, [("excavation.json", first.downloads()[0].body.utf8_lossy())])
+  tab.click("Replace")
   expect tally(tab) == ["191", "213", "8"] and tab.is_visible("175 of 191 grouped")
   expect tab.value("Name of the site") == "Corlea"
 }
@@ -85,6 +86,7 @@ test "a copy whose groups form a circle only replaces the site along with a spli
   tab = open_tab("/")
   circular = Project { record: record_of([[1, 2, 3]]), grouping: groups_of(:phase, [[1, 3], [2]]) }
   bring(tab, [("excavation.json", json.encode(circular))])
+  tab.click("Replace")
   expect tally(tab) == ["191", "213", "8"]
   tab.click("Split A")
   expect tally(tab) == ["9", "2", "0"]
