@@ -1,4 +1,5 @@
-import test_tabs { BrowserTab, css, open_tab }
+import random
+import test_tabs { BrowserTab, css, open_tab, wait }
 import ./pages { add_observation, choose, tally }
 
 with test_tabs
@@ -34,4 +35,70 @@ test "a save that can't be read is offered until it's discarded, while new work 
   expect not tab.is_visible(css(".alert.warning"))
   tab.reload()
   expect tally(tab) == ["0", "0", "0"] and not tab.is_visible(css(".alert.warning"))
+}
+
+fn button_of(warning: Int, label: Str) -> Text {
+  css(".unread .alert:nth-child({warning + 1}) button", text: label)
+}
+
+// What each warning gives to download, from the top.
+fn on_offer(tab: BrowserTab) -> List<Text> {
+  earlier = tab.downloads().size
+  for at in 0..tab.count(css(".unread .alert")) {
+    tab.click(button_of(at, "Download what was saved"))
+  }
+
+  wait(2s)
+  tab.downloads()[earlier..].map(file => file.text())
+}
+
+type Happening = damage | change | start_over | undo | reload | fill_or_free | discard
+
+const damaged: List<Text> = ["\u{feff} \{\"record\":\r\n“Ω”\u{0} ", "", `{"record":{}}`, "null"]
+
+test "whatever happens, just the unreadable saves that weren't discarded are on offer" {
+  set_time_limit(2m)
+  var rng = random.new(each(0..4)), happenings = Happening.all.flat_map(it => List.filled(3, it))
+  rng.shuffle(edit happenings)
+  tab = open_on(damaged[0])
+  var kept: List<Text> = [damaged[0]]
+  var damages = 1, is_full = false
+  for at, happening in happenings {
+    match happening {
+      :damage => {
+        // The page can't keep a text that someone else overwrites before it has saved anything.
+        if is_full or kept.any(text => tab.stored(:unsent, "excavation") == text) { continue }
+        tab.store(:unsent, "excavation", damaged[damages])
+        kept.push(damaged[damages])
+        damages += 1
+      }
+      :change => {
+        tab.type("Name of the site", "Site {at}")
+        tab.press("enter")
+        expect (tab.stored(:unsent, "excavation") else "").contains("Site {at}") == not is_full
+        expect tab.has_text(css("body"), "New work isn't being saved")
+          == (is_full and not kept.is_empty())
+      }
+      :start_over => {
+        choose(tab, "Start an empty site")
+        tab.click("Replace")
+      }
+      :undo => if tab.is_enabled("Undo") { tab.click("Undo") }
+      :reload => tab.reload()
+      :fill_or_free => {
+        is_full = not is_full
+        tab.set_storage_full(is_full)
+      }
+      :discard => {
+        unwanted = on_offer(tab).first() else continue
+        title = tab.value("Name of the site")
+        tab.click(button_of(0, "Discard it"))
+        tab.click("Discard")
+        kept.retain(text => text != unwanted)
+        expect tab.value("Name of the site") == title
+      }
+    }
+
+    expect on_offer(tab).sorted() == kept.sorted()
+  }
 }
