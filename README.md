@@ -26,6 +26,9 @@ It opens on an invented trackway of 191 deposits.
   it's accepted or the page is reloaded.
 - The **Site** menu starts an empty site, imports CSV lists, saves or opens a copy, and exports the
   phasing. It asks before it replaces the site.
+- If what's saved in the browser **can't be read**, a warning offers to download it, exactly as it
+  was. It's kept until you discard it, and so is each further one. New work is saved once the old
+  text has been copied aside. If there's no room for that, the warning says that it isn't saved.
 - Ctrl+K finds a deposit or a group, Ctrl+Z undoes, and Ctrl+Shift+Z redoes.
 
 ## How evidence is read
@@ -107,10 +110,13 @@ defines what's possible.
   seen under it, or in a group just before its own, and likewise ends no later than one that follows.
 - A group's range just covers those of its deposits, and cites their dates.
 
-**No work is lost unasked** (`app.stet`).
+**No work is lost unasked** (`app.stet`, `unread_saves.stet`).
 
 - A saved copy, an empty site or the sample only takes the site's place after a question has been
-  answered yes. What the question says is only tested.
+  answered yes.
+- The page only erases a save that it couldn't read after a yes, and then just that text. Its only
+  other writes go through Stet's storage slot. That the slot sets such a save aside first, that the
+  warning offers it, and what the questions say, are only tested.
 
 ## What's checked as it runs
 

@@ -13,6 +13,8 @@ import ./outline { Outline }
 import ./registers
 import ./session { Session }
 import ./top_bar { TopBar }
+import ./unread_saves
+import ./unread_warning { UnreadWarnings }
 
 // Grouping never alters a recorded observation. Only the three tables and the top bar can propose
 // another record, and only Undo, Redo and what's saved can bring one back. So no drag, menu, dialog
@@ -28,6 +30,11 @@ claim never uses Session.new except [TopBar, commands.press, dig.saved_session]
 
 // No part of the page replaces the site unless the person has said yes.
 claim before dig.open(_) { dialog.confirm returned true }
+
+// Nor does any erase a save that can't be read, or write to storage except through the slot, which
+// sets such a save aside first.
+claim before unread_saves.erase(_) { dialog.confirm returned true }
+claim never uses Storage.set except [dig.save, unread_saves.erase]
 
 const columns = [
   Pane { label: "Outline", size: 370, least: 280 },
@@ -51,11 +58,7 @@ task follow_width {
 view Page() {
   <div class="app" on.keydown={commands.press(event)}>
     <TopBar/>
-    if dig.is_save_unreadable {
-      <p class="alert warning" role="alert">
-        "What was saved in this browser can't be read, so this is the sample."
-      </p>
-    }
+    <UnreadWarnings/>
     <main>
       if @is_narrow { <Stacked/> } else { <Columns/> }
     </main>

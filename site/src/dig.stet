@@ -9,17 +9,21 @@ import ./project { Project }
 import ./record { Record }
 import ./sample
 import ./session { Session }
+import ./unread_saves
 
 live saved = storage.slot(
-  "excavation",
+  unread_saves.site_key,
   Project.of(sample.excavation()),
   from_text: project.read_saved,
   area: :unsent,
   on.outside_change: follow_other_tab(),
 )
 
+live other_tabs = storage.watch(unread_saves.site_key, on.outside_change: follow_discard())
+
 var session = saved_session()
 var history = History<Project>.new(200)
+var stored = unread_saves.stored()
 
 pub live phasing = @session.phasing
 pub live refusal = @session.refusal
@@ -29,7 +33,9 @@ pub live spans = Spans(@phasing)
 pub live loose = @record.deposits.keys().filter(number => not @grouping.homes.has(number)).sorted()
 pub live can_undo = @history.can_undo()
 pub live can_redo = @history.can_redo()
-pub live is_save_unreadable = @saved.is_unreadable
+pub live unread = unread_saves.among(@stored, @saved.is_unreadable)
+pub live is_sample_standing_in = @saved.is_unreadable and @saved.found is none
+pub live has_save_failed = @saved.has_failed
 
 fn reopen(earlier: Project) -> Phasing {
   :accepted(opened) = earlier.judge() else panic("only what was accepted is kept")
@@ -38,8 +44,14 @@ fn reopen(earlier: Project) -> Phasing {
 
 fn saved_session() -> Session { Session(reopen(@saved.value)) }
 
-// Undo and any remedy on offer are forgotten, since they would erase the other tab's work.
+// Undo and any remedy on offer are forgotten, since they would erase the other tab's work. But if
+// nothing is saved, as after a discard, the open site stays, and is saved unless it's the sample.
 fn follow_other_tab() {
+  if @saved.found is none {
+    if Project.of(@phasing) != @saved.value { save(Project.of(@phasing)) }
+    return
+  }
+
   @session = saved_session()
   @history.clear()
 }
@@ -82,7 +94,7 @@ fn keep_if_accepted(before: Project) -> ignorable Bool {
   if @refusal is not none { return false }
   after = Project.of(@phasing)
   if after != before { @history.record(before) }
-  @saved.set(after)
+  save(after)
   true
 }
 
@@ -98,5 +110,23 @@ pub fn redo() {
 
 fn restore(earlier: Project) {
   @session = Session(reopen(earlier))
-  @saved.set(earlier)
+  save(earlier)
+}
+
+fn save(present: Project) {
+  @saved.set(present)
+  look_at_storage()
+}
+
+fn look_at_storage() { @stored = unread_saves.stored() }
+
+// A discard, in this tab or another, may make room for work that couldn't be saved.
+pub fn discard_unread(text: Str) {
+  unread_saves.erase(text)
+  if @saved.has_failed { save(Project.of(@phasing)) } else { look_at_storage() }
+}
+
+fn follow_discard() {
+  look_at_storage()
+  if @saved.has_failed and @stored.is_empty() { save(Project.of(@phasing)) }
 }

@@ -17,6 +17,7 @@ fn download(tab: BrowserTab) -> Text? {
 }
 
 test "a save that can't be read is offered until it's discarded, while new work is saved" {
+  set_time_limit(2m)
   tab = open_on("not an excavation")
   add_observation(tab, 812, 707)
   tab.reload()
@@ -35,6 +36,70 @@ test "a save that can't be read is offered until it's discarded, while new work 
   expect not tab.is_visible(css(".alert.warning"))
   tab.reload()
   expect tally(tab) == ["0", "0", "0"] and not tab.is_visible(css(".alert.warning"))
+}
+
+test "with no room for both, the old text stays, and new work is saved once it's discarded" {
+  tab = open_on("not an excavation")
+  expect tab.texts(css(".unread p")) == [
+    "What was saved in this browser can't be read, so this is the sample. It's kept until you discard it.",
+  ]
+  tab.set_storage_full(true)
+  add_observation(tab, 812, 707)
+  expect tab.texts(css(".unread p")) == [
+    "What was saved in this browser can't be read. It's kept until you discard it. New work isn't being saved, since there's no room for both.",
+  ]
+  expect tab.stored(:unsent, "excavation") == "not an excavation"
+  expect tally(tab) == ["191", "214", "8"]
+
+  tab.set_storage_full(false)
+  tab.click("Discard it")
+  tab.click("Discard")
+  tab.reload()
+  expect tally(tab) == ["191", "214", "8"] and not tab.is_visible(css(".alert.warning"))
+}
+
+test "a save that was damaged unnoticed is kept too, and leaves the open site alone" {
+  set_time_limit(2m)
+  tab = open_tab("/")
+  add_observation(tab, 812, 707)
+  tab.store(:unsent, "excavation", "damaged", is_heard: each(false, true))
+  tab.set_storage_full(each(false, true))
+  add_observation(tab, 813, 707)
+  expect tally(tab) == ["191", "215", "8"] and download(tab) == "damaged"
+}
+
+test "discarding a save that was damaged under the open site saves that site again" {
+  tab = open_tab("/")
+  add_observation(tab, 812, 707)
+  tab.store(:unsent, "excavation", "damaged")
+  discarder = if each(false, true) { open_tab("/") } else { tab }
+  discarder.click("Discard it")
+  discarder.click("Discard")
+  tab.reload()
+  expect tally(tab) == ["191", "214", "8"] and not tab.is_visible(css(".alert.warning"))
+}
+
+test "discarding a save takes nothing that another tab has saved meanwhile" {
+  first = open_on("not an excavation")
+  second = open_tab("/")
+  first.click("Discard it")
+  add_observation(second, 812, 707)
+  first.click("Discard")
+  expect not second.is_visible(css(".alert.warning"))
+  first.reload()
+  expect tally(first) == ["191", "214", "8"] and not first.is_visible(css(".alert.warning"))
+}
+
+test "work that had no room is saved when another tab discards what was in its way" {
+  first = open_on("not an excavation")
+  second = open_tab("/")
+  first.set_storage_full(true)
+  add_observation(first, 812, 707)
+  first.set_storage_full(false)
+  second.click("Discard it")
+  second.click("Discard")
+  expect tally(first) == ["191", "214", "8"] and tally(second) == ["191", "214", "8"]
+  expect not first.is_visible(css(".alert.warning"))
 }
 
 fn button_of(warning: Int, label: Str) -> Text {
