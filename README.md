@@ -53,8 +53,9 @@ The brief leaves these open, so they were decided here.
 - Deposits have whole numbers, and a year needs its era, as in 1259 BC.
 - An import leaves out columns that it doesn't know. A list of dates that fills in such a column must
   also have `latest` and `reused`, even if empty, so that neither is missed under another heading.
-- A list is refused if it has an unknown material, or describes one deposit in two ways. It may
-  describe again a deposit that's already in the record.
+- A list is refused if it has an unknown material, or describes one deposit in two ways.
+- If lists would change the description or the material of a recorded deposit, even a blank one, the
+  page shows each change and asks first. It asks again if another tab has meanwhile made them differ.
 
 ## What's proved
 
@@ -110,13 +111,16 @@ defines what's possible.
   seen under it, or in a group just before its own, and likewise ends no later than one that follows.
 - A group's range just covers those of its deposits, and cites their dates.
 
-**No work is lost unasked** (`app.stet`, `unread_saves.stet`).
+**No work is lost unasked** (`app.stet`, `unread_saves.stet`, `importing.stet`).
 
 - A saved copy, an empty site or the sample only takes the site's place after a question has been
   answered yes.
 - The page only erases a save that it couldn't read after a yes, and then just that text. Its only
   other writes go through Stet's storage slot. That the slot sets such a save aside first, that the
   warning offers it, and what the questions say, are only tested.
+- An import leaves each recorded deposit's description and material as they are, except for changes
+  in a list of those agreed to, and only asks if there's another. That this list is the one that was
+  shown, and that an import removes no deposit, are only tested.
 
 ## What's checked as it runs
 

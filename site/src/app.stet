@@ -6,12 +6,14 @@ import ./carrying { Ghost }
 import ./commands { Finder }
 import ./dig
 import ./drawings { Drawings }
+import ./importing
 import ./inspector { Inspector }
 import ./naming { NameDialog }
 import ./objection { ObjectionDialog }
 import ./outline { Outline }
 import ./registers
 import ./session { Session }
+import ./spreadsheets
 import ./top_bar { TopBar }
 import ./unread_saves
 import ./unread_warning { UnreadWarnings }
@@ -35,6 +37,9 @@ claim before dig.open(_) { dialog.confirm returned true }
 // sets such a save aside first.
 claim before unread_saves.erase(_) { dialog.confirm returned true }
 claim never uses Storage.set except [dig.save, unread_saves.erase]
+
+// Lists only come in by the way that asks before a recorded deposit is described differently.
+claim never uses spreadsheets.imported except [importing.attempt]
 
 const columns = [
   Pane { label: "Outline", size: 370, least: 280 },

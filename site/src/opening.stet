@@ -4,7 +4,9 @@ import uploads
 import widgets/dialog
 import ./dig
 import ./entries { Unusable }
+import ./importing { Redescription }
 import ./project { Project }
+import ./redescribing { RedescribeDialog }
 import ./spreadsheets { Sheet }
 
 const examples = [
@@ -13,8 +15,12 @@ const examples = [
   ("Dates", "deposit,earliest,latest,reused,source\n107,1410 BC,1190 BC,no,Radiocarbon"),
 ]
 
+// Lists that are waiting for a yes, and the changes that it would agree to.
+data Question { sheets: List<Sheet>, changes: List<Redescription> }
+
 pub view OpenDialog(on.close) {
   var problem = ""
+  var question: Question? = none
 
   action take_in(files: List<File>) {
     skip if running
@@ -26,6 +32,35 @@ pub view OpenDialog(on.close) {
     }
 
     if is_done { await on.close() }
+  }
+
+  fn bring_in(sheets: [Sheet]) -> Bool {
+    if sheets is [only] and only.name.lower_ascii().ends_with(".json") {
+      await open_copy(only)
+    } else {
+      add_lists(sheets, [])
+    }
+  }
+
+  // Returns false if it has to ask first.
+  fn add_lists(sheets: [Sheet], agreed: [Redescription]) -> Bool {
+    match importing.attempt(dig.record, sheets, agreed) {
+      :ready(larger) => dig.amend(larger)
+      :needs_consent(changes) => @question = Question { sheets, changes }
+    }
+
+    @question is none
+  }
+
+  // The lists are read again, since another tab may have changed the site meanwhile.
+  fn agree() {
+    asked = @question.take() else return
+    is_done = add_lists(asked.sheets, asked.changes) catch e {
+      @problem = e.reason
+      return
+    }
+
+    if is_done { on.close() }
   }
 
   <dialog.Dialog aria-label="Open or import" on.close={on.close()}>
@@ -45,6 +80,14 @@ pub view OpenDialog(on.close) {
     }
     <footer><button on.click={on.close()}>"Close"</button></footer>
   </dialog.Dialog>
+  if @question is some(asked) {
+    <RedescribeDialog
+      key={asked.changes}
+      changes={asked.changes}
+      on.accept={agree()}
+      on.cancel={@question = none}
+    />
+  }
 }
 
 fn read_all(files: [File]) -> List<Sheet> {
@@ -59,16 +102,11 @@ fn read_all(files: [File]) -> List<Sheet> {
 }
 
 // Returns false if the person thinks better of it.
-fn bring_in(sheets: [Sheet]) -> Bool {
-  if sheets is [only] and only.name.lower_ascii().ends_with(".json") {
-    other = json.try_decode<Project>(only.text)
-      else fail Unusable { reason: "{only.name} isn't a saved copy of a site." }
-    if not await may_replace_with(only.name) { return false }
-    dig.open(other)
-  } else {
-    dig.amend(spreadsheets.imported(dig.record, sheets))
-  }
-
+fn open_copy(file: Sheet) -> Bool {
+  other = json.try_decode<Project>(file.text)
+    else fail Unusable { reason: "{file.name} isn't a saved copy of a site." }
+  if not await may_replace_with(file.name) { return false }
+  dig.open(other)
   true
 }
 

@@ -1,6 +1,7 @@
 import test_tabs { css, open_tab }
+import ./fixtures { record_of }
 import ./grouping { Grouping }
-import ./pages { add_observation, bring, saved_holders, saved_project, tally }
+import ./pages { add_observation, bring, open_site, saved_holders, saved_project, tally }
 import ./record { Deposit, Record }
 import ./sample
 
@@ -83,4 +84,51 @@ test "a list asks about a material too, but not if it changes nothing or has a m
   bring(tab, [("c.csv", "{heading}107,Hearth,\nx,Pit,\n")])
   expect tab.is_visible("Nothing was changed. c.csv: line 3: “x” isn't a deposit's number.")
   expect not tab.is_visible(css(".redescribing"))
+}
+
+test "a yes adds the lists to the site as it then stands, and covers only what was shown" {
+  var record = record_of([])
+  tab = open_site(record, Grouping())
+  bring(tab, [("a.csv", "deposit,description\n1,Hearth\n10,Pit\n")])
+  expect tab.texts(css(".changes li")) == ["1 no description becomes “Hearth”"]
+
+  record.observe(2, 1)
+  is_pit_taken = each(false, true)
+  if is_pit_taken {
+    record.describe(Deposit { number: 10, description: "Ditch" })
+  }
+
+  tab.store(:unsent, "excavation", json.encode(Project { record, grouping: Grouping() }))
+  tab.click("Import")
+  if is_pit_taken {
+    expect saved_project(tab).record == record
+    expect tab.texts(css(".changes li"))
+      == ["1 no description becomes “Hearth”", "10 “Ditch” becomes “Pit”"]
+    tab.click("Import")
+  }
+
+  record.describe(Deposit { number: 1, description: "Hearth" })
+  record.describe(Deposit { number: 10, description: "Pit" })
+  expect saved_project(tab).record == record
+}
+
+test "lists are refused after a yes if a deposit that they need has gone meanwhile" {
+  var record = record_of([])
+  tab = open_site(record, Grouping())
+  bring(tab, [("a.csv", "deposit,description\n1,Hearth\n"), ("b.csv", "upper,lower\n2,1\n")])
+  record.remove_deposit(2)
+  tab.store(:unsent, "excavation", json.encode(Project { record, grouping: Grouping() }))
+  tab.click("Import")
+  expect tab.is_visible("Nothing was changed. b.csv: line 2: There is no deposit 2 in the record.")
+  expect saved_project(tab).record == record
+}
+
+test "Escape answers either question with a no, and other files can then be chosen" {
+  tab = open_site(record_of([]), Grouping())
+  bring(tab, [each(("a.json", small_copy()), ("a.csv", "deposit,description\n1,Hearth\n"))])
+  tab.press("escape")
+  expect tab.count(css("dialog")) == 1 and tab.is_disabled("Undo")
+  tab.add_file("b.csv", "text/plain", "deposit,description\n10,Pit\n".bytes)
+  tab.drop_files(css(".drop-zone"), ["b.csv"])
+  expect tally(tab) == ["10", "0", "0"] and saved_project(tab).record.description_of(1) == ""
 }

@@ -13,13 +13,6 @@ type Contents = deposits | observations | dates
 
 // If any row of any sheet can't be used, this fails and says which, so nothing is half imported.
 pub fn imported(record: Record, sheets: [Sheet]) -> Record {
-  // Nobody has been asked, so no recorded deposit is described differently.
-  claim if succeeds {
-    every number, was in record.deposits {
-      if result.deposits.get(number) is some(now) { now == was }
-    }
-  }
-
   var larger = copy record
   for wanted in Contents.all {
     for sheet in sheets {
