@@ -1,8 +1,9 @@
 import json
-import test_tabs { BrowserTab, css, open_tab }
+import test_tabs { BrowserTab, css, open_tab, role }
 import ./fixtures { groups_of, random_site, record_of }
 import ./pages {
-  deposit_row, group_row, holders, move_to, open_site, saved_holders, saved_project, select_also,
+  add_observation, bring, tally, deposit_row, group_row, holders, move_to, open_site, saved_holders,
+  saved_project, select_also,
 }
 import ./project { Project }
 
@@ -123,4 +124,63 @@ test "a remedy is withdrawn once another tab has changed the excavation" {
   second.click(deposit_row(304))
   move_to(second, "Raised bog")
   expect not first.is_visible("Split Plank road")
+}
+
+fn cited(tab: BrowserTab) -> List<Text> { tab.texts(css(".objection cite")).sorted() }
+fn announced(tab: BrowserTab) -> List<Text> { tab.texts(css(".objection h2 + .entries li")) }
+
+test "a refused observation is cited as new, and named in sight under the heading" {
+  tab = open_tab("/")
+  tab.resize(1440, 900)
+  add_observation(tab, 124, 101)
+  expect not tab.screen().contains("O214")
+  expect announced(tab) == ["new 124 lies over 101"]
+  box = tab.bounding_box(css(".objection .entries"))
+  expect box.y > 0.0 and box.y + box.height < 900.0
+  expect tab.texts(css(".objection .joint.new")) == ["lies over new"]
+  expect cited(tab).size > 10 and cited(tab).filter(it => not it.starts_with("O")) == ["new"]
+}
+
+test "a refused date is cited as new, beside a recorded one with its number" {
+  tab = open_tab("/")
+  tab.click(role(:tab, "Dates"))
+  tab.type("This deposit", "101")
+  tab.type("Dates from", "2000 BC")
+  tab.click("Add")
+  expect not tab.screen().contains("D9")
+  expect tab.texts(css(".objection .joint.new cite"))
+    == ["D4 dates 108 to 1259 BC", "new dates 101 to 2000 BC"]
+  expect announced(tab) == ["new 101 is dated to 2000 BC"]
+  expect tab.texts(css(".ring .cite")).has("new, D4")
+}
+
+test "a new entry gets its number once a split brings it in" {
+  tab = open_tab("/")
+  add_observation(tab, 710, 108)
+  expect cited(tab) == ["O13 Section 1", "new"]
+  expect tab.texts(css(".ring .cite")).sorted() == ["O13", "new"]
+  tab.click("Split Brushwood bed")
+  expect tab.texts(css("tbody tr"))[0].starts_with("O214 710 ") and tab.count(css(".new")) == 0
+}
+
+test "of the entries in an import, just those in the circle are named as new" {
+  tab = open_tab("/")
+  bring(tab, [("a.csv", "upper,lower,source\n812,707,Plan 4\n102,101,Plan 9\n")])
+  expect cited(tab) == ["O1 Section 1", "new Plan 9"]
+  expect announced(tab) == ["new 102 lies over 101 (Plan 9)"]
+  for absent in ["Plan 4", "O214", "O215", "copy's"] { expect not tab.screen().contains(absent) }
+}
+
+test "a refused copy's entries keep its numbers, and are said to be the copy's" {
+  tab = open_tab("/")
+  circular = Project { record: record_of([[1, 2, 1]]), grouping: groups_of(:phase, []) }
+  bring(tab, [("a.json", json.encode(circular))])
+  tab.click("Replace")
+  expect cited(tab) == ["O1", "O2"] and tab.count(css(".new")) == 0
+  expect tab.is_visible("These entries and their numbers are the saved copy's, not this site's.")
+  tab.click("Leave things as they were")
+  expect tally(tab) == ["191", "213", "8"] and tab.is_disabled("Undo")
+
+  add_observation(tab, 102, 101)
+  expect cited(tab) == ["O1 Section 1", "new"] and not tab.screen().contains("copy's")
 }
