@@ -50,6 +50,8 @@ The brief leaves these open, so they were decided here.
   of two unordered groups, may be shown a wider range than those groups together leave it.
 - A new record that contradicts the grouping goes in together with a split or a join. One that
   contradicts other records is refused until one of them is removed.
+- An entry that's being refused has no number yet, so it's cited as "new", and named under the
+  contradiction's heading. A refused copy's entries keep the copy's numbers.
 - Deposits have whole numbers, and a year needs its era, as in 1259 BC.
 - An import leaves out columns that it doesn't know. A list of dates that fills in such a column must
   also have `latest` and `reused`, even if empty, so that neither is missed under another heading.
@@ -95,8 +97,12 @@ remain marked as unordered** (`phasing.stet`).
 **Every reported contradiction lists actual records** (`phasing.stet`).
 
 - It has two chains that run opposite ways between the same two things, and each link is an entry of
-  the record that was proposed. That includes an entry that's being refused, which no table will
-  show. The two things are groups under one parent, unless the record contradicts itself.
+  the record that was proposed. The two things are groups under one parent, unless the record
+  contradicts itself.
+- An entry's label is its number just if your record has that very entry under it, or the saved copy
+  that's being refused does. Otherwise it's "new", and the list of new entries has exactly those of
+  the two chains (`citing.stet`, `session.stet`). That the dialog draws those labels and that list,
+  and that only opening a copy counts as another site, are only tested.
 - In what's accepted, no chain leads from a deposit back to itself, no chains put a group both before
   and after another, and every grouped deposit is in the record.
 - Observations and dates only name deposits that exist, one deposit's dates agree, and only a

@@ -26,3 +26,6 @@
 .chain .dated { flex-direction: column; border-inline-start-style: dashed }
 .chain .grouped { border-inline-start-style: dotted; color: var(--muted-foreground); font-style: italic }
 cite { font-style: normal; color: var(--muted-foreground) }
+
+.chain .joint.new { margin-block: 2px; padding-inline-end: 0.4rem; border-inline-start-color: var(--destructive); background: color-mix(in oklab, var(--destructive) 12%, transparent); font-weight: 600 }
+b.new { padding: 0.05rem 0.4rem; border-radius: 4px; background: var(--destructive); color: var(--background) }

@@ -1,12 +1,13 @@
 // A chain of records, drawn as a section is, with the latest deposit on top.
+import ./citing { Entry }
 import ./evidence { Link, Step }
 import ./grouping { Grouping }
 import ./marks { tone }
 import ./record { Dating, Record }
 
 // The record and the grouping are parameters, since a refusal's chains are in ones that never took
-// effect.
-pub view Chain(record: Record, grouping: Grouping, steps: [Step]) {
+// effect. Only entries that are in `known` are cited by number.
+pub view Chain(record: Record, grouping: Grouping, steps: [Step], known: Record) {
   <ol class="chain">
     for i, step in steps.reversed() key i {
       if i == 0 {
@@ -15,7 +16,7 @@ pub view Chain(record: Record, grouping: Grouping, steps: [Step]) {
         <li class="joint grouped">"is in {grouping.name_of(step.to)} with"</li>
         <Layer record={record} grouping={grouping} number={step.link.later()}/>
       }
-      <Joint link={step.link}/>
+      <Joint link={step.link} known={known}/>
       <Layer record={record} grouping={grouping} number={step.link.earlier()}/>
     }
   </ol>
@@ -32,19 +33,26 @@ view Layer(record: Record, grouping: Grouping, number: Int) {
   </li>
 }
 
-view Joint(link: Link) {
+view Joint(link: Link, known: Record) {
+  live is_new = citing.has_new_entry(link, known)
+
   match link {
-    :observed(seen) => <li class="joint">
-      "lies over" <cite><b>"O{seen.id}"</b> " {seen.source}"</cite>
+    :observed(seen) => <li class="joint" class.new={@is_new}>
+      "lies over" <cite><Label entry={:observation(seen)} known={known}/> " {seen.source}"</cite>
     </li>
-    :dated(earlier, later) => <li class="joint dated">
-      "is dated after" <DateCite date={later}/><DateCite date={earlier}/>
+    :dated(earlier, later) => <li class="joint dated" class.new={@is_new}>
+      "is dated after" <DateCite date={later} known={known}/><DateCite date={earlier} known={known}/>
     </li>
   }
 }
 
-view DateCite(date: Dating) {
+view DateCite(date: Dating, known: Record) {
   <cite>
-    <b>"D{date.id}"</b> " dates {date.deposit} to {date.years()}" if date.is_reused { " or later" }
+    <Label entry={:date(date)} known={known}/>
+    " dates {date.deposit} to {date.years()}" if date.is_reused { " or later" }
   </cite>
+}
+
+pub view Label(entry: Entry, known: Record) {
+  <b class.new={entry.is_new(known)}>{entry.label(known)}</b>
 }

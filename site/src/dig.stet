@@ -27,6 +27,8 @@ var stored = unread_saves.stored()
 
 pub live phasing = @session.phasing
 pub live refusal = @session.refusal
+pub live is_other_site = @session.is_other_site
+pub live known_record = @session.known_record()
 pub live record = @phasing.record
 pub live grouping = @phasing.grouping
 pub live spans = Spans(@phasing)
@@ -78,15 +80,15 @@ pub fn dismiss_refusal() { @session.dismiss() }
 
 // Puts the same groups on a changed record, and returns whether the change was made.
 pub fn amend(amended: Record) -> ignorable Bool {
-  propose(Project { record: amended, grouping: @grouping })
+  propose(Project { record: amended, grouping: @grouping }, false)
 }
 
 // Puts another site in this one's place.
-pub fn open(other: Project) { propose(other) }
+pub fn open(other: Project) { propose(other, true) }
 
-fn propose(wanted: Project) -> ignorable Bool {
+fn propose(wanted: Project, is_other_site: Bool) -> ignorable Bool {
   before = Project.of(@phasing)
-  @session.propose(wanted)
+  @session.propose(wanted, is_other_site)
   keep_if_accepted(before)
 }
 

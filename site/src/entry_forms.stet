@@ -158,7 +158,7 @@ pub view DateForm() {
 
   fn submit() {
     var record = copy dig.record
-    entries.add_date(edit record, @new_date) catch e {
+    entries.add_date(edit record, @new_date, dig.record) catch e {
       @problem = e.reason
       return
     }

@@ -2,6 +2,8 @@
 .caption { color: var(--destructive) }
 .objection h2 { margin: 0.25rem 0 0; font-size: 1.75rem; outline: none }
 .objection h3 { margin: 0 0 0.5rem }
+.entries { display: flex; flex-wrap: wrap; gap: 0.3rem 1.5rem; margin: 0.6rem 0 0; padding: 0; list-style: none; overflow-wrap: anywhere }
+.entries li { margin: 0 }
 
 .case { display: grid; grid-template-columns: repeat(auto-fit, minmax(15rem, 1fr)); align-items: start; gap: 1.5rem; margin-block: 1.25rem }
 

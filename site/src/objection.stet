@@ -1,7 +1,8 @@
 // The dialog that says why a change was refused, and offers ways to make it after all.
 import icons { Icon }
 import widgets/dialog
-import ./chain { Chain }
+import ./chain { Chain, Label }
+import ./citing
 import ./dig
 import ./phasing { Refusal }
 import ./remedies { Remedy, suggest }
@@ -14,20 +15,43 @@ pub view ObjectionDialog() {
 
 view Objection(refusal: Refusal) {
   live found = wording.as_told(refusal, dig.grouping)
+  live circle = @found.before + @found.after
+  live new_entries = citing.new_entries(@circle, dig.known_record)
   live offers = suggest(refusal) catch _ { panic("a remedy keeps the outline in shape") }
 
   <dialog.Dialog class="objection" aria-label="Contradiction" on.close={dig.dismiss_refusal()}>
     <p class="caption">"Refused: time would run in a circle"</p>
     <h2 tabindex="-1" autofocus>{wording.headline(refusal.grouping, @found)}</h2>
+    if dig.is_other_site {
+      <p class="entries">
+        "These entries and their numbers are the saved copy's, not this site's."
+      </p>
+    } else if not @new_entries.is_empty() {
+      <ul class="entries" aria-label="New entries">
+        for entry in @new_entries key entry {
+          <li><Label entry={entry} known={dig.known_record}/> " {wording.statement(entry)}"</li>
+        }
+      </ul>
+    }
     <div class="case">
-      <Ring grouping={refusal.grouping} circle={@found.before + @found.after}/>
+      <Ring grouping={refusal.grouping} circle={@circle} known={dig.known_record}/>
       <section class="before">
         <h3>"Before, because"</h3>
-        <Chain record={refusal.record} grouping={refusal.grouping} steps={@found.before}/>
+        <Chain
+          record={refusal.record}
+          grouping={refusal.grouping}
+          steps={@found.before}
+          known={dig.known_record}
+        />
       </section>
       <section class="after">
         <h3>"Yet after, because"</h3>
-        <Chain record={refusal.record} grouping={refusal.grouping} steps={@found.after}/>
+        <Chain
+          record={refusal.record}
+          grouping={refusal.grouping}
+          steps={@found.after}
+          known={dig.known_record}
+        />
       </section>
     </div>
     if @offers.is_empty() {

@@ -39,15 +39,6 @@ fn disagree(a: Dating, b: Dating) -> Bool {
 
 pub type Mistake = unknown_deposit(Int) | over_itself(Int) | years_reversed | disagrees_with(Dating)
 
-pub fn Mistake.message(self) -> Text {
-  match self {
-    :unknown_deposit(number) => "There is no deposit {number} in the record."
-    :over_itself(number) => "Deposit {number} can't lie over itself."
-    :years_reversed => "The earliest year comes after the latest."
-    :disagrees_with(other) => "That contradicts D{other.id}, which dates deposit {other.deposit} to {other.years()}. The older of the two may be reused wood."
-  }
-}
-
 pub type Record {
   pub title: Text = "Untitled excavation",
   pub readonly deposits: Map<Int, Deposit> = Map(),

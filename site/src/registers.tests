@@ -94,7 +94,7 @@ test "a refused entry leaves its form just if a remedy brings it in" {
 test "an observation that contradicts others is refused with all of them" {
   tab = open_register("Observations")
   observe(tab, "103", "101")
-  expect tab.texts(css(".objection cite b")).sorted() == ["O1", "O2", "O214"]
+  expect tab.texts(css(".objection cite b")).sorted() == ["O1", "O2", "new"]
   expect tab.count(css(".offer")) == 0
   tab.click("Leave things as they were")
   expect tab.value("This deposit") == "103" and tab.value("Lies over") == "101"
@@ -105,7 +105,7 @@ test "a date that contradicts the grouping is recorded along with a split" {
   date(tab, "707", "900")
   expect tab.has_text(css("form"), "with its era")
   date(tab, "707", "900 BC")
-  expect tab.texts(css(".objection .dated cite b")) == ["D9", "D6"]
+  expect tab.texts(css(".objection .dated cite b")) == ["new", "D6"]
   tab.click("Split Plank road")
   expect tab.texts(css("tbody tr"))[0] == "D9 707 Flagstones 900 BC"
 }

@@ -53,6 +53,7 @@ view Reasons(earlier: Int, later: Int) {
     record={dig.record}
     grouping={dig.grouping}
     steps={dig.phasing.why_before(earlier, later) else []}
+    known={dig.record}
   />
 }
 

@@ -1,7 +1,9 @@
 // Draws a contradiction as the circle that it is. Time runs clockwise.
+import ./citing
 import ./evidence { Link, Step }
 import ./grouping { Grouping }
 import ./marks { tone }
+import ./record { Record }
 
 const radius = 78.0
 const most_labeled = 10
@@ -22,11 +24,8 @@ fn stops_of(circle: [Step]) -> List<Stop> {
   stops
 }
 
-fn citation(link: Link) -> Text {
-  match link {
-    :observed(seen) => "O{seen.id}"
-    :dated(earlier, later) => "D{earlier.id}, D{later.id}"
-  }
+fn citation(link: Link, known: Record) -> Text {
+  citing.entries_of(link).map(entry => entry.label(known)).join(", ")
 }
 
 // Moves something out from the middle at an angle, and leaves it upright.
@@ -34,7 +33,7 @@ fn placed(degrees: F64, distance: F64) -> Text {
   "rotate({degrees}) translate(0 {-distance}) rotate({-degrees})"
 }
 
-pub view Ring(grouping: Grouping, circle: [Step]) {
+pub view Ring(grouping: Grouping, circle: [Step], known: Record) {
   live stops = stops_of(circle)
   live gap = 360.0 / F64(@stops.size)
   live has_labels = @stops.size <= most_labeled
@@ -55,7 +54,7 @@ pub view Ring(grouping: Grouping, circle: [Step]) {
           transform="rotate({halfway}) translate(0 {-radius})"
         />
         if @has_labels {
-          <text class="cite" transform={placed(halfway, radius + 25.0)}>{citation(link)}</text>
+          <text class="cite" transform={placed(halfway, radius + 25.0)}>{citation(link, known)}</text>
         }
       } else {
         <circle

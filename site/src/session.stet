@@ -6,7 +6,12 @@ import ./phasing { Phasing, Refusal, Verdict, only_groups_recorded }
 import ./project { Project }
 import ./record { Record }
 
-pub type Session { pub readonly phasing: Phasing, pub readonly refusal: Refusal? = none }
+pub type Session {
+  pub readonly phasing: Phasing,
+  pub readonly refusal: Refusal? = none,
+  // Whether what was last proposed is another site, and not a change to this one.
+  pub readonly is_other_site: Bool = false,
+}
 
 pub fn Session.new(take phasing: Phasing) -> Session {
   claim identical(result.phasing, old phasing) and result.refusal is none
@@ -18,6 +23,11 @@ pub fn Session.new(take phasing: Phasing) -> Session {
 pub spec fn Session.wanted_record(self) -> Record { @refusal?.record else @phasing.record }
 
 pub spec fn Session.wanted_grouping(self) -> Grouping { @refusal?.grouping else @phasing.grouping }
+
+// The record whose numbers a contradiction may cite.
+pub fn Session.known_record(self) -> read Record {
+  if @is_other_site and @refusal is some(refusal) { refusal.record } else { @phasing.record }
+}
 
 pub fn Session.regroup(edit self, change: Change) {
   // Grouping never alters the record, either now or by a remedy that's taken later.
@@ -31,14 +41,17 @@ pub fn Session.regroup(edit self, change: Change) {
     == ((old @phasing.grouping).allows(change)
       and only_groups_recorded(old @phasing.record, (old @phasing.grouping).changed(change)))
   claim if fails or @refusal is not none { identical(@phasing, old @phasing) }
+  claim if succeeds { identical(@known_record(), @phasing.record) }
 
   @heed(@phasing.regroup(change))
+  @is_other_site = false
 }
 
 // Makes the refused change after all, with a remedy's grouping. That's all that is taken from the
 // remedy, and a grouping holds no evidence.
 pub fn Session.resolve(edit self, grouping: Grouping) {
   claim identical(@wanted_record(), (old self).wanted_record())
+  claim @is_other_site == old @is_other_site
   claim if old @refusal is not none { identical(@wanted_grouping(), grouping) }
   claim if old @refusal is none or @refusal is not none { identical(@phasing, old @phasing) }
 
@@ -51,7 +64,7 @@ pub fn Session.dismiss(edit self) {
   @refusal = none
 }
 
-pub fn Session.propose(edit self, project: Project) {
+pub fn Session.propose(edit self, project: Project, is_other_site: Bool) {
   claim identical(@wanted_record(), project.record)
   claim identical(@wanted_grouping().groups, project.grouping.groups)
   claim every number, _ in project.record.deposits {
@@ -59,8 +72,10 @@ pub fn Session.propose(edit self, project: Project) {
   }
 
   claim if @refusal is not none { identical(@phasing, old @phasing) }
+  claim identical(@known_record(), if is_other_site { project.record } else { @phasing.record })
 
   @heed(project.judge())
+  @is_other_site = is_other_site
 }
 
 fn Session.heed(edit self, take verdict: Verdict) {

@@ -1,4 +1,5 @@
 // The sentences in which contradictions and remedies are put.
+import ./citing { Entry }
 import ./grouping { Grouping, Item }
 import ./order { Contradiction, is_real }
 import ./phasing { Phasing, Refusal }
@@ -41,6 +42,19 @@ fn growth(earlier: Grouping, proposed: Grouping, item: Item) -> Int {
 
 pub fn headline(grouping: Grouping, found: Contradiction) -> Text {
   "{grouping.name_of(found.first)} would be both before and after {grouping.name_of(found.second)}"
+}
+
+// What an entry says, so that it can be told without its chain.
+pub fn statement(entry: Entry) -> Text {
+  (said, source) = match entry {
+    :observation(seen) => ("{seen.upper} lies over {seen.lower}", seen.source)
+    :date(date) => (
+      "{date.deposit} is dated to {date.years()}{if date.is_reused { " or later" } else { "" }}",
+      date.source,
+    )
+  }
+
+  if source.is_empty() { said } else { "{said} ({source})" }
 }
 
 pub fn plan_title(grouping: Grouping, plan: Plan) -> Text {
