@@ -6,7 +6,7 @@ import ./record { Deposit }
 pub view RedescribeDialog(changes: [Redescription], on.accept, on.cancel) {
   <dialog.AlertDialog class="redescribing" aria-label="Change deposits?" on.close={on.cancel()}>
     <h2>"{changes.size.with_noun("deposit", "deposits")} would change"</h2>
-    <p>"The lists describe deposits differently that are already in the record."</p>
+    <p>"These are already in the record, and the lists describe them differently."</p>
     <ul class="changes" aria-label="Changes" tabindex="0">
       for change in changes key change.was.number {
         has_material = change.was.material != change.now.material
