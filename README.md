@@ -117,13 +117,13 @@ defines what's possible.
   seen under it, or in a group just before its own, and likewise ends no later than one that follows.
 - A group's range just covers those of its deposits, and cites their dates.
 
-**No work is lost unasked** (`app.stet`, `unread_saves.stet`, `importing.stet`).
+**The page asks before it replaces your work** (`app.stet`, `unread_saves.stet`, `importing.stet`).
 
-- A saved copy, an empty site or the sample only takes the site's place after a question has been
-  answered yes.
-- The page only erases a save that it couldn't read after a yes, and then just that text. Its only
-  other writes go through Stet's storage slot. That the slot sets such a save aside first, that the
-  warning offers it, and what the questions say, are only tested.
+- Another site is only opened after a question has been answered yes. That a saved copy, an empty
+  site and the sample all come in that way, and what the questions say, are only tested.
+- A save that can't be read is only discarded after a yes, and then just that text is erased. Nothing
+  else writes to storage but saving the site. That saving sets such a text aside first, and that the
+  warning offers it, are only tested.
 - An import leaves each recorded deposit's description and material as they are, except for changes
   in a list of those agreed to, and only asks if there's another. That this list is the one that was
   shown, and that an import removes no deposit, are only tested.
