@@ -41,7 +41,9 @@ view Joint(link: Link, known: Record) {
       "lies over" <cite><Label entry={:observation(seen)} known={known}/> " {seen.source}"</cite>
     </li>
     :dated(earlier, later) => <li class="joint dated" class.new={@is_new}>
-      "is dated after" <DateCite date={later} known={known}/><DateCite date={earlier} known={known}/>
+      "is dated after"
+      <DateCite date={later} known={known}/>
+      <DateCite date={earlier} known={known}/>
     </li>
   }
 }

@@ -44,7 +44,8 @@ pub data DateEntry {
   source: Text = "",
 }
 
-// A date with no latest year is exact. `known` is the record without the rest of this import, if any.
+// A date with no latest year is exact. `known` is the record without the rest of this import, if
+// any.
 pub fn add_date(edit record: Record, entry: DateEntry, known: Record) {
   number = deposit_number(entry.deposit)
   earliest = year(entry.earliest)

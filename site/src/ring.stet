@@ -54,7 +54,9 @@ pub view Ring(grouping: Grouping, circle: [Step], known: Record) {
           transform="rotate({halfway}) translate(0 {-radius})"
         />
         if @has_labels {
-          <text class="cite" transform={placed(halfway, radius + 25.0)}>{citation(link, known)}</text>
+          <text class="cite" transform={placed(halfway, radius + 25.0)}>
+            {citation(link, known)}
+          </text>
         }
       } else {
         <circle
