@@ -24,12 +24,46 @@ It opens on an invented trackway of 191 deposits.
 - **Sequence**, **Timeline** and **Matrix** draw the result. **Deposits**, **Observations** and
   **Dates** hold the record, and are where you add to it. What's typed in their forms stays until
   it's accepted or the page is reloaded.
+- **Set aside** keeps a doubtful observation or date, with your reason, and stops it counting.
 - The **Site** menu starts an empty site, imports CSV lists, saves or opens a copy, and exports the
   phasing. It asks before it replaces the site.
 - If what's saved in the browser **can't be read**, a warning offers to download it, exactly as it
   was. It's kept until you discard it, and so is each further one. New work is saved once the old
   text has been copied aside. If there's no room for that, the warning says that it isn't saved.
 - Ctrl+K finds a deposit or a group, Ctrl+Z undoes, and Ctrl+Shift+Z redoes.
+
+## Setting entries aside
+
+These must always hold:
+
+- An entry that's set aside counts for nothing. Every order, range and refusal is what it would be
+  had the entry been removed.
+- Setting aside and reinstating never lose an entry, or change its number or what it says. Neither
+  happens unless you ask, and never by a change of grouping alone.
+- An import sets aside no row that could stand with the entries left in force, groups apart.
+
+**In the tables.** Setting an entry aside takes a reason, which can't be blank and can be reworded.
+The entry keeps its row, and the Standing filter shows only such rows. It's listed in its deposit's
+panel and counted in the overview, and it may disagree with its deposit's other dates. It says "would
+fit" if it alone could come back with today's record and groups, and otherwise "conflicts".
+**Reinstate** judges it as a new entry, but cites it by its number, and its reason goes once it's
+back. Typing or importing the very same entry adds nothing, and leaves it aside.
+
+**From a contradiction.** When a typed entry, an import or a reinstatement is refused, any entry in
+the chains can be set aside, and the change is tried again without it. Nothing changes until the whole
+goes in, as one step of Undo. A refused grouping or saved copy offers no such thing.
+
+**On import.** If rows contradict the record or each other, **Import, and set aside N** takes them in
+the order in which they'd be numbered, observations before dates. It sets aside each that contradicts
+the entries in force before it, whatever the groups are. **The row that closes a circle needn't be the
+wrong one.** It only came last, so check the whole circle, which Reinstate shows, against the sheets.
+
+The ticket left these open, so they were decided here:
+
+- Two dates of one deposit that share no year are shown as a contradiction of their own, and either
+  can be set aside. A typed one is first refused in its form, as before, which offers to show that.
+- If you set another entry aside after "Import, and set aside N", the rows are chosen again, since
+  one of them may now stand. If that would take a row that wasn't among the N, you're asked again.
 
 ## How evidence is read
 
@@ -49,7 +83,7 @@ The brief leaves these open, so they were decided here.
 - Each limit is set by one date. So a deposit that's in no structure, and lies over or under parts
   of two unordered groups, may be shown a wider range than those groups together leave it.
 - A new record that contradicts the grouping goes in together with a split or a join. One that
-  contradicts other records is refused until one of them is removed.
+  contradicts other records is refused until one of them is set aside or removed.
 - An entry that's being refused has no number yet, so it's cited as "new", and named under the
   contradiction's heading. A refused copy's entries keep the copy's numbers.
 - Deposits have whole numbers, and a year needs its era, as in 1259 BC.
