@@ -1,9 +1,9 @@
 // A chain of records, drawn as a section is, with the latest deposit on top.
-import ./citing { Entry }
+import ./citing
 import ./evidence { Link, Step }
 import ./grouping { Grouping }
 import ./marks { tone }
-import ./record { Dating, Record }
+import ./record { Dating, Entry, Record }
 
 // The record and the grouping are parameters, since a refusal's chains are in ones that never took
 // effect. Only entries that are in `known` are cited by number.
@@ -56,5 +56,5 @@ view DateCite(date: Dating, known: Record) {
 }
 
 pub view Label(entry: Entry, known: Record) {
-  <b class.new={entry.is_new(known)}>{entry.label(known)}</b>
+  <b class.new={not known.has(entry)}>{citing.label(entry, known)}</b>
 }

@@ -1,6 +1,6 @@
 // Reads entries as people write them, in a form or a spreadsheet, and adds them to a record.
-import ./citing { Entry }
-import ./record { Mistake, Record }
+import ./citing
+import ./record { Entry, Mistake, Record }
 import ./years { Year }
 
 pub data Unusable { reason: Text }
@@ -23,7 +23,7 @@ fn explained(mistake: Mistake, known: Record) -> Text {
     :years_reversed => "The earliest year comes after the latest."
     :disagrees_with(other) => {
       entry = Entry.date(other)
-      name: Text = if entry.is_new(known) { "a new entry" } else { entry.label(known) }
+      name: Text = if known.has(entry) { citing.label(entry, known) } else { "a new entry" }
       "That contradicts {name}, which dates deposit {other.deposit} to {other.years()}. The older of the two may be reused wood."
     }
   }

@@ -32,6 +32,27 @@ pub data Dating {
 
 pub fn Dating.years(self) -> Text { years.show_span(@earliest, @latest) }
 
+pub type Entry = observation(Observation) | date(Dating)
+
+pub fn Entry.id(self) -> Int {
+  match self {
+    :observation(seen) => seen.id
+    :date(date) => date.id
+  }
+}
+
+pub fn Entry.is_about(self, deposit: Int) -> Bool {
+  match self {
+    :observation(seen) => seen.upper == deposit or seen.lower == deposit
+    :date(date) => date.deposit == deposit
+  }
+}
+
+pub type Reason = Text where not it.is_blank()
+pub type Standing = in_force | aside(Reason)
+
+data Aside<T> { entry: T, reason: Reason }
+
 // No year is left in which their one deposit could have been laid.
 fn disagree(a: Dating, b: Dating) -> Bool {
   a.deposit == b.deposit and not a.is_reused and a.latest < b.earliest
@@ -42,8 +63,11 @@ pub type Mistake = unknown_deposit(Int) | over_itself(Int) | years_reversed | di
 pub type Record {
   pub title: Text = "Untitled excavation",
   pub readonly deposits: Map<Int, Deposit> = Map(),
+  // Just the entries that are in force. Those set aside are kept apart, where no rule reads them.
   pub readonly observations: Map<Int, Observation> = Map(),
   pub readonly dates: Map<Int, Dating> = Map(),
+  observations_aside: Map<Int, Aside<Observation>> = Map(),
+  dates_aside: Map<Int, Aside<Dating>> = Map(),
   // The id of a removed entry isn't given out again, though that of a refused or undone one is.
   last_observation: Int = 0,
   last_date: Int = 0,
@@ -66,6 +90,22 @@ pub type Record {
   claim every _, a in @dates {
     every _, b in @dates { not disagree(a, b) }
   }
+  // An entry that's set aside is as well formed as any other, and no other has its number.
+  claim every id, aside in @observations_aside {
+    aside.entry.id == id
+      and id <= @last_observation
+      and not @observations.has(id)
+      and aside.entry.upper != aside.entry.lower
+      and @deposits.has(aside.entry.upper)
+      and @deposits.has(aside.entry.lower)
+  }
+  claim every id, aside in @dates_aside {
+    aside.entry.id == id
+      and id <= @last_date
+      and not @dates.has(id)
+      and aside.entry.earliest <= aside.entry.latest
+      and @deposits.has(aside.entry.deposit)
+  }
 
 pub Record is Json
 
@@ -79,9 +119,54 @@ pub fn Record.dates_of(self, number: Int) -> List<Dating> {
   @dates.values().filter(date => date.deposit == number)
 }
 
+// It's none unless the record has this very entry, word for word and under its number.
+pub fn Record.standing(self, entry: Entry) -> Standing? {
+  match entry {
+    :observation(seen) => standing_among(@observations, @observations_aside, seen.id, seen)
+    :date(date) => standing_among(@dates, @dates_aside, date.id, date)
+  }
+}
+
+fn standing_among<T: Equal>(
+  in_force: Map<Int, T>,
+  set_aside: Map<Int, Aside<T>>,
+  id: Int,
+  entry: T,
+) -> Standing? {
+  if in_force.get(id) is some(found) and found == entry { return :in_force }
+  aside = try set_aside.get(id)
+  if aside.entry == entry { :aside(aside.reason) } else { none }
+}
+
+pub fn Record.has(self, entry: Entry) -> Bool { @standing(entry) is not none }
+pub fn Record.is_in_force(self, entry: Entry) -> Bool { @standing(entry) is some(:in_force) }
+
+pub fn Record.reason_for(self, entry: Entry) -> Reason? {
+  if @standing(entry) is some(:aside(reason)) { reason } else { none }
+}
+
+// These two include what's set aside, and are in the order of the entries' numbers.
+pub fn Record.all_observations(self) -> List<Observation> {
+  (@observations.values() + @observations_aside.values().map(it => it.entry)).sorted_by(it => it.id)
+}
+
+pub fn Record.all_dates(self) -> List<Dating> {
+  (@dates.values() + @dates_aside.values().map(it => it.entry)).sorted_by(it => it.id)
+}
+
+pub fn Record.entries_aside(self) -> List<Entry> {
+  claim every entry: Entry { result.has(entry) == (@standing(entry) is some(:aside(_))) }
+
+  var found = @observations_aside.values().map(it => Entry.observation(it.entry))
+    + @dates_aside.values().map(it => Entry.date(it.entry))
+  found.sort_by(entry => (entry is :date(_), entry.id()))
+  found
+}
+
 // Adds a deposit, or describes again the one that has its number.
 pub fn Record.describe(edit self, deposit: Deposit) {
   claim identical(@observations, old @observations) and identical(@dates, old @dates)
+  claim every entry: Entry { @standing(entry) == (old self).standing(entry) }
   claim every number: Int {
     @deposits.get(number)
       == if number == deposit.number { some(deposit) } else { (old @deposits).get(number) }
@@ -90,8 +175,9 @@ pub fn Record.describe(edit self, deposit: Deposit) {
   @deposits[deposit.number] = deposit
 }
 
-// Adding the very same observation again does nothing, so a file can be imported twice.
-pub fn Record.observe(edit self, upper: Int, lower: Int, source: Str = "") {
+// Adding the very same observation again does nothing, even if it's set aside, so a file can be
+// imported twice. This returns the entry that says it.
+pub fn Record.observe(edit self, upper: Int, lower: Int, source: Str = "") -> ignorable Entry {
   claim succeeds == (upper != lower and (old @deposits).has(upper) and (old @deposits).has(lower))
   claim identical(@deposits, old @deposits) and identical(@dates, old @dates)
   claim every id, seen in old @observations { @observations.get(id) == seen }
@@ -101,21 +187,38 @@ pub fn Record.observe(edit self, upper: Int, lower: Int, source: Str = "") {
   }
 
   claim if succeeds {
-    any _, seen in @observations { seen.upper == upper and seen.lower == lower }
+    @has(result) and result == :observation(Observation { id: result.id(), upper, lower, source })
   }
+
+  claim keeps_standings(old self, self)
 
   if not @deposits.has(upper) { fail Mistake.unknown_deposit(upper) }
   if not @deposits.has(lower) { fail Mistake.unknown_deposit(lower) }
   if upper == lower { fail Mistake.over_itself(upper) }
-  if @observations.any(
-    (_, seen) => seen.upper == upper and seen.lower == lower and seen.source == source
-  ) {
-    return
+  seen = Observation { id: @last_observation + 1, upper, lower, source }
+  for _, other in @observations {
+    if other.says_same_as(seen) { return :observation(other) }
   }
 
-  id = @last_observation + 1
-  @observations[id] = Observation { id, upper, lower, source }
-  @last_observation = id
+  for _, aside in @observations_aside {
+    if aside.entry.says_same_as(seen) { return :observation(aside.entry) }
+  }
+
+  @last_observation = seen.id
+  @observations[seen.id] = seen
+  :observation(seen)
+}
+
+fn Observation.says_same_as(self, other: Observation) -> Bool {
+  @upper == other.upper and @lower == other.lower and @source == other.source
+}
+
+// Each entry stands as it did, with the same reason, and any that's been added is in force.
+pub spec fn keeps_standings(before: Record, after: Record) -> Bool {
+  every entry: Entry {
+    after.standing(entry) == before.standing(entry)
+      or (not before.has(entry) and after.is_in_force(entry))
+  }
 }
 
 // As with an observation, adding the very same date again does nothing.
@@ -126,7 +229,7 @@ pub fn Record.date(
   latest: Year,
   is_reused: Bool = false,
   source: Str = "",
-) {
+) -> ignorable Entry {
   claim every id, date in old @dates { @dates.get(id) == date }
   claim every id, date in @dates {
     (old @dates).has(id) or date == Dating { id, deposit, earliest, latest, is_reused, source }
@@ -134,21 +237,92 @@ pub fn Record.date(
 
   claim identical(@deposits, old @deposits) and identical(@observations, old @observations)
   claim if succeeds {
-    any id, date in @dates {
-      date == Dating { id, deposit, earliest, latest, is_reused, source }
-    }
+    @has(result)
+      and result == :date(Dating { id: result.id(), deposit, earliest, latest, is_reused, source })
   }
+
+  claim keeps_standings(old self, self)
 
   if not @deposits.has(deposit) { fail Mistake.unknown_deposit(deposit) }
   if earliest > latest { fail Mistake.years_reversed }
   date = Dating { id: @last_date + 1, deposit, earliest, latest, is_reused, source }
-  if @dates.any((id, other) => other == Dating { ..date, id }) { return }
+  for id, other in @dates {
+    if other == Dating { ..date, id } { return :date(other) }
+  }
+
+  for id, aside in @dates_aside {
+    if aside.entry == Dating { ..date, id } { return :date(aside.entry) }
+  }
+
   for _, other in @dates {
     if disagree(date, other) or disagree(other, date) { fail Mistake.disagrees_with(other) }
   }
 
   @last_date = date.id
   @dates[date.id] = date
+  :date(date)
+}
+
+// If the entry is already set aside, this rewords its reason.
+pub fn Record.set_aside(edit self, entry: Entry, reason: Reason) {
+  claim changes_only(old self, self, entry, :aside(reason))
+
+  if not @has(entry) { return }
+  match entry {
+    :observation(seen) => {
+      @observations.retain((id, _) => id != seen.id)
+      @observations_aside[seen.id] = Aside { entry: seen, reason }
+    }
+    :date(date) => {
+      @dates.retain((id, _) => id != date.id)
+      @dates_aside[date.id] = Aside { entry: date, reason }
+    }
+  }
+}
+
+pub fn Record.reinstate(edit self, entry: Entry) {
+  claim if succeeds { changes_only(old self, self, entry, :in_force) }
+
+  if not @has(entry) { return }
+  match entry {
+    :observation(seen) => {
+      @observations_aside.retain((id, _) => id != seen.id)
+      @observations = put_back(@observations, seen.id, seen)
+    }
+    :date(date) => {
+      for _, other in @dates {
+        if disagree(date, other) or disagree(other, date) { fail Mistake.disagrees_with(other) }
+      }
+
+      @dates_aside.retain((id, _) => id != date.id)
+      @dates = put_back(@dates, date.id, date)
+    }
+  }
+}
+
+// No entry is lost, added, renumbered or reworded, and just this one stands differently.
+pub spec fn changes_only(before: Record, after: Record, entry: Entry, now: Standing) -> Bool {
+  identical(after.deposits, before.deposits)
+    and after.title == before.title
+    and every other: Entry {
+      after.standing(other)
+        == if other == entry and before.has(entry) { some(now) } else { before.standing(other) }
+    }
+}
+
+// An entry goes back to its old place, since the order decides which of two equal chains is cited.
+fn put_back<T: Owned + Copy + Equal>(entries: Map<Int, T>, id: Int, entry: T) -> Map<Int, T> {
+  claim every other: Int {
+    result.get(other) == if other == id { some(entry) } else { entries.get(other) }
+  }
+
+  var ordered = entries.filter((other, _) => other < id)
+  ordered[id] = entry
+  for other, later in entries {
+    if other > id { ordered[other] = later }
+  }
+
+  ordered
 }
 
 // The deposit's observations and dates go with it.
@@ -158,12 +332,18 @@ pub fn Record.remove_deposit(edit self, number: Int) {
   }
 
   claim every id, date in old @dates { date.deposit == number or @dates.get(id) == date }
+  claim every entry: Entry {
+    @standing(entry) == if entry.is_about(number) { none } else { (old self).standing(entry) }
+  }
+
   claim every other: Int {
     @deposits.get(other) == if other == number { none } else { (old @deposits).get(other) }
   }
 
   @observations.retain((_, seen) => seen.upper != number and seen.lower != number)
   @dates.retain((_, date) => date.deposit != number)
+  @observations_aside.retain((_, it) => it.entry.upper != number and it.entry.lower != number)
+  @dates_aside.retain((_, it) => it.entry.deposit != number)
   @deposits.retain((other, _) => other != number)
 }
 
@@ -173,7 +353,17 @@ pub fn Record.remove_observation(edit self, id: Int) {
     @observations.get(other) == if other == id { none } else { (old @observations).get(other) }
   }
 
+  claim every entry: Entry {
+    @standing(entry)
+      == if entry is :observation(_) and entry.id() == id {
+        none
+      } else {
+        (old self).standing(entry)
+      }
+  }
+
   @observations.retain((other, _) => other != id)
+  @observations_aside.retain((other, _) => other != id)
 }
 
 pub fn Record.remove_date(edit self, id: Int) {
@@ -182,5 +372,11 @@ pub fn Record.remove_date(edit self, id: Int) {
     @dates.get(other) == if other == id { none } else { (old @dates).get(other) }
   }
 
+  claim every entry: Entry {
+    @standing(entry)
+      == if entry is :date(_) and entry.id() == id { none } else { (old self).standing(entry) }
+  }
+
   @dates.retain((other, _) => other != id)
+  @dates_aside.retain((other, _) => other != id)
 }

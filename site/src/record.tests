@@ -45,3 +45,41 @@ test "two dates for one deposit have to share a year, unless the older is of reu
   record.date(1, 1, 9, is_reused: true)
   record.date(1, 19, 30)
 }
+
+test "an entry that's set aside keeps its number, and goes back to its place without its reason" {
+  var record = three_deposits()
+  entries = [record.observe(2, 1), record.date(1, 5, 9)]
+  record.observe(3, 2)
+  record.date(2, 7, 12)
+  before = copy record
+
+  for entry in entries { record.set_aside(entry, "Roots") }
+  record.set_aside(entries[0], "A burrow")
+  expect record.observations.keys() == [2] and record.dates.keys() == [2]
+  expect record.all_observations() == before.observations.values()
+  expect record.all_dates() == before.dates.values() and record.entries_aside() == entries
+  expect entries.map(entry => record.reason_for(entry) else "") == ["A burrow", "Roots"]
+
+  for entry in entries { record.reinstate(entry) }
+  expect json.encode(record) == json.encode(before)
+}
+
+test "repeating an entry that's set aside leaves it there, and other dates may disagree with it" {
+  var record = three_deposits()
+  entries = [record.observe(2, 1), record.date(1, 5, 9)]
+  for entry in entries { record.set_aside(entry, "Roots") }
+  before = copy record
+  expect [record.observe(2, 1), record.date(1, 5, 9)] == entries and record == before
+  expect record.observe(2, 1, "Plan 4").id() == 2 and record.date(1, 20, 30).id() == 2
+}
+
+test "an entry that's set aside is removed as any other is, by itself or with its deposit" {
+  var record = three_deposits()
+  entries = [record.observe(2, 1), record.observe(3, 2), record.date(1, 5, 9), record.date(3, 5, 9)]
+  for entry in entries { record.set_aside(entry, "Roots") }
+  record.remove_deposit(1)
+  expect record.entries_aside() == [entries[1], entries[3]]
+  record.remove_observation(2)
+  record.remove_date(2)
+  expect record.entries_aside().is_empty()
+}

@@ -25,7 +25,7 @@ fn stops_of(circle: [Step]) -> List<Stop> {
 }
 
 fn citation(link: Link, known: Record) -> Text {
-  citing.entries_of(link).map(entry => entry.label(known)).join(", ")
+  citing.entries_of(link).map(entry => citing.label(entry, known)).join(", ")
 }
 
 // Moves something out from the middle at an angle, and leaves it upright.

@@ -1,8 +1,8 @@
 // The sentences in which contradictions and remedies are put.
-import ./citing { Entry }
 import ./grouping { Grouping, Item }
 import ./order { Contradiction, is_real }
 import ./phasing { Phasing, Refusal }
+import ./record { Entry }
 import ./remedies { Cut, Plan }
 
 const most_listed = 8
