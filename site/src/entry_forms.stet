@@ -3,6 +3,7 @@
 import ./dig
 import ./entries { DateEntry }
 import ./record { Deposit, Material, Record }
+import ./wording
 
 data DepositEntry { number: Text = "", material: Material = :peat, description: Text = "" }
 data ObservationEntry { upper: Text = "", lower: Text = "", source: Text = "" }
@@ -158,8 +159,13 @@ pub view DateForm() {
 
   fn submit() {
     var record = copy dig.record
-    entries.add_date(edit record, @new_date, dig.record) catch e {
+    entry = entries.add_date(edit record, @new_date) catch e {
       @problem = e.reason
+      return
+    }
+
+    if entry is :date(date) and record.date_against(date) is some(other) {
+      @problem = wording.disagreement(other)
       return
     }
 

@@ -109,6 +109,23 @@ pub fn links(record: Record) -> List<Link> {
     + dates.flat_map(earlier => links_from(earlier, dates))
 }
 
+// Two dates of one deposit that share no year put it before itself, which is a circle of one link.
+pub fn disagreement(record: Record) -> Link? {
+  claim if result is some(link) {
+    is_recorded(record, link) and link.earlier() == link.later()
+  } else {
+    has_no_disagreement(record)
+  }
+
+  links(record).first_where(link => link.earlier() == link.later())
+}
+
+pub spec fn has_no_disagreement(record: Record) -> Bool {
+  every link: Link {
+    if is_recorded(record, link) { link.earlier() != link.later() }
+  }
+}
+
 fn links_from(earlier: Dating, dates: [Dating]) -> List<Link> {
   claim every link: Link {
     result.has(link)

@@ -77,14 +77,9 @@ fn random_record(edit rng: random.Rng, size: Int) -> Record {
   // The years are close together, so that ties are common.
   for _ in 0..rng.below(4) {
     earliest = rng.below(6)
-    record.date(
-      rng.below(size),
-      earliest,
-      earliest + rng.below(4),
-      is_reused: rng.below(4) == 0,
-    ) catch :disagrees_with(_) {
-      continue
-    }
+    var dated = copy record
+    dated.date(rng.below(size), earliest, earliest + rng.below(4), is_reused: rng.below(4) == 0)
+    if evidence.disagreement(dated) is none { record = dated }
   }
 
   record

@@ -185,6 +185,17 @@ test "refusals, orders and date ranges are just what the possible histories give
   check_site(record, grouping)
 }
 
+test "a further date is refused just if no history fits it, even beside its deposit's own" (
+  seed: u32,
+  choice: u8,
+) {
+  set_time_limit(2m)
+  var (record, grouping) = random_site(seed, 5)
+  first = copy (record.dates.values().first() else return)
+  record.date(first.deposit, choice % 8, choice % 8, is_reused: choice >= 192)
+  check_site(record, grouping)
+}
+
 test "a loose deposit under parts of two unordered phases isn't limited by either's date" {
   var record = Record()
   for number in 0..5 { record.describe(Deposit { number }) }

@@ -4,6 +4,7 @@ import widgets/dialog
 import ./chain { Chain, Label }
 import ./citing
 import ./dig
+import ./evidence { Step }
 import ./phasing { Refusal }
 import ./remedies { Remedy, suggest }
 import ./ring { Ring }
@@ -15,7 +16,8 @@ pub view ObjectionDialog() {
 
 view Objection(refusal: Refusal) {
   live found = wording.as_told(refusal, dig.grouping)
-  live circle = @found.before + @found.after
+  live is_one_deposit = @found.first == @found.second
+  live circle = if @is_one_deposit { @found.before } else { @found.before + @found.after }
   live new_entries = citing.new_entries(@circle, dig.known_record)
   live offers = suggest(refusal) catch _ { panic("a remedy keeps the outline in shape") }
 
@@ -35,24 +37,13 @@ view Objection(refusal: Refusal) {
     }
     <div class="case">
       <Ring grouping={refusal.grouping} circle={@circle} known={dig.known_record}/>
-      <section class="before">
-        <h3>"Before, because"</h3>
-        <Chain
-          record={refusal.record}
-          grouping={refusal.grouping}
-          steps={@found.before}
-          known={dig.known_record}
-        />
-      </section>
-      <section class="after">
-        <h3>"Yet after, because"</h3>
-        <Chain
-          record={refusal.record}
-          grouping={refusal.grouping}
-          steps={@found.after}
-          known={dig.known_record}
-        />
-      </section>
+      if @is_one_deposit {
+        <Side class="before" title="The two dates" refusal={refusal} steps={@found.before}/>
+        <p>{wording.reuse_hint}</p>
+      } else {
+        <Side class="before" title="Before, because" refusal={refusal} steps={@found.before}/>
+        <Side class="after" title="Yet after, because" refusal={refusal} steps={@found.after}/>
+      }
     </div>
     if @offers.is_empty() {
       <p class="alert">
@@ -66,6 +57,18 @@ view Objection(refusal: Refusal) {
     }
     <footer><button on.click={dig.dismiss_refusal()}>"Leave things as they were"</button></footer>
   </dialog.Dialog>
+}
+
+view Side(title: Str, refusal: Refusal, steps: [Step], ...section) {
+  <section ...>
+    <h3>{title}</h3>
+    <Chain
+      record={refusal.record}
+      grouping={refusal.grouping}
+      steps={steps}
+      known={dig.known_record}
+    />
+  </section>
 }
 
 view Offer(refusal: Refusal, remedy: Remedy, is_best: Bool) {

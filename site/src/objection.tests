@@ -184,3 +184,15 @@ test "a refused copy's entries keep its numbers, and are said to be the copy's" 
   add_observation(tab, 102, 101)
   expect cited(tab) == ["O1 Section 1", "new"] and not tab.screen().contains("copy's")
 }
+
+test "an imported date that disagrees with another cites it by a number only if it's recorded" {
+  var record = record_of([])
+  record.date(1, 5, 5)
+  tab = open_site(record, groups_of(:phase, []))
+  (deposit, other) = each((2, "new dates 2 to AD 7"), (1, "D1 dates 1 to AD 5"))
+  bring(tab, [("a.csv", "deposit,earliest\n2,AD 7\n{deposit},AD 9\n")])
+  expect tab.is_visible("Deposit {deposit} would have two dates that share no year")
+  expect cited(tab) == [other, "new dates {deposit} to AD 9"]
+  expect tab.is_visible("The older of the two may be reused wood.")
+  expect saved_project(tab).record == record
+}

@@ -4,6 +4,7 @@ import uploads
 import widgets/dialog
 import ./dig
 import ./entries { Unusable }
+import ./evidence
 import ./importing { Redescription }
 import ./project { Project }
 import ./redescribing { RedescribeDialog }
@@ -103,8 +104,9 @@ fn read_all(files: [File]) -> List<Sheet> {
 
 // Returns false if the person thinks better of it.
 fn open_copy(file: Sheet) -> Bool {
-  other = json.try_decode<Project>(file.text)
-    else fail Unusable { reason: "{file.name} isn't a saved copy of a site." }
+  unusable = Unusable { reason: "{file.name} isn't a saved copy of a site." }
+  other = json.try_decode<Project>(file.text) else fail unusable
+  if evidence.disagreement(other.record) is not none { fail unusable }
   if not await may_replace_with(file.name) { return false }
   dig.open(other)
   true

@@ -32,8 +32,11 @@ test "a saved copy only replaces the site after a yes to a question that names i
 }
 
 test "a file that isn't a saved copy is refused with no question" {
+  var record = record_of([])
+  for year in [5, 9] { record.date(1, year, year) }
   tab = open_tab("/")
-  bring(tab, [("half.json", `{"record":{}}`)])
+  text: Text = each(`{"record":{}}`, json.encode(Project { record, grouping: Grouping() }))
+  bring(tab, [("half.json", text)])
   expect tab.is_visible("Nothing was changed. half.json isn't a saved copy of a site.")
   expect not tab.is_visible("Replace this site?")
 }

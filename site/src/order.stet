@@ -7,7 +7,8 @@ import ./search { Network, Reach }
 // A long circle has thousands of pairs, any of which could be named, so only some are compared.
 const most_pairs_compared = 200
 
-// `first` would come before `second` by the one chain, and after it by the other.
+// `first` would come before `second` by the one chain, and after it by the other. They're one
+// deposit if two of its dates disagree, and then each chain is just that link.
 pub data Contradiction {
   level: Level,
   first: Item,
@@ -17,7 +18,7 @@ pub data Contradiction {
 }
 
 pub spec fn is_real(record: Record, grouping: Grouping, found: Contradiction) -> Bool {
-  found.first != found.second
+  (found.first != found.second or found.level == :deposits)
     and shows(record, grouping, found.level, found.before, found.first, found.second)
     and shows(record, grouping, found.level, found.after, found.second, found.first)
 }
@@ -86,6 +87,7 @@ pub spec fn Order.has_no_circle(self) -> Bool {
 // A circle in the record puts the two deposits of its first link each before the other.
 pub proof fn misses_no_circle(order: Order, circle: [Link]) {
   require order.level == :deposits and is_circle(order.record, circle)
+  require evidence.has_no_disagreement(order.record)
   require every number, _ in order.record.deposits { order.reaches.has(:deposit(number)) }
   claim not order.has_no_circle()
 

@@ -3,7 +3,7 @@
 import ./evidence { Link, Step, is_circle, is_consistent, shows }
 import ./grouping { Change, Grouping, Item, Misfit }
 import ./order { Contradiction, Order, is_real }
-import ./record { Dating, Observation, Record }
+import ./record { Dating, Observation, Record, disagree }
 import ./search { Network }
 
 part proofs/phasing
@@ -89,6 +89,17 @@ fn own_contradiction(record: Record, grouping: Grouping) -> Contradiction? {
     found.level == :deposits and is_real(record, grouping, found)
   } else {
     is_consistent(record)
+  }
+
+  if evidence.disagreement(record) is some(link) {
+    step = evidence.carry_up(grouping, :deposits, link)
+    return Contradiction {
+      level: :deposits,
+      first: step.from,
+      second: step.to,
+      before: [step],
+      after: [step],
+    }
   }
 
   deposits = record.deposits.keys().map(number => Item.deposit(number))
@@ -244,6 +255,14 @@ pub spec fn holds_apart(grouping: Grouping, a: Int, in_a: Int, b: Int, in_b: Int
     and a != b
     and grouping.parent_of(:group(a)) != b
     and grouping.parent_of(:group(b)) != a
+}
+
+// In what's accepted, one deposit's dates agree.
+pub proof fn dates_agree(phasing: Phasing, a: Dating, b: Dating) {
+  require phasing.record.dates.get(a.id) == a and phasing.record.dates.get(b.id) == b
+  claim not disagree(a, b)
+
+  prove not is_circle(phasing.record, [Link.dated(a, b)])
 }
 
 // No evidence at all can put a group both before and after another in a grouping that was accepted.

@@ -45,3 +45,21 @@ test "a deposit that isn't in the record can't be put in a group" {
   expect phasing.regroup(:move([:deposit(2), :deposit(10)], 1)) fails :unrecorded(10)
   expect phasing.regroup(:gather([:deposit(10)], :structure, "S", 1)) fails :unrecorded(10)
 }
+
+test "two dates for one deposit have to share a year, unless the older is of reused wood" {
+  var record = record_of([])
+  record.date(1, 10, 19)
+  (earliest, latest, is_reused, agrees) = each(
+    (20, 30, false, false),
+    (20, 30, true, false),
+    (1, 9, false, false),
+    (1, 9, true, true),
+    (19, 30, false, true),
+  )
+  :date(date) = record.date(1, earliest, latest, is_reused: is_reused) else panic("it's a date")
+  expect (record.date_against(date) is none) == agrees
+  match judge(record, Grouping()) {
+    :accepted(_) => expect agrees
+    :refused(it) => expect not agrees and deposits_along(it.contradiction.before) == [(1, 1)]
+  }
+}

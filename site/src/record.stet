@@ -54,11 +54,11 @@ pub type Standing = in_force | aside(Reason)
 data Aside<T> { entry: T, reason: Reason }
 
 // No year is left in which their one deposit could have been laid.
-fn disagree(a: Dating, b: Dating) -> Bool {
+pub fn disagree(a: Dating, b: Dating) -> Bool {
   a.deposit == b.deposit and not a.is_reused and a.latest < b.earliest
 }
 
-pub type Mistake = unknown_deposit(Int) | over_itself(Int) | years_reversed | disagrees_with(Dating)
+pub type Mistake = unknown_deposit(Int) | over_itself(Int) | years_reversed
 
 pub type Record {
   pub title: Text = "Untitled excavation",
@@ -85,10 +85,6 @@ pub type Record {
       and id <= @last_date
       and date.earliest <= date.latest
       and @deposits.has(date.deposit)
-  }
-  // allow(slow-guard): a site has few dates, and every pair of them is compared anyway.
-  claim every _, a in @dates {
-    every _, b in @dates { not disagree(a, b) }
   }
   // An entry that's set aside is as well formed as any other, and no other has its number.
   claim every id, aside in @observations_aside {
@@ -117,6 +113,11 @@ pub fn Record.description_of(self, number: Int) -> Text {
 
 pub fn Record.dates_of(self, number: Int) -> List<Dating> {
   @dates.values().filter(date => date.deposit == number)
+}
+
+// A date in force of the same deposit that this one can't stand with.
+pub fn Record.date_against(self, date: Dating) -> Dating? {
+  @dates_of(date.deposit).first_where(other => disagree(date, other) or disagree(other, date))
 }
 
 // It's none unless the record has this very entry, word for word and under its number.
@@ -254,10 +255,6 @@ pub fn Record.date(
     if aside.entry == Dating { ..date, id } { return :date(aside.entry) }
   }
 
-  for _, other in @dates {
-    if disagree(date, other) or disagree(other, date) { fail Mistake.disagrees_with(other) }
-  }
-
   @last_date = date.id
   @dates[date.id] = date
   :date(date)
@@ -281,7 +278,7 @@ pub fn Record.set_aside(edit self, entry: Entry, reason: Reason) {
 }
 
 pub fn Record.reinstate(edit self, entry: Entry) {
-  claim if succeeds { changes_only(old self, self, entry, :in_force) }
+  claim changes_only(old self, self, entry, :in_force)
 
   if not @has(entry) { return }
   match entry {
@@ -290,10 +287,6 @@ pub fn Record.reinstate(edit self, entry: Entry) {
       @observations = put_back(@observations, seen.id, seen)
     }
     :date(date) => {
-      for _, other in @dates {
-        if disagree(date, other) or disagree(other, date) { fail Mistake.disagrees_with(other) }
-      }
-
       @dates_aside.retain((id, _) => id != date.id)
       @dates = put_back(@dates, date.id, date)
     }

@@ -36,16 +36,6 @@ test "removing a deposit takes only its own entries, whose ids aren't used again
   expect record.observations.keys() == [1, 4] and record.dates.keys() == [2]
 }
 
-test "two dates for one deposit have to share a year, unless the older is of reused wood" {
-  var record = three_deposits()
-  record.date(1, 10, 19)
-  expect record.date(1, 20, 30) fails :disagrees_with(_)
-  expect record.date(1, 20, 30, is_reused: true) fails :disagrees_with(_)
-  expect record.date(1, 1, 9) fails :disagrees_with(_)
-  record.date(1, 1, 9, is_reused: true)
-  record.date(1, 19, 30)
-}
-
 test "an entry that's set aside keeps its number, and goes back to its place without its reason" {
   var record = three_deposits()
   entries = [record.observe(2, 1), record.date(1, 5, 9)]

@@ -219,3 +219,12 @@ test "the last column of each table is in sight" {
   tab = open_register(each("Deposits", "Observations", "Dates"))
   expect tab.bounding_box(css("table")).width < tab.bounding_box(css(".register")).width
 }
+
+test "a date that disagrees with its deposit's other one is refused in the form" {
+  tab = open_register("Dates")
+  date(tab, "108", "1100 BC")
+  expect tab.texts(css("form [role=alert]")) == [
+    "That contradicts D4, which dates deposit 108 to 1259 BC. The older of the two may be reused wood.",
+  ]
+  expect tab.count(css("dialog")) == 0 and tab.is_disabled("Undo")
+}

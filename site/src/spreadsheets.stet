@@ -16,7 +16,7 @@ pub fn imported(record: Record, sheets: [Sheet]) -> Record {
   var larger = copy record
   for wanted in Contents.all {
     for sheet in sheets {
-      read_if(wanted, sheet.text, edit larger, record) catch e {
+      read_if(wanted, sheet.text, edit larger) catch e {
         reason: Text = match e {
           Unusable(problem) => problem.reason
           csv.ParseError(problem) => "{problem}"
@@ -30,7 +30,7 @@ pub fn imported(record: Record, sheets: [Sheet]) -> Record {
   larger
 }
 
-fn read_if(wanted: Contents, text: Str, edit record: Record, known: Record) {
+fn read_if(wanted: Contents, text: Str, edit record: Record) {
   var rows = csv.named_reader(text, csv.guess_separator(text))
   rows.rename_columns(name => name.trim().lower_ascii())
   if contents_of(rows.names) != wanted { return }
@@ -38,7 +38,7 @@ fn read_if(wanted: Contents, text: Str, edit record: Record, known: Record) {
   var listed = Set<Int>()
   while rows.next() {
     if rows.row.all(it => it.is_blank()) { continue }
-    add_row(wanted, rows, edit record, edit listed, known) catch e {
+    add_row(wanted, rows, edit record, edit listed) catch e {
       fail Unusable { reason: "line {rows.line}: {e.reason}" }
     }
   }
@@ -53,15 +53,8 @@ fn contents_of(columns: [Text]) -> Contents {
 
 fn cell(row: csv.Reader, column: Str) -> Text { (row.get(column) else "").trim() }
 
-// `listed` has the deposits that this sheet has described so far, and `known` is the record as it
-// was before the import.
-fn add_row(
-  contents: Contents,
-  row: csv.Reader,
-  edit record: Record,
-  edit listed: Set<Int>,
-  known: Record,
-) {
+// `listed` has the deposits that this sheet has described so far.
+fn add_row(contents: Contents, row: csv.Reader, edit record: Record, edit listed: Set<Int>) {
   match contents {
     :deposits => add_deposit(deposit_in(row, record), edit record, edit listed)
     :observations => entries.add_observation(
@@ -70,7 +63,7 @@ fn add_row(
       cell(row, "lower"),
       cell(row, "source"),
     )
-    :dates => entries.add_date(edit record, date_in(row), known)
+    :dates => entries.add_date(edit record, date_in(row))
   }
 }
 

@@ -90,19 +90,6 @@ test "a range isn't taken for an exact year because of how its column is headed"
   }
 }
 
-test "a date that disagrees with another cites it by a number only if it's in the record" {
-  var record = record_of([])
-  record.date(1, 5, 5)
-  sheet = Sheet { name: "a.csv", text: "deposit,earliest\n2,AD 7\n" }
-  expect imported(record, [Sheet { ..sheet, text: "{sheet.text}2,AD 9\n" }]) fails Unusable {
-    reason: "a.csv: line 3: That contradicts a new entry, which dates deposit 2 to AD 7. The older of the two may be reused wood.",
-  }
-
-  expect imported(record, [Sheet { ..sheet, text: "{sheet.text}1,AD 9\n" }]) fails Unusable {
-    reason: "a.csv: line 3: That contradicts D1, which dates deposit 1 to AD 5. The older of the two may be reused wood.",
-  }
-}
-
 // A list of one row, from pairs of a heading and its cell.
 fn sheet_of(columns: [(Text, Text)]) -> Sheet {
   (headings, cells) = (columns.map(it => it.0), columns.map(it => it.1))

@@ -2,7 +2,7 @@
 import ./grouping { Grouping, Item }
 import ./order { Contradiction, is_real }
 import ./phasing { Phasing, Refusal }
-import ./record { Entry }
+import ./record { Dating, Entry }
 import ./remedies { Cut, Plan }
 
 const most_listed = 8
@@ -41,7 +41,17 @@ fn growth(earlier: Grouping, proposed: Grouping, item: Item) -> Int {
 }
 
 pub fn headline(grouping: Grouping, found: Contradiction) -> Text {
+  if found.first == found.second {
+    return "{grouping.name_of(found.first)} would have two dates that share no year"
+  }
+
   "{grouping.name_of(found.first)} would be both before and after {grouping.name_of(found.second)}"
+}
+
+pub const reuse_hint = "The older of the two may be reused wood."
+
+pub fn disagreement(other: Dating) -> Text {
+  "That contradicts D{other.id}, which dates deposit {other.deposit} to {other.years()}. {reuse_hint}"
 }
 
 // What an entry says, so that it can be told without its chain.
