@@ -3,7 +3,7 @@ import random
 import ./evidence { Step }
 import ./grouping { Grouping, Item, Kind }
 import ./phasing { Phasing, Refusal, judge }
-import ./record { Deposit, Record }
+import ./record { Deposit, Entry, Record }
 import ./remedies { suggest }
 
 // Deposits 1 to 9. Each pile lists some from the bottom up.
@@ -62,6 +62,37 @@ pub fn random_phasing(seed: u32, size: Int) -> Phasing? {
   match judge(record, grouping) {
     :accepted(phasing) => phasing
     :refused(refusal) => suggest(refusal).first()?.outcome
+  }
+}
+
+// Adds entries that pay no heed to the others, so that many contradict them, and returns those that
+// are new.
+pub fn add_slips(seed: u32, edit record: Record) -> List<Entry> {
+  var rng = random.new(~seed), added = List<Entry>()
+  size = record.deposits.size
+  before = copy record
+  for _ in 0..rng.below(6) {
+    upper = rng.below(size)
+    added.push(record.observe(upper, (upper + 1 + rng.below(size - 1)) % size))
+  }
+
+  for _ in 0..rng.below(5) {
+    year = rng.below(6)
+    added.push(record.date(rng.below(size), year, year + rng.below(3), is_reused: rng.below(4) == 0))
+  }
+
+  var fresh = List<Entry>()
+  for entry in added {
+    if not before.has(entry) and not fresh.has(entry) { fresh.push(entry) }
+  }
+
+  fresh
+}
+
+pub fn remove(entry: Entry, edit record: Record) {
+  match entry {
+    :observation(seen) => record.remove_observation(seen.id)
+    :date(date) => record.remove_date(date.id)
   }
 }
 

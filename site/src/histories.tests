@@ -2,7 +2,7 @@
 // been laid, keeps those that fit, and reads the answers off them. The proofs say that the code
 // follows chains correctly, and this says that chains are the right thing to follow.
 import ./chronology { Span, Spans }
-import ./fixtures { accepted, groups_of, random_site }
+import ./fixtures { accepted, add_slips, groups_of, random_phasing, random_site }
 import ./grouping { Grouping }
 import ./phasing { Phasing, judge }
 import ./record { Deposit, Record }
@@ -194,6 +194,29 @@ test "a further date is refused just if no history fits it, even beside its depo
   first = copy (record.dates.values().first() else return)
   record.date(first.deposit, choice % 8, choice % 8, is_reused: choice >= 192)
   check_site(record, grouping)
+}
+
+fn has_history(record: Record, grouping: Grouping) -> Bool {
+  every_history(5).any(history => fits(record, grouping, history))
+}
+
+test "an entry that's set aside would fit just if some history has room for it alone" (seed: u32) {
+  set_time_limit(2m)
+  site = random_phasing(seed, 5) else return
+  var record = copy site.record
+  slips = add_slips(seed, edit record)
+  for entry in slips { record.set_aside(entry, "Doubtful") }
+
+  phasing = accepted(record, site.grouping)
+  for entry in slips {
+    var alone = copy site.record
+    match entry {
+      :observation(it) => alone.observe(it.upper, it.lower)
+      :date(it) => alone.date(it.deposit, it.earliest, it.latest, is_reused: it.is_reused)
+    }
+
+    expect phasing.would_fit(entry) == has_history(alone, site.grouping)
+  }
 }
 
 test "a loose deposit under parts of two unordered phases isn't limited by either's date" {

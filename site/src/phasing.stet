@@ -3,7 +3,7 @@
 import ./evidence { Link, Step, is_circle, is_consistent, shows }
 import ./grouping { Change, Grouping, Item, Misfit }
 import ./order { Contradiction, Order, is_real }
-import ./record { Dating, Observation, Record, disagree }
+import ./record { Dating, Entry, Observation, Record, disagree }
 import ./search { Network }
 
 part proofs/phasing
@@ -123,6 +123,17 @@ pub fn Phasing.regroup(self, change: Change) -> Verdict {
   next = @grouping.changed(change)
   if unrecorded(@record, next) is some(number) { fail Misfit.unrecorded(number) }
   judge_groups(@record, next)
+}
+
+// Whether the entry alone could come back. A table asks this of many entries, so it doesn't search
+// from every deposit, as `judge` does: any new circle has to pass through the entry's own.
+pub fn Phasing.would_fit(self, entry: Entry) -> Bool {
+  var record = copy @record
+  record.reinstate(entry)
+  start = Item.deposit(entry.deposit())
+  reach = Network(evidence.steps(record, @grouping, :deposits)).reach(start)
+  if reach.has(start) { return false }
+  judge_groups(record, @grouping) is :accepted(_)
 }
 
 // Tries another grouping of the same record.

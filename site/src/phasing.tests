@@ -1,4 +1,9 @@
-import ./fixtures { accepted, deposits_along, groups_of, record_of, refused }
+import ./fixtures {
+  accepted, add_slips, deposits_along, groups_of, random_site, record_of, refused, remove,
+}
+import ./matrix_plan
+import ./remedies { suggest }
+import ./spreadsheets
 
 test "order is carried through loose deposits and through other phases" {
   phasing = accepted(record_of([[1, 2, 3], [4, 5]]), groups_of(:phase, [[1], [3, 4], [5], [9]]))
@@ -61,5 +66,33 @@ test "two dates for one deposit have to share a year, unless the older is of reu
   match judge(record, Grouping()) {
     :accepted(_) => expect agrees
     :refused(it) => expect not agrees and deposits_along(it.contradiction.before) == [(1, 1)]
+  }
+}
+
+test "every order, range, line, refusal and split is the same as if what's aside were removed" (
+  seed: u32,
+  choice: u16,
+) {
+  var (aside, grouping) = random_site(seed, 10)
+  _ = add_slips(seed, edit aside)
+  var removed = copy aside
+  entries = aside.all_dates().map(it => Entry.date(it))
+    + aside.all_observations().map(it => Entry.observation(it))
+  for at, entry in entries {
+    if (choice >> (at % 16)) & 1 == 1 { continue }
+    aside.set_aside(entry, "Doubtful")
+    remove(entry, edit removed)
+  }
+
+  match (judge(aside, grouping), judge(removed, grouping)) {
+    (:accepted(a), :accepted(b)) => {
+      expect spreadsheets.report(a) == spreadsheets.report(b)
+      expect matrix_plan.plan(a) == matrix_plan.plan(b)
+    }
+    (:refused(a), :refused(b)) => {
+      expect a.contradiction == b.contradiction
+      expect suggest(a).map(it => it.outcome.grouping) == suggest(b).map(it => it.outcome.grouping)
+    }
+    else => panic("only one was refused")
   }
 }

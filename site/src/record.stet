@@ -41,6 +41,14 @@ pub fn Entry.id(self) -> Int {
   }
 }
 
+// Every link that rests on the entry begins or ends at this deposit.
+pub fn Entry.deposit(self) -> Int {
+  match self {
+    :observation(seen) => seen.upper
+    :date(date) => date.deposit
+  }
+}
+
 pub fn Entry.is_about(self, deposit: Int) -> Bool {
   match self {
     :observation(seen) => seen.upper == deposit or seen.lower == deposit
