@@ -14,20 +14,23 @@ import ./outline { Outline }
 import ./registers
 import ./session { Session }
 import ./spreadsheets
+import ./standings { ReasonQuestion }
 import ./top_bar { TopBar }
 import ./unread_saves
 import ./unread_warning { UnreadWarnings }
 
-// Grouping never alters a recorded observation. Only the three tables and the top bar can propose
-// another record, and only Undo, Redo and what's saved can bring one back. So no drag, menu, dialog
-// or remedy button can, nor any that's added later.
+// Grouping never alters a recorded observation. Only the three tables, the question that they ask
+// and the top bar can propose another record, and only Undo, Redo and what's saved can bring one
+// back. So no drag, menu or remedy button can, nor any that's added later.
 claim never uses Session.propose except [
   registers.Deposits,
   registers.Observations,
   registers.Dates,
+  ReasonQuestion,
   TopBar,
 ]
 
+claim never uses standings.ask except [registers.Observations, registers.Dates]
 claim never uses Session.new except [TopBar, commands.press, dig.saved_session]
 
 // No part of the page replaces the site unless the person has said yes.
@@ -70,6 +73,7 @@ view Page() {
     <Ghost/>
     <Finder/>
     <NameDialog/>
+    <ReasonQuestion/>
     <ObjectionDialog/>
     <dialog.ConfirmDialog/>
     <toasts.ToastList/>

@@ -23,7 +23,12 @@ fn explained(mistake: Mistake) -> Text {
   }
 }
 
-pub fn add_observation(edit record: Record, upper: Str, lower: Str, source: Str) -> ignorable Entry {
+pub fn add_observation(
+  edit record: Record,
+  upper: Str,
+  lower: Str,
+  source: Str,
+) -> ignorable Entry {
   (over, under) = (deposit_number(upper), deposit_number(lower))
   record.observe(over, under, source.trim()) catch mistake {
     fail Unusable { reason: explained(mistake) }

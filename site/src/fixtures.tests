@@ -78,7 +78,9 @@ pub fn add_slips(seed: u32, edit record: Record) -> List<Entry> {
 
   for _ in 0..rng.below(5) {
     year = rng.below(6)
-    added.push(record.date(rng.below(size), year, year + rng.below(3), is_reused: rng.below(4) == 0))
+    added.push(
+      record.date(rng.below(size), year, year + rng.below(3), is_reused: rng.below(4) == 0)
+    )
   }
 
   var fresh = List<Entry>()

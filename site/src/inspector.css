@@ -25,3 +25,5 @@ h2 { font-size: 1.45rem; overflow-wrap: anywhere }
 
 .inspector :global(section) { display: grid; grid-template-columns: minmax(0, 1fr); gap: 0.2rem }
 .inspector :global(.chain) { margin-block: 0.2rem 0.6rem }
+
+.aside { display: grid; gap: 0.2rem; padding: 0.45rem 0.6rem; border: 1px dashed var(--line); border-radius: var(--radius); overflow-wrap: anywhere }

@@ -1,5 +1,6 @@
 // The pane that explains whatever is selected.
 import icons { Icon }
+import ./chain { Label }
 import ./dig
 import ./grouping { Item }
 import ./marks { ItemButton, tone }
@@ -9,7 +10,9 @@ import ./overview { Overview }
 import ./record { Dating }
 import ./relations { Comparison, Relations }
 import ./selection
+import ./standings { Note }
 import ./welcome { Welcome }
+import ./wording
 import ./years
 
 pub view Inspector() {
@@ -53,6 +56,7 @@ view GroupDetails(id: Int) {
 view DepositDetails(number: Int) {
   live above = dig.record.observations.values().filter(seen => seen.lower == number)
   live below = dig.record.observations.values().filter(seen => seen.upper == number)
+  live aside = dig.record.entries_aside().filter(entry => entry.is_about(number))
 
   deposit = dig.record.deposits.get(number) else return
 
@@ -73,15 +77,46 @@ view DepositDetails(number: Int) {
     for seen in @above {
       <ItemButton item={:deposit(seen.upper)} note="O{seen.id}"/>
     }
-    if @above.is_empty() { <p class="muted">"Nothing was recorded over it."</p> }
+    if @above.is_empty() {
+      <Nothing
+        side="over"
+        has_aside={@aside.any(it => it is :observation(seen) and seen.lower == number)}
+      />
+    }
   </section>
   <section class="over">
     <h3>"Lies over"</h3>
     for seen in @below {
       <ItemButton item={:deposit(seen.lower)} note="O{seen.id}"/>
     }
-    if @below.is_empty() { <p class="muted">"Nothing was recorded under it."</p> }
+    if @below.is_empty() {
+      <Nothing
+        side="under"
+        has_aside={@aside.any(it => it is :observation(seen) and seen.upper == number)}
+      />
+    }
   </section>
+  if not @aside.is_empty() {
+    <section>
+      <h3>"Not counted"</h3>
+      for entry in @aside key entry {
+        <div class="aside">
+          <p><Label entry={entry} known={dig.record}/> " {wording.statement(entry)}"</p>
+          <Note entry={entry}/>
+        </div>
+      }
+    </section>
+  }
+}
+
+view Nothing(side: Str, has_aside: Bool) {
+  <p class="muted">
+    if has_aside {
+      "What was recorded {side} it is set aside."
+    } else {
+      "Nothing was recorded {side} it."
+    }
+  </p>
 }
 
 view Several(items: [Item]) {

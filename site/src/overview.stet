@@ -7,15 +7,17 @@ const most_pairs_listed = 12
 
 pub view Overview() {
   live grouped = dig.record.deposits.size - dig.loose.size
+  live aside_count = dig.record.entries_aside().size
   live pairs = dig.phasing.unordered_pairs()
 
   <section>
     <h3>"The record"</h3>
     <dl class="tally">
       <div><dt>"Deposits"</dt><dd>"{dig.record.deposits.size}"</dd></div>
-      <div><dt>"Observations"</dt><dd>"{dig.record.observations.size}"</dd></div>
-      <div><dt>"Dates"</dt><dd>"{dig.record.dates.size}"</dd></div>
+      <div><dt>"Observations"</dt><dd>"{dig.record.all_observations().size}"</dd></div>
+      <div><dt>"Dates"</dt><dd>"{dig.record.all_dates().size}"</dd></div>
     </dl>
+    <p class="aside-count">"{@aside_count.with_noun("entry", "entries")} set aside"</p>
     <progress
       aria-label="Deposits grouped"
       value={@grouped}

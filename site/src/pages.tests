@@ -67,3 +67,51 @@ pub fn saved_holders(tab: BrowserTab, number: Int) -> List<Text> {
   grouping = saved_project(tab).grouping
   grouping.holders(:deposit(number)).map(id => grouping.name_of(:group(id)))
 }
+
+pub fn give_reason(tab: BrowserTab, reason: Str) {
+  tab.type("Reason", reason)
+  tab.click("Save")
+}
+
+// Shows an entry's row, wherever it is in its table.
+pub fn look_up(tab: BrowserTab, label: Str) {
+  tab.click(role(:tab, if label.starts_with("O") { "Observations" } else { "Dates" }))
+  tab.type(css(".register input[type=search]"), label)
+  if tab.count(role(:button, "Remove {label}")) == 0 { tab.click("Id") }
+}
+
+pub fn set_aside(tab: BrowserTab, label: Str, reason: Str = "Doubtful") {
+  look_up(tab, label)
+  tab.click("Set aside {label}")
+  give_reason(tab, reason)
+}
+
+pub fn reinstate(tab: BrowserTab, label: Str) {
+  look_up(tab, label)
+  tab.click("Reinstate {label}")
+}
+
+// What an entry's row says of it: "would fit", "conflicts", or else "in force".
+pub fn standing(tab: BrowserTab, label: Str) -> Text {
+  look_up(tab, label)
+  if tab.count(role(:button, "Set aside {label}")) == 1 { return "in force" }
+  tab.texts(css(".standing:has([aria-label='Reinstate {label}']) .fit")).join("")
+}
+
+pub fn exported(tab: BrowserTab) -> Text {
+  choose(tab, "Export the phasing as CSV")
+  (tab.downloads().last() else panic("it was exported")).body.utf8_lossy()
+}
+
+pub fn add_date(tab: BrowserTab, deposit: Int, year: Str) {
+  tab.click(role(:tab, "Dates"))
+  tab.type("This deposit", "{deposit}")
+  tab.type("Dates from", year)
+  tab.click("Add")
+}
+
+pub fn show_only_aside(tab: BrowserTab) {
+  tab.click(css(".register button:not(th *)", text: "Standing"))
+  tab.click(css("label:has([type=checkbox])", showing: "Set aside"))
+  tab.press("escape")
+}

@@ -8,3 +8,11 @@
 
 /* The pane is narrow, so cells wrap and keep close, or the last column would be cut off. */
 .register :global(:is(th, td):not(:last-child)) { padding-inline: 0 0.75rem; white-space: normal }
+
+.register :global(tr:has(.aside)) { --row-background: var(--warning-soft) }
+
+/* Beside a standing, names give up some of their room as the pane narrows. */
+@media (width >= 640px) {
+  .register { container-type: inline-size }
+  .register :global(tr:has(.standing) .name) { max-width: clamp(5rem, 27cqw - 3.4rem, 9.5rem) }
+}

@@ -1,11 +1,13 @@
 // The record as three tables. Apart from files, this is the only place where it can be changed.
 import fields
 import icons { Icon }
-import extra/data_table { DataTable, actions_column, column }
+import extra/data_table { Column, DataTable, FilterOption, actions_column, column }
 import widgets/dialog
 import ./dig
 import ./entry_forms { DateForm, DepositForm, ObservationForm }
 import ./marks { ItemButton }
+import ./record { Entry }
+import ./standings { StandingCell }
 
 data DepositRow { number: Int, description: Text, material: Text, group: Text }
 DepositRow is fields.Fields
@@ -54,21 +56,42 @@ pub view Deposits() {
   </div>
 }
 
-data ObservationRow { id: Text, upper: Int, lower: Int, source: Text, number: Int }
+fn standing_column() -> Column {
+  options = ["In force", "Set aside"].map(it => FilterOption { value: it, label: it })
+  column("standing", "Standing", options: options, also_shows: ["reason"])
+}
+
+fn standing_of(entry: Entry) -> Text {
+  if dig.record.is_in_force(entry) { "In force" } else { "Set aside" }
+}
+
+data ObservationRow {
+  id: Text,
+  upper: Int,
+  lower: Int,
+  source: Text,
+  standing: Text,
+  reason: Text,
+  number: Int,
+}
+
 ObservationRow is fields.Fields
 
 pub view Observations() {
-  live rows = dig.record.observations.values().reversed().map(seen => ObservationRow {
+  live entries = Map.of(dig.record.all_observations(), seen => (seen.id, seen))
+  live rows = @entries.values().reversed().map(seen => ObservationRow {
     id: "O{seen.id}",
     upper: seen.upper,
     lower: seen.lower,
     source: seen.source,
+    standing: standing_of(:observation(seen)),
+    reason: dig.record.reason_for(:observation(seen)) else "",
     number: seen.id,
   })
 
   live columns = [
     column("id", "Id"), column("upper", "Upper"), column("lower", "Lower"),
-    column("source", "Source"), actions_column("Actions"),
+    column("source", "Source"), standing_column(), actions_column("Actions"),
   ]
   live table = data_table.table(@rows, row => row.id, @columns)
 
@@ -83,6 +106,9 @@ pub view Observations() {
         match field {
           "upper" => <ItemButton item={:deposit(row.upper)}/>
           "lower" => <ItemButton item={:deposit(row.lower)}/>
+          "standing" => if @entries.get(row.number) is some(seen) {
+            <StandingCell entry={:observation(seen)}/>
+          }
           "actions" => <RemoveButton
             aria-label="Remove {row.id}"
             on.click={remove_observation(row.number)}
@@ -94,16 +120,29 @@ pub view Observations() {
   </div>
 }
 
-data DateRow { id: Text, deposit: Int, earliest: Int, years: Text, source: Text, number: Int }
+data DateRow {
+  id: Text,
+  deposit: Int,
+  earliest: Int,
+  years: Text,
+  source: Text,
+  standing: Text,
+  reason: Text,
+  number: Int,
+}
+
 DateRow is fields.Fields
 
 pub view Dates() {
-  live rows = dig.record.dates.values().reversed().map(date => DateRow {
+  live entries = Map.of(dig.record.all_dates(), date => (date.id, date))
+  live rows = @entries.values().reversed().map(date => DateRow {
     id: "D{date.id}",
     deposit: date.deposit,
     earliest: date.earliest,
     years: if date.is_reused { "{date.years()}, reused" } else { date.years() },
     source: date.source,
+    standing: standing_of(:date(date)),
+    reason: dig.record.reason_for(:date(date)) else "",
     number: date.id,
   })
 
@@ -112,6 +151,7 @@ pub view Dates() {
     column("deposit", "Deposit"),
     column("earliest", "Years", also_shows: ["years"]),
     column("source", "Source"),
+    standing_column(),
     actions_column("Actions"),
   ]
   live table = data_table.table(@rows, row => row.id, @columns)
@@ -123,6 +163,9 @@ pub view Dates() {
         match field {
           "deposit" => <ItemButton item={:deposit(row.deposit)}/>
           "earliest" => "{row.years}"
+          "standing" => if @entries.get(row.number) is some(date) {
+            <StandingCell entry={:date(date)}/>
+          }
           "actions" => <RemoveButton
             aria-label="Remove {row.id}"
             on.click={remove_date(row.number)}

@@ -1,0 +1,1 @@
+.said { margin-block-end: 0.9rem; overflow-wrap: anywhere }
