@@ -11,6 +11,8 @@ import ./inspector { Inspector }
 import ./naming { NameDialog }
 import ./objection { ObjectionDialog }
 import ./outline { Outline }
+import ./phasing { Phasing }
+import ./record { Record }
 import ./registers
 import ./session { Session }
 import ./spreadsheets
@@ -31,6 +33,12 @@ claim never uses Session.propose except [
 ]
 
 claim never uses standings.ask except [registers.Observations, registers.Dates]
+
+// An entry is only set aside by saving a reason for it, and only reinstated from its table.
+claim never uses Session.set_aside except [objection.RetryQuestion]
+claim never uses Record.set_aside except [ReasonQuestion, Session.set_aside]
+claim never uses Record.reinstate except [standings.StandingCell, Phasing.would_fit]
+claim never uses standings.StandingCell except [registers.Observations, registers.Dates]
 claim never uses Session.new except [TopBar, commands.press, dig.saved_session]
 
 // No part of the page replaces the site unless the person has said yes.

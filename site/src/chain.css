@@ -15,7 +15,7 @@
 .chain .joint {
   display: flex;
   flex-wrap: wrap;
-  justify-content: space-between;
+  align-items: baseline;
   gap: 0 0.5rem;
   margin-inline-start: 1.1rem;
   padding: 0.3rem 0 0.3rem 0.7rem;
@@ -23,8 +23,10 @@
   font-size: 0.84rem;
 }
 
-.chain .dated { flex-direction: column; border-inline-start-style: dashed }
+.chain .dated { flex-direction: column; align-items: stretch; border-inline-start-style: dashed }
 .chain .grouped { border-inline-start-style: dotted; color: var(--muted-foreground); font-style: italic }
+.joint > cite { flex: 1 1 auto; text-align: end }
+.dated > div { display: flex; align-items: baseline; justify-content: space-between; gap: 0.5rem }
 cite { font-style: normal; color: var(--muted-foreground) }
 
 .chain .joint.new { margin-block: 2px; padding-inline-end: 0.4rem; border-inline-start-color: var(--destructive); background: color-mix(in oklab, var(--destructive) 12%, transparent); font-weight: 600 }

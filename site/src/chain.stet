@@ -6,8 +6,14 @@ import ./marks { tone }
 import ./record { Dating, Entry, Record }
 
 // The record and the grouping are parameters, since a refusal's chains are in ones that never took
-// effect. Only entries that are in `known` are cited by number.
-pub view Chain(record: Record, grouping: Grouping, steps: [Step], known: Record) {
+// effect. Only entries that are in `known` are cited by number. `beside` is drawn after each one.
+pub view Chain(
+  record: Record,
+  grouping: Grouping,
+  steps: [Step],
+  known: Record,
+  beside: view(Entry),
+) {
   <ol class="chain">
     for i, step in steps.reversed() key i {
       if i == 0 {
@@ -16,7 +22,7 @@ pub view Chain(record: Record, grouping: Grouping, steps: [Step], known: Record)
         <li class="joint grouped">"is in {grouping.name_of(step.to)} with"</li>
         <Layer record={record} grouping={grouping} number={step.link.later()}/>
       }
-      <Joint link={step.link} known={known}/>
+      <Joint link={step.link} known={known} beside={beside}/>
       <Layer record={record} grouping={grouping} number={step.link.earlier()}/>
     }
   </ol>
@@ -33,17 +39,19 @@ view Layer(record: Record, grouping: Grouping, number: Int) {
   </li>
 }
 
-view Joint(link: Link, known: Record) {
+view Joint(link: Link, known: Record, beside: view(Entry)) {
   live is_new = citing.has_new_entry(link, known)
 
   match link {
     :observed(seen) => <li class="joint" class.new={@is_new}>
       "lies over" <cite><Label entry={:observation(seen)} known={known}/> " {seen.source}"</cite>
+      beside(:observation(seen))
     </li>
     :dated(earlier, later) => <li class="joint dated" class.new={@is_new}>
       "is dated after"
-      <DateCite date={later} known={known}/>
-      <DateCite date={earlier} known={known}/>
+      for date in [later, earlier] {
+        <div><DateCite date={date} known={known}/> beside(:date(date))</div>
+      }
     </li>
   }
 }

@@ -6,9 +6,9 @@ import ./chronology { Spans }
 import ./grouping { Change, Grouping }
 import ./phasing { Phasing }
 import ./project { Project }
-import ./record { Record }
+import ./record { Entry, Reason, Record }
 import ./sample
-import ./session { Session }
+import ./session { Origin, Session }
 import ./unread_saves
 
 live saved = storage.slot(
@@ -27,7 +27,7 @@ var stored = unread_saves.stored()
 
 pub live phasing = @session.phasing
 pub live refusal = @session.refusal
-pub live is_other_site = @session.is_other_site
+pub live origin = @session.origin
 pub live known_record = @session.known_record()
 pub live record = @phasing.record
 pub live grouping = @phasing.grouping
@@ -76,19 +76,26 @@ pub fn resolve(remedied: Grouping) {
   keep_if_accepted(before)
 }
 
+// Tries the refused change again without this entry.
+pub fn retry_without(entry: Entry, reason: Reason) {
+  before = Project.of(@phasing)
+  @session.set_aside(entry, reason)
+  keep_if_accepted(before)
+}
+
 pub fn dismiss_refusal() { @session.dismiss() }
 
 // Puts the same groups on a changed record, and returns whether the change was made.
 pub fn amend(amended: Record) -> ignorable Bool {
-  propose(Project { record: amended, grouping: @grouping }, false)
+  propose(Project { record: amended, grouping: @grouping }, :amendment)
 }
 
 // Puts another site in this one's place.
-pub fn open(other: Project) { propose(other, true) }
+pub fn open(other: Project) { propose(other, :other_site) }
 
-fn propose(wanted: Project, is_other_site: Bool) -> ignorable Bool {
+fn propose(wanted: Project, source: Origin) -> ignorable Bool {
   before = Project.of(@phasing)
-  @session.propose(wanted, is_other_site)
+  @session.propose(wanted, source)
   keep_if_accepted(before)
 }
 

@@ -1,8 +1,9 @@
 // The forms that add to the record. Each keeps what was typed until it has been accepted. That's
 // kept outside the views, which go whenever another tab is chosen or the screen is turned.
+import ./citing
 import ./dig
 import ./entries { DateEntry }
-import ./record { Deposit, Material, Record }
+import ./record { Deposit, Entry, Material, Record }
 import ./wording
 
 data DepositEntry { number: Text = "", material: Material = :peat, description: Text = "" }
@@ -28,18 +29,24 @@ pub fn begin_editing(number: Int) {
 
 type Form = observation | date
 
-// A form whose entry met a circle, and the record that there will be if a remedy is taken.
-var disputed: (Form, Record)? = none
+// A form whose entry met a circle, and that entry, which may yet go in with a remedy or set aside.
+var disputed: (Form, Entry)? = none
 
 task settle_dispute {
   run while @disputed is not none and dig.refusal is none
 
-  if @disputed is some((form, wanted)) and wanted == dig.record { empty(form) }
+  if @disputed is some((form, entry)) and dig.record.has(entry) { empty(form) }
   @disputed = none
 }
 
-fn propose(form: Form, wanted: Record) {
-  if dig.amend(wanted) { empty(form) } else { @disputed = (form, wanted) }
+// Returns what the form has to say about the entry, if anything.
+fn propose(form: Form, wanted: Record, entry: Entry) -> Text {
+  if wanted.reason_for(entry) is some(reason) {
+    return wording.already_aside(citing.label(entry, wanted), reason)
+  }
+
+  if dig.amend(wanted) { empty(form) } else { @disputed = (form, entry) }
+  ""
 }
 
 // An observation's source stays, since the next is likely to be from the same drawing.
@@ -126,7 +133,7 @@ pub view ObservationForm() {
 
   fn submit() {
     var record = copy dig.record
-    entries.add_observation(
+    entry = entries.add_observation(
       edit record,
       @new_observation.upper,
       @new_observation.lower,
@@ -136,8 +143,7 @@ pub view ObservationForm() {
       return
     }
 
-    @problem = ""
-    propose(:observation, record)
+    @problem = propose(:observation, record, entry)
   }
 
   <form on.submit={submit()}>
@@ -156,24 +162,26 @@ pub view ObservationForm() {
 
 pub view DateForm() {
   var problem = ""
+  var has_disagreed = false
 
-  fn submit() {
+  fn submit(may_disagree: Bool) {
+    @has_disagreed = false
     var record = copy dig.record
     entry = entries.add_date(edit record, @new_date) catch e {
       @problem = e.reason
       return
     }
 
-    if entry is :date(date) and record.date_against(date) is some(other) {
-      @problem = wording.disagreement(other)
+    is_checked = record.is_in_force(entry) and not may_disagree
+    if is_checked and entry is :date(date) and record.date_against(date) is some(other) {
+      (@problem, @has_disagreed) = (wording.disagreement(other), true)
       return
     }
 
-    @problem = ""
-    propose(:date, record)
+    @problem = propose(:date, record, entry)
   }
 
-  <form on.submit={submit()}>
+  <form on.submit={submit(false)}>
     <label>
       "This deposit" <input id="first-field" inputmode="numeric" value={edit @new_date.deposit}/>
     </label>
@@ -188,6 +196,9 @@ pub view DateForm() {
     </label>
     <button class="primary">"Add"</button>
     <Problem text={@problem}/>
+    if @has_disagreed {
+      <button type="button" on.click={submit(true)}>"Set one of them aside…"</button>
+    }
   </form>
 }
 

@@ -5,6 +5,9 @@
 .entries { display: flex; flex-wrap: wrap; gap: 0.3rem 1.5rem; margin: 0.6rem 0 0; padding: 0; list-style: none; overflow-wrap: anywhere }
 .entries li { margin: 0 }
 
+.pending { margin-top: 0.6rem; color: var(--warning); overflow-wrap: anywhere }
+.doubt { flex: none; height: 1.5rem; min-height: 0; padding: 0 0.45rem; font-size: 0.78rem }
+
 .case { display: grid; grid-template-columns: repeat(auto-fit, minmax(15rem, 1fr)); align-items: start; gap: 1.5rem; margin-block: 1.25rem }
 
 .offer { display: flex; flex-wrap: wrap; align-items: center; gap: 0.5rem 1rem; margin-top: 0.5rem; padding: 0.7rem 0.9rem; border-radius: var(--radius); background: var(--paper) }

@@ -6,15 +6,20 @@ import ./citing
 import ./dig
 import ./evidence { Step }
 import ./phasing { Refusal }
+import ./reason_dialog { ReasonDialog }
+import ./record { Entry }
 import ./remedies { Remedy, suggest }
 import ./ring { Ring }
 import ./wording
 
 pub view ObjectionDialog() {
-  if dig.refusal is some(refusal) { <Objection refusal={refusal}/> }
+  if dig.refusal is some(refusal) {
+    <Objection key={refusal.contradiction} refusal={refusal}/>
+  }
 }
 
 view Objection(refusal: Refusal) {
+  var doubted: Entry? = none
   live found = wording.as_told(refusal, dig.grouping)
   live is_one_deposit = @found.first == @found.second
   live circle = if @is_one_deposit { @found.before } else { @found.before + @found.after }
@@ -24,7 +29,7 @@ view Objection(refusal: Refusal) {
   <dialog.Dialog class="objection" aria-label="Contradiction" on.close={dig.dismiss_refusal()}>
     <p class="caption">"Refused: time would run in a circle"</p>
     <h2 tabindex="-1" autofocus>{wording.headline(refusal.grouping, @found)}</h2>
-    if dig.is_other_site {
+    if dig.origin == :other_site {
       <p class="entries">
         "These entries and their numbers are the saved copy's, not this site's."
       </p>
@@ -35,19 +40,43 @@ view Objection(refusal: Refusal) {
         }
       </ul>
     }
+    <Pending refusal={refusal}/>
     <div class="case">
       <Ring grouping={refusal.grouping} circle={@circle} known={dig.known_record}/>
       if @is_one_deposit {
-        <Side class="before" title="The two dates" refusal={refusal} steps={@found.before}/>
+        <Side
+          class="before"
+          title="The two dates"
+          refusal={refusal}
+          steps={@found.before}
+          on.doubt={@doubted = value}
+        />
         <p>{wording.reuse_hint}</p>
       } else {
-        <Side class="before" title="Before, because" refusal={refusal} steps={@found.before}/>
-        <Side class="after" title="Yet after, because" refusal={refusal} steps={@found.after}/>
+        <Side
+          class="before"
+          title="Before, because"
+          refusal={refusal}
+          steps={@found.before}
+          on.doubt={@doubted = value}
+        />
+        <Side
+          class="after"
+          title="Yet after, because"
+          refusal={refusal}
+          steps={@found.after}
+          on.doubt={@doubted = value}
+        />
       }
     </div>
     if @offers.is_empty() {
       <p class="alert">
-        "These records contradict each other however they're grouped. Check them against the site's sheets, and remove or correct the one that's wrong."
+        "These records contradict each other however they're grouped. Check them against the site's sheets, and "
+        if dig.origin.may_set_aside {
+          "set aside the one that's doubtful."
+        } else {
+          "remove or correct the one that's wrong."
+        }
       </p>
     } else {
       <h3>"To make the change without the circle"</h3>
@@ -57,9 +86,32 @@ view Objection(refusal: Refusal) {
     }
     <footer><button on.click={dig.dismiss_refusal()}>"Leave things as they were"</button></footer>
   </dialog.Dialog>
+  if @doubted is some(entry) {
+    <RetryQuestion entry={entry} on.close={@doubted = none}/>
+  }
 }
 
-view Side(title: Str, refusal: Refusal, steps: [Step], ...section) {
+pub view RetryQuestion(entry: Entry, on.close) {
+  <ReasonDialog
+    entry={entry}
+    known={dig.known_record}
+    title="Try again without this entry"
+    on.save={dig.retry_without(entry, value)}
+    on.close={on.close()}
+  />
+}
+
+// What the change has come to set aside so far. No table shows that yet.
+view Pending(refusal: Refusal) {
+  live entries =
+    refusal.record.entries_aside().filter(entry => dig.known_record.reason_for(entry) is none)
+
+  if not @entries.is_empty() {
+    <p class="pending">{wording.pending_sentence(@entries, dig.known_record)}</p>
+  }
+}
+
+view Side(title: Str, refusal: Refusal, steps: [Step], on.doubt: Entry, ...section) {
   <section ...>
     <h3>{title}</h3>
     <Chain
@@ -67,7 +119,19 @@ view Side(title: Str, refusal: Refusal, steps: [Step], ...section) {
       grouping={refusal.grouping}
       steps={steps}
       known={dig.known_record}
-    />
+    >
+      view beside(entry) {
+        if dig.origin.may_set_aside {
+          <button
+            class="small doubt"
+            aria-label="Set aside {wording.mention(entry, dig.known_record)}"
+            on.click={on.doubt(entry)}
+          >
+            "Set aside"
+          </button>
+        }
+      }
+    </Chain>
   </section>
 }
 

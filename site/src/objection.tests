@@ -2,10 +2,12 @@ import json
 import test_tabs { BrowserTab, css, open_tab, role }
 import ./fixtures { groups_of, random_site, record_of }
 import ./pages {
-  add_observation, bring, tally, deposit_row, group_row, holders, move_to, open_site, saved_holders,
-  saved_project, select_also,
+  add_date, add_observation, bring, doubt, exported, reinstate, set_aside, standing, tally,
+  deposit_row, group_row, holders, move_to, open_site, saved_holders, saved_project, select_also,
 }
 import ./project { Project }
+import ./sample
+import ./spreadsheets
 
 with test_tabs
 
@@ -137,7 +139,7 @@ test "a refused observation is cited as new, and named in sight under the headin
   expect announced(tab) == ["new 124 lies over 101"]
   box = tab.bounding_box(css(".objection .entries"))
   expect box.y > 0.0 and box.y + box.height < 900.0
-  expect tab.texts(css(".objection .joint.new")) == ["lies over new"]
+  expect tab.texts(css(".objection .joint.new")) == ["lies over new Set aside"]
   expect cited(tab).size > 10 and cited(tab).filter(it => not it.starts_with("O")) == ["new"]
 }
 
@@ -177,6 +179,7 @@ test "a refused copy's entries keep its numbers, and are said to be the copy's" 
   bring(tab, [("a.json", json.encode(circular))])
   tab.click("Replace")
   expect cited(tab) == ["O1", "O2"] and tab.count(css(".new")) == 0
+  expect tab.texts(css(".objection button")) == ["Leave things as they were"]
   expect tab.is_visible("These entries and their numbers are the saved copy's, not this site's.")
   tab.click("Leave things as they were")
   expect tally(tab) == ["191", "213", "8"] and tab.is_disabled("Undo")
@@ -195,4 +198,94 @@ test "an imported date that disagrees with another cites it by a number only if 
   expect cited(tab) == [other, "new dates {deposit} to AD 9"]
   expect tab.is_visible("The older of the two may be reused wood.")
   expect saved_project(tab).record == record
+}
+
+test "a recorded entry gives way to a typed one as one step, and can take its place again" {
+  set_time_limit(2m)
+  tab = open_tab("/")
+  add_observation(tab, 110, 107)
+  expect cited(tab) == ["O9 Section 1", "new"] and tab.count(css(".doubt")) == 2
+  doubt(tab, "O9")
+  expect tally(tab) == ["191", "214", "8"] and tab.value("This deposit") == ""
+  expect standing(tab, "O214") == "in force" and standing(tab, "O9") == "conflicts"
+  tab.click("Undo")
+  expect saved_project(tab) == Project.of(sample.excavation()) and tab.is_disabled("Undo")
+
+  tab.click("Redo")
+  reinstate(tab, "O9")
+  expect cited(tab) == ["O214", "O9 Section 1"] and tab.count(css(".new")) == 0
+  doubt(tab, "O214")
+  expect standing(tab, "O9") == "in force" and standing(tab, "O214") == "conflicts"
+}
+
+test "nothing is set aside until the whole change goes in, and a new entry then gets its number" {
+  set_time_limit(2m)
+  tab = open_tab("/")
+  add_observation(tab, 102, 101)
+  doubt(tab, "O1")
+  expect tab.is_visible("Drained surface would be both before and after Sphagnum peat")
+    or tab.is_visible("Sphagnum peat would be both before and after Drained surface")
+  expect tab.texts(css(".offer button")).sorted()
+    == ["Join them", "Split Drained surface", "Split Sphagnum peat"]
+  expect tab.is_visible("If this change goes in, O1 will be set aside.")
+  expect tab.stored(:unsent, "excavation") is none
+  tab.click("Leave things as they were")
+  expect tally(tab) == ["191", "213", "8"] and tab.is_disabled("Undo")
+  expect tab.is_visible("0 entries set aside") and tab.value("This deposit") == "102"
+
+  tab.click("Add")
+  doubt(tab, "“102 lies over 101”")
+  expect tab.value("This deposit") == "" and tab.is_visible("1 entry set aside")
+  expect standing(tab, "O214") == "conflicts" and standing(tab, "O1") == "in force"
+  expect exported(tab) == spreadsheets.report(sample.excavation())
+
+  add_observation(tab, 102, 101)
+  expect tab.has_text(css("form [role=alert]"), "O214 is set aside")
+  expect tally(tab) == ["191", "214", "8"] and tab.count(css("dialog")) == 0
+}
+
+test "an entry that's set aside on the way goes in with the remedy for the next circle" {
+  tab = open_tab("/")
+  add_observation(tab, 102, 101)
+  doubt(tab, "O1")
+  tab.click("Join them")
+  expect tally(tab) == ["191", "214", "8"] and tab.is_visible("1 entry set aside")
+  tab.click("Undo")
+  expect saved_project(tab) == Project.of(sample.excavation()) and tab.is_disabled("Undo")
+}
+
+test "either of two dates that disagree can be set aside, starting from the form" {
+  var record = record_of([])
+  record.date(1, 5, 5)
+  tab = open_site(record, groups_of(:phase, []))
+  add_date(tab, 1, "AD 9")
+  tab.click("Set one of them aside…")
+  (mention, standings) =
+    each(("D1", "conflicts, in force"), ("“1 is dated to AD 9”", "in force, conflicts"))
+  doubt(tab, mention)
+  expect tab.value("This deposit") == "" and tab.count(css("form [role=alert]")) == 0
+  expect "{standing(tab, "D1")}, {standing(tab, "D2")}" == standings
+}
+
+test "a refused move offers no setting aside, even after a refused entry did" {
+  tab = open_site(record_of([[1, 2, 3]]), groups_of(:phase, [[1], [2]]))
+  add_observation(tab, 1, 2)
+  tab.click(css(".joint.new .doubt"))
+  tab.press("escape")
+  expect tab.count(css("dialog")) == 1 and tab.count(css(".doubt")) == 2
+  tab.click("Leave things as they were")
+  tab.click(deposit_row(3))
+  move_to(tab, "A")
+  expect tab.is_visible(css(".objection")) and tab.count(css(".doubt")) == 0
+}
+
+test "a question about an entry goes with its contradiction, if another tab changes the site" {
+  var record = record_of([[1, 2]])
+  tab = open_site(record, groups_of(:phase, []))
+  add_observation(tab, 1, 2)
+  tab.click(css(".objection [aria-label='Set aside O1']"))
+  record.observe(4, 3)
+  tab.store(:unsent, "excavation", json.encode(Project { record, grouping: groups_of(:phase, []) }))
+  expect tab.count(css("dialog")) == 0 and tab.is_visible("0 entries set aside")
+  expect tab.value("This deposit") == "1"
 }

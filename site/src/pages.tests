@@ -115,3 +115,9 @@ pub fn show_only_aside(tab: BrowserTab) {
   tab.click(css("label:has([type=checkbox])", showing: "Set aside"))
   tab.press("escape")
 }
+
+// Sets aside an entry in a contradiction's chains, by its number or by what it says.
+pub fn doubt(tab: BrowserTab, mention: Str) {
+  tab.click(css(".objection [aria-label='Set aside {mention}']"))
+  give_reason(tab, "Doubtful")
+}

@@ -126,6 +126,12 @@ test "a date can disagree with one that's set aside, which then can't come back"
   expect tab.texts(css(".objection cite")) == ["D9 dates 108 to 1100 BC", "D4 dates 108 to 1259 BC"]
   tab.click("Leave things as they were")
   expect standing(tab, "D4") == "conflicts"
+
+  before = saved_project(tab)
+  tab.type("Dated by", "Tree rings, to the bark")
+  add_date(tab, 108, "1259 BC")
+  expect tab.has_text(css("form [role=alert]"), "Nothing was added. D4 is set aside (“Doubtful”)")
+  expect saved_project(tab) == before and tab.count(css("dialog")) == 0
 }
 
 fn open_with_two_aside() -> BrowserTab {

@@ -1,8 +1,9 @@
 // The sentences in which contradictions and remedies are put.
+import ./citing
 import ./grouping { Grouping, Item }
 import ./order { Contradiction, is_real }
 import ./phasing { Phasing, Refusal }
-import ./record { Dating, Entry }
+import ./record { Dating, Entry, Record }
 import ./remedies { Cut, Plan }
 
 const most_listed = 8
@@ -65,6 +66,19 @@ pub fn statement(entry: Entry) -> Text {
   }
 
   if source.is_empty() { said } else { "{said} ({source})" }
+}
+
+// An entry's number, or what it says if it has none yet.
+pub fn mention(entry: Entry, known: Record) -> Text {
+  if known.has(entry) { citing.label(entry, known) } else { "“{statement(entry)}”" }
+}
+
+pub fn pending_sentence(entries: [Entry], known: Record) -> Text {
+  "If this change goes in, {listed(entries.map(entry => mention(entry, known)))} will be set aside."
+}
+
+pub fn already_aside(label: Str, reason: Str) -> Text {
+  "Nothing was added. {label} is set aside (“{reason}”), and says just the same. Reinstate it to make it count."
 }
 
 pub fn plan_title(grouping: Grouping, plan: Plan) -> Text {
