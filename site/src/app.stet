@@ -34,9 +34,11 @@ claim never uses Session.propose except [
 
 claim never uses standings.ask except [registers.Observations, registers.Dates]
 
-// An entry is only set aside by saving a reason for it, and only reinstated from its table.
+// An entry is only set aside by saving a reason for it or taking an import's offer, and only
+// reinstated from its table.
 claim never uses Session.set_aside except [objection.RetryQuestion]
-claim never uses Record.set_aside except [ReasonQuestion, Session.set_aside]
+claim never uses Session.sift except [objection.ImportOffer]
+claim never uses Record.set_aside except [ReasonQuestion, Session.set_aside, Session.sift]
 claim never uses Record.reinstate except [standings.StandingCell, Phasing.would_fit]
 claim never uses standings.StandingCell except [registers.Observations, registers.Dates]
 claim never uses Session.new except [TopBar, commands.press, dig.saved_session]

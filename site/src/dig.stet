@@ -83,11 +83,23 @@ pub fn retry_without(entry: Entry, reason: Reason) {
   keep_if_accepted(before)
 }
 
+// Tries the refused import again without the rows that are contradicted.
+pub fn sift() {
+  before = Project.of(@phasing)
+  @session.sift()
+  keep_if_accepted(before)
+}
+
 pub fn dismiss_refusal() { @session.dismiss() }
 
 // Puts the same groups on a changed record, and returns whether the change was made.
 pub fn amend(amended: Record) -> ignorable Bool {
   propose(Project { record: amended, grouping: @grouping }, :amendment)
+}
+
+// The same, for a record that has had lists added to it.
+pub fn take_lists(larger: Record) {
+  propose(Project { record: larger, grouping: @grouping }, :lists)
 }
 
 // Puts another site in this one's place.

@@ -5,7 +5,8 @@ import ./chronology { Span, Spans }
 import ./fixtures { accepted, add_slips, groups_of, random_phasing, random_site }
 import ./grouping { Grouping }
 import ./phasing { Phasing, judge }
-import ./record { Deposit, Record }
+import ./record { Deposit, Entry, Record }
+import ./sifting
 
 // The deposits' numbers, from the first that was laid to the last.
 type History = List<Int>
@@ -200,6 +201,16 @@ fn has_history(record: Record, grouping: Grouping) -> Bool {
   every_history(5).any(history => fits(record, grouping, history))
 }
 
+fn with_entry(record: Record, entry: Entry) -> Record {
+  var larger = copy record
+  match entry {
+    :observation(it) => larger.observe(it.upper, it.lower)
+    :date(it) => larger.date(it.deposit, it.earliest, it.latest, is_reused: it.is_reused)
+  }
+
+  larger
+}
+
 test "an entry that's set aside would fit just if some history has room for it alone" (seed: u32) {
   set_time_limit(2m)
   site = random_phasing(seed, 5) else return
@@ -209,14 +220,32 @@ test "an entry that's set aside would fit just if some history has room for it a
 
   phasing = accepted(record, site.grouping)
   for entry in slips {
-    var alone = copy site.record
-    match entry {
-      :observation(it) => alone.observe(it.upper, it.lower)
-      :date(it) => alone.date(it.deposit, it.earliest, it.latest, is_reused: it.is_reused)
-    }
-
-    expect phasing.would_fit(entry) == has_history(alone, site.grouping)
+    expect phasing.would_fit(entry) == has_history(with_entry(site.record, entry), site.grouping)
   }
+}
+
+test "an import sets a row aside just if no history has it with those in force before it" (
+  seed: u32,
+) {
+  set_time_limit(2m)
+  known = (random_phasing(seed, 5) else return).record
+  var wanted = copy known, so_far = copy known
+  rows = add_slips(seed, edit wanted)
+  record = sifting.sifted(wanted, known)
+  for row in rows {
+    can_stand = has_history(with_entry(so_far, row), Grouping())
+    if can_stand { so_far = with_entry(so_far, row) }
+    expect record.standing(row)
+      == some(if can_stand { :in_force } else { :aside("Contradicted on import") })
+  }
+
+  for row in record.entries_aside() {
+    var back = copy record
+    back.reinstate(row)
+    expect rows.has(row) and not has_history(back, Grouping())
+  }
+
+  _ = accepted(record, Grouping())
 }
 
 test "a loose deposit under parts of two unordered phases isn't limited by either's date" {

@@ -10,6 +10,7 @@ import ./reason_dialog { ReasonDialog }
 import ./record { Entry }
 import ./remedies { Remedy, suggest }
 import ./ring { Ring }
+import ./sifting
 import ./wording
 
 pub view ObjectionDialog() {
@@ -69,7 +70,9 @@ view Objection(refusal: Refusal) {
         />
       }
     </div>
-    if @offers.is_empty() {
+    if @offers.is_empty() and dig.origin == :lists {
+      <ImportOffer refusal={refusal}/>
+    } else if @offers.is_empty() {
       <p class="alert">
         "These records contradict each other however they're grouped. Check them against the site's sheets, and "
         if dig.origin.may_set_aside {
@@ -133,6 +136,19 @@ view Side(title: Str, refusal: Refusal, steps: [Step], on.doubt: Entry, ...secti
       }
     </Chain>
   </section>
+}
+
+pub view ImportOffer(refusal: Refusal) {
+  live count = sifting.contradicted(refusal.record, dig.record).size
+
+  <div class="offer">
+    <div>
+      <p>
+        "No grouping can mend this. The lists can go in with {@count.with_noun("row", "rows")} set aside, for contradicting what comes before. The row that closes a circle needn't be the wrong one."
+      </p>
+    </div>
+    <button class="primary" on.click={dig.sift()}>"Import, and set aside {@count}"</button>
+  </div>
 }
 
 view Offer(refusal: Refusal, remedy: Remedy, is_best: Bool) {

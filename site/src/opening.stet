@@ -46,7 +46,7 @@ pub view OpenDialog(on.close) {
   // Returns false if it has to ask first.
   fn add_lists(sheets: [Sheet], agreed: [Redescription]) -> Bool {
     match importing.attempt(dig.record, sheets, agreed) {
-      :ready(larger) => dig.amend(larger)
+      :ready(larger) => dig.take_lists(larger)
       :needs_consent(changes) => @question = Question { sheets, changes }
     }
 
