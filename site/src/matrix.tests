@@ -26,3 +26,16 @@ test "the matrix has the whole record, and lights up the selected group" with te
   tab.drag(css(".cell[data-item=d508]"), group_row("Oak walkway"))
   expect tab.count(css(".cell.loose")) == 15
 }
+
+test "the zoom buttons cover no deposit, and still zoom" with test_tabs {
+  tab = open_tab("/")
+  tab.resize(1440, 900)
+  tab.click("Matrix")
+  cells = tab.bounding_boxes(css(".cell"))
+  for button in tab.bounding_boxes(css(".canvas button")) {
+    expect button.y + button.height <= 900.0 and not cells.any(cell => cell.overlaps(button))
+  }
+
+  tab.click("Zoom in")
+  expect tab.is_enabled("Zoom out")
+}

@@ -28,65 +28,69 @@ view Objection(refusal: Refusal) {
   live offers = suggest(refusal) catch _ { panic("a remedy keeps the outline in shape") }
 
   <dialog.Dialog class="objection" aria-label="Contradiction" on.close={dig.dismiss_refusal()}>
-    <p class="caption">"Refused: time would run in a circle"</p>
-    <h2 tabindex="-1" autofocus>{wording.headline(refusal.grouping, @found)}</h2>
-    if dig.origin == :other_site {
-      <p class="entries">
-        "These entries and their numbers are the saved copy's, not this site's."
-      </p>
-    } else if not @new_entries.is_empty() {
-      <ul class="entries" aria-label="New entries">
-        for entry in @new_entries key entry {
-          <li><Label entry={entry} known={dig.known_record}/> " {wording.statement(entry)}"</li>
+    <div class="grounds">
+      <p class="caption">"Refused: time would run in a circle"</p>
+      <h2 tabindex="-1" autofocus>{wording.headline(refusal.grouping, @found)}</h2>
+      if dig.origin == :other_site {
+        <p class="entries">
+          "These entries and their numbers are the saved copy's, not this site's."
+        </p>
+      } else if not @new_entries.is_empty() {
+        <ul class="entries" aria-label="New entries">
+          for entry in @new_entries key entry {
+            <li><Label entry={entry} known={dig.known_record}/> " {wording.statement(entry)}"</li>
+          }
+        </ul>
+      }
+      <Pending refusal={refusal}/>
+      <div class="case">
+        <Ring grouping={refusal.grouping} circle={@circle} known={dig.known_record}/>
+        if @is_one_deposit {
+          <Side
+            class="before"
+            title="The two dates"
+            refusal={refusal}
+            steps={@found.before}
+            on.doubt={@doubted = value}
+          />
+          <p>{wording.reuse_hint}</p>
+        } else {
+          <Side
+            class="before"
+            title="Before, because"
+            refusal={refusal}
+            steps={@found.before}
+            on.doubt={@doubted = value}
+          />
+          <Side
+            class="after"
+            title="Yet after, because"
+            refusal={refusal}
+            steps={@found.after}
+            on.doubt={@doubted = value}
+          />
         }
-      </ul>
-    }
-    <Pending refusal={refusal}/>
-    <div class="case">
-      <Ring grouping={refusal.grouping} circle={@circle} known={dig.known_record}/>
-      if @is_one_deposit {
-        <Side
-          class="before"
-          title="The two dates"
-          refusal={refusal}
-          steps={@found.before}
-          on.doubt={@doubted = value}
-        />
-        <p>{wording.reuse_hint}</p>
+      </div>
+    </div>
+    <div class="choices">
+      if @offers.is_empty() and dig.origin == :lists {
+        <ImportOffer refusal={refusal}/>
+      } else if @offers.is_empty() {
+        <p class="alert">
+          "These records contradict each other however they're grouped. Check them against the site's sheets, and "
+          if dig.origin.may_set_aside {
+            "set aside the one that's doubtful."
+          } else {
+            "remove or correct the one that's wrong."
+          }
+        </p>
       } else {
-        <Side
-          class="before"
-          title="Before, because"
-          refusal={refusal}
-          steps={@found.before}
-          on.doubt={@doubted = value}
-        />
-        <Side
-          class="after"
-          title="Yet after, because"
-          refusal={refusal}
-          steps={@found.after}
-          on.doubt={@doubted = value}
-        />
+        <h3>"To make the change without the circle"</h3>
+      }
+      for i, remedy in @offers key i {
+        <Offer refusal={refusal} remedy={remedy} is_best={i == 0}/>
       }
     </div>
-    if @offers.is_empty() and dig.origin == :lists {
-      <ImportOffer refusal={refusal}/>
-    } else if @offers.is_empty() {
-      <p class="alert">
-        "These records contradict each other however they're grouped. Check them against the site's sheets, and "
-        if dig.origin.may_set_aside {
-          "set aside the one that's doubtful."
-        } else {
-          "remove or correct the one that's wrong."
-        }
-      </p>
-    } else {
-      <h3>"To make the change without the circle"</h3>
-    }
-    for i, remedy in @offers key i {
-      <Offer refusal={refusal} remedy={remedy} is_best={i == 0}/>
-    }
     <footer><button on.click={dig.dismiss_refusal()}>"Leave things as they were"</button></footer>
   </dialog.Dialog>
   if @doubted is some(entry) {

@@ -2,10 +2,12 @@ import json
 import test_tabs { BrowserTab, css, open_tab, role }
 import ./fixtures { groups_of, random_site, record_of }
 import ./pages {
-  add_date, add_observation, bring, doubt, exported, reinstate, set_aside, standing, tally,
-  deposit_row, group_row, holders, move_to, open_site, saved_holders, saved_project, select_also,
+  add_date, add_observation, bring, doubt, exported, is_in_sight, reinstate, set_aside, standing,
+  tally, deposit_row, group_row, holders, move_to, open_site, saved_holders, saved_project,
+  select_also,
 }
 import ./project { Project }
+import ./record { Deposit }
 import ./sample
 import ./spreadsheets
 
@@ -223,8 +225,7 @@ test "nothing is set aside until the whole change goes in, and a new entry then 
   tab = open_tab("/")
   add_observation(tab, 102, 101)
   doubt(tab, "O1")
-  expect tab.is_visible("Drained surface would be both before and after Sphagnum peat")
-    or tab.is_visible("Sphagnum peat would be both before and after Drained surface")
+  expect tab.is_visible("Sphagnum peat would be both before and after Drained surface")
   expect tab.texts(css(".offer button")).sorted()
     == ["Join them", "Split Drained surface", "Split Sphagnum peat"]
   expect tab.is_visible("If this change goes in, O1 will be set aside.")
@@ -288,4 +289,20 @@ test "a question about an entry goes with its contradiction, if another tab chan
   tab.store(:unsent, "excavation", json.encode(Project { record, grouping: groups_of(:phase, []) }))
   expect tab.count(css("dialog")) == 0 and tab.is_visible("0 entries set aside")
   expect tab.value("This deposit") == "1"
+}
+
+test "a long contradiction's choices are in sight without scrolling" {
+  pile = List.filled_by(40, i => i + 1)
+  var record = record_of([])
+  for number in pile { record.describe(Deposit { number }) }
+  for number in pile[1..] { record.observe(number, number - 1) }
+  record.describe(Deposit { number: 50 })
+  tab = open_site(record, groups_of(:phase, [[1, 50], [40]]))
+  tab.resize(1440, 900)
+
+  (upper, choices) = each((1, 1), (50, 3))
+  add_observation(tab, upper, 40)
+  expect tab.bounding_box(css(".case")).height > 1800.0
+  buttons = css(".objection :is(.offer, footer) button")
+  expect tab.count(buttons) == choices and is_in_sight(tab, buttons, 900.0)
 }

@@ -121,3 +121,10 @@ pub fn doubt(tab: BrowserTab, mention: Str) {
   tab.click(css(".objection [aria-label='Set aside {mention}']"))
   give_reason(tab, "Doubtful")
 }
+
+// The target is wholly inside the dialog and the window, with nothing scrolled.
+pub fn is_in_sight(tab: BrowserTab, target: Str, window_height: F64) -> Bool {
+  frame = tab.bounding_box(css(".objection"))
+  tab.bounding_boxes(target)
+    .all(box => box.y >= 0.0 and box.y + box.height <= min(frame.y + frame.height, window_height))
+}

@@ -1,7 +1,7 @@
 import test_tabs { BrowserTab, css, open_tab, role }
 import ./fixtures { groups_of, record_of }
 import ./pages {
-  bring, doubt, open_site, saved_project, set_aside, show_only_aside, standing, tally,
+  bring, doubt, is_in_sight, open_site, saved_project, set_aside, show_only_aside, standing, tally,
 }
 import ./project { Project }
 import ./sample
@@ -128,6 +128,7 @@ test "thirty trenches go in, less the thirty rows that close their circles" {
   tab = open_site(Record(), Grouping())
   tab.resize(1440, 900)
   bring(tab, [("deposits.csv", deposits), ("over.csv", over)])
+  expect is_in_sight(tab, "Import, and set aside 30", 900.0)
   tab.click("Import, and set aside 30")
   expect aside(tab) == List.filled_by(30, i => "O{871 + i} Contradicted on import")
 

@@ -2,20 +2,20 @@
 .timeline > p { margin-top: 0.9rem; font-size: 0.84rem; text-align: center; color: var(--muted-foreground) }
 .empty { margin: 2rem }
 
-.lane { display: grid; grid-template-columns: min(9.5rem, 32%) 1fr; align-items: center; gap: 0; width: 100%; height: 28px; padding: 0; text-align: start }
-.lane.outermost { height: 36px; border-top: 1px solid var(--border); border-radius: 0 }
+.lane { display: grid; grid-template-columns: min(9.5rem, 32%) 1fr; align-items: center; gap: 0; width: 100%; height: auto; min-height: 28px; padding: 0; text-align: start }
+.lane.outermost { min-height: 36px; border-top: 1px solid var(--border); border-radius: 0 }
 button.lane:is(:hover, .picked) { background: var(--tone-wash) }
 
-.axis { position: sticky; top: 0; z-index: 1; height: 36px; background: var(--paper) }
+.axis { position: sticky; top: 0; z-index: 1; min-height: 36px; background: var(--paper) }
 .axis small { bottom: 4px; top: auto; translate: -50% 0; font-size: min(0.78rem, 2.6vw); white-space: nowrap; color: var(--muted-foreground) }
 
-.label { display: grid; padding-inline: 1rem 0.25rem; line-height: 1.1 }
+.label { display: grid; padding-inline: 1rem 0.25rem; padding-block: 5px; line-height: 1.1 }
 .label small { font-size: 0.66rem; line-height: 1 }
 .outermost .label { padding-inline-start: 0.25rem }
 .name { overflow: hidden; text-overflow: ellipsis; white-space: nowrap }
 .phase .name { font: 700 1.02rem var(--font-heading) }
 
-.track { position: relative; height: 100% }
+.track { position: relative; align-self: stretch }
 .track > * { position: absolute; top: 50%; translate: 0 -50% }
 .tick { height: 100%; border-left: 1px solid var(--border) }
 

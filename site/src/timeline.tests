@@ -34,3 +34,14 @@ test "a bar with no limit runs to that end of the axis" with test_tabs {
   expect (first.x - track.x).abs() < 1.0
   expect (last.x + last.width - track.x - track.width).abs() < 1.0
 }
+
+test "an unordered mark keeps clear of the next name" with test_tabs {
+  tab = open_tab("/")
+  tab.resize(1440, 900)
+  tab.click("Timeline")
+  names = tab.bounding_boxes(css(".lane .name"))
+  for mark in tab.bounding_boxes(css(".lane .warning")) {
+    next = names.first_where(name => name.y > mark.y) else panic("none is in the last lane")
+    expect next.y - (mark.y + mark.height) >= 8.0
+  }
+}
