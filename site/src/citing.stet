@@ -19,6 +19,8 @@ pub fn label(entry: Entry, known: Record) -> Text {
 }
 
 pub fn entries_of(link: Link) -> List<Entry> {
+  claim every entry: Entry { result.has(entry) == link.rests_on(entry) }
+
   match link {
     :observed(seen) => [:observation(seen)]
     :dated(earlier, later) => [:date(earlier), :date(later)]

@@ -1,6 +1,6 @@
 // What counts as evidence that one thing came before another, and how it's carried up the outline.
 import ./grouping { Grouping, Item }
-import ./record { Dating, Observation, Record }
+import ./record { Dating, Entry, Observation, Reason, Record, changes_only }
 
 // A reason to put one deposit before another: it was seen under it, or its date ends before the
 // other's begins.
@@ -63,6 +63,39 @@ pub spec fn is_recorded(record: Record, link: Link) -> Bool {
       and not earlier.is_reused
       and earlier.latest < later.earliest
   }
+}
+
+pub spec fn Link.rests_on(self, entry: Entry) -> Bool {
+  match self {
+    :observed(seen) => entry == :observation(seen)
+    :dated(earlier, later) => entry == :date(earlier) or entry == :date(later)
+  }
+}
+
+// A link holds just if the entries that it rests on are in force, and its dates give an order.
+pub proof fn rests_on_what_is_in_force(record: Record, link: Link) {
+  claim is_recorded(record, link) == match link {
+    :observed(seen) => record.is_in_force(:observation(seen))
+    :dated(earlier, later) => record.is_in_force(:date(earlier))
+      and record.is_in_force(:date(later))
+      and not earlier.is_reused
+      and earlier.latest < later.earliest
+  }
+}
+
+// Setting an entry aside takes away the links that rest on it, and no others.
+pub proof fn counts_for_nothing(
+  before: Record,
+  after: Record,
+  entry: Entry,
+  reason: Reason,
+  link: Link,
+) {
+  require changes_only(before, after, entry, :aside(reason))
+  claim is_recorded(after, link) == (is_recorded(before, link) and not link.rests_on(entry))
+
+  rests_on_what_is_in_force(before, link)
+  rests_on_what_is_in_force(after, link)
 }
 
 // The steps lead from `from` to `to`, and each begins where the one before it ended.

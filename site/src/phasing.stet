@@ -3,7 +3,7 @@
 import ./evidence { Link, Step, is_circle, is_consistent, shows }
 import ./grouping { Change, Grouping, Item, Misfit }
 import ./order { Contradiction, Order, is_real }
-import ./record { Dating, Entry, Observation, Record, disagree }
+import ./record { Dating, Entry, Observation, Record, changes_only, disagree }
 import ./search { Network }
 
 part proofs/phasing
@@ -133,6 +133,10 @@ pub fn Phasing.would_fit(self, entry: Entry) -> Bool {
   start = Item.deposit(entry.deposit())
   reach = Network(evidence.steps(record, @grouping, :deposits)).reach(start)
   if reach.has(start) { return false }
+  prove every circle: List<Link> { not is_circle(record, circle) } by {
+    finds_any_new_circle(self, record, entry, reach, circle)
+  }
+
   judge_groups(record, @grouping) is :accepted(_)
 }
 

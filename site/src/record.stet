@@ -272,6 +272,20 @@ pub fn Record.date(
 pub fn Record.set_aside(edit self, entry: Entry, reason: Reason) {
   claim changes_only(old self, self, entry, :aside(reason))
 
+  // What's left in force is just what removing the entry leaves.
+  claim if (old self).has(entry) {
+    every id: Int {
+      @observations.get(id)
+          == (if entry is :observation(_) and id == entry.id() {
+            none
+          } else {
+            (old @observations).get(id)
+          })
+        and @dates.get(id)
+          == (if entry is :date(_) and id == entry.id() { none } else { (old @dates).get(id) })
+    }
+  }
+
   if not @has(entry) { return }
   match entry {
     :observation(seen) => {

@@ -116,7 +116,7 @@ pub fn Session.set_aside(edit self, entry: Entry, reason: Reason) {
       @wanted_record().standing(other) == (old self).standing_without(entry, reason, other)
         or ((old self).was_sifted_out(other)
           and @wanted_record().standing(other) == some(:aside(sifting.reason))
-          and any asked: Record { sifting.cannot_stand(other, @wanted_record(), asked) })
+          and sifting.cannot_stand(other, @wanted_record()))
     }
   }
 
@@ -175,6 +175,10 @@ fn Session.heed(
   take origin: Origin,
   take unsifted: Record? = none,
 ) {
+  proved require if unsifted is some(asked) {
+    origin == :lists and is_sifted(verdict.record(), asked, @phasing.record)
+  }
+
   @origin = origin
   match take verdict {
     :accepted(next) => (@phasing, @refusal, @unsifted) = (next, none, none)

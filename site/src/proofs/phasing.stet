@@ -84,3 +84,57 @@ proof fn heeds_link(phasing: Phasing, link: Link, a: Int, b: Int) {
   level = evidence.Level.groups(peers(phasing.grouping, a, b).parent)
   misses_no_order(phasing, [evidence.carry_up(phasing.grouping, level, link)], a, b)
 }
+
+// Some link of the circle is new, and so touches the entry's deposit. Begin the circle there.
+proof fn finds_any_new_circle(
+  phasing: Phasing,
+  record: Record,
+  entry: Entry,
+  reach: search.Reach,
+  circle: [Link],
+) {
+  require changes_only(phasing.record, record, entry, :in_force)
+  require reach.start == :deposit(entry.deposit())
+  require every step: Step {
+    reach.steps.has(step) == evidence.is_evidence(record, phasing.grouping, :deposits, step)
+  }
+
+  claim if is_circle(record, circle) { reach.has(reach.start) }
+
+  prove not is_circle(phasing.record, circle)
+
+  if is_circle(record, circle)
+      and circle.find_where(link => not evidence.is_recorded(phasing.record, link)) is some(at) {
+    evidence.rests_on_what_is_in_force(phasing.record, circle[at])
+    evidence.rests_on_what_is_in_force(record, circle[at])
+    prove circle[at].rests_on(entry)
+    first = if circle[at].earlier() == entry.deposit() {
+      at
+    } else if at + 1 < circle.size {
+      at + 1
+    } else {
+      0
+    }
+
+    goes_round(record, phasing.grouping, reach, circle, first)
+  }
+}
+
+proof fn goes_round(
+  record: Record,
+  grouping: Grouping,
+  reach: search.Reach,
+  circle: [Link],
+  first: Int,
+) {
+  require is_circle(record, circle) and 0 <= first < circle.size
+  require reach.start == :deposit(circle[first].earlier())
+  require every step: Step {
+    reach.steps.has(step) == evidence.is_evidence(record, grouping, :deposits, step)
+  }
+
+  claim reach.has(reach.start)
+
+  chain = circle.map(link => evidence.carry_up(grouping, :deposits, link))
+  search.misses_nothing(reach, chain[first..] + chain[..first], reach.start)
+}
