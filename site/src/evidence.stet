@@ -95,7 +95,6 @@ pub proof fn counts_for_nothing(
   claim is_recorded(after, link) == (is_recorded(before, link) and not link.rests_on(entry))
 
   rests_on_what_is_in_force(before, link)
-  rests_on_what_is_in_force(after, link)
 }
 
 // The steps lead from `from` to `to`, and each begins where the one before it ended.

@@ -101,8 +101,6 @@ proof fn finds_any_new_circle(
 
   claim if is_circle(record, circle) { reach.has(reach.start) }
 
-  prove not is_circle(phasing.record, circle)
-
   if is_circle(record, circle)
       and circle.find_where(link => not evidence.is_recorded(phasing.record, link)) is some(at) {
     evidence.rests_on_what_is_in_force(phasing.record, circle[at])
