@@ -162,10 +162,11 @@ pub view ObservationForm() {
 
 pub view DateForm() {
   var problem = ""
-  var has_disagreed = false
+  // What the form held when it was last refused for disagreeing with another date.
+  var disagreed: DateEntry? = none
 
   fn submit(may_disagree: Bool) {
-    @has_disagreed = false
+    @disagreed = none
     var record = copy dig.record
     entry = entries.add_date(edit record, @new_date) catch e {
       @problem = e.reason
@@ -174,7 +175,7 @@ pub view DateForm() {
 
     is_checked = record.is_in_force(entry) and not may_disagree
     if is_checked and entry is :date(date) and record.date_against(date) is some(other) {
-      (@problem, @has_disagreed) = (wording.disagreement(other), true)
+      (@problem, @disagreed) = (wording.disagreement(other), @new_date)
       return
     }
 
@@ -196,7 +197,7 @@ pub view DateForm() {
     </label>
     <button class="primary">"Add"</button>
     <Problem text={@problem}/>
-    if @has_disagreed {
+    if @disagreed == @new_date {
       <button type="button" on.click={submit(true)}>"Set one of them aside…"</button>
     }
   </form>

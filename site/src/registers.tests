@@ -228,4 +228,7 @@ test "a date that disagrees with its deposit's other one is refused in the form"
     "That contradicts D4, which dates deposit 108 to 1259 BC. The older of the two may be reused wood.",
   ]
   expect tab.count(css("dialog")) == 0 and tab.is_disabled("Undo")
+  expect tab.is_visible("Set one of them aside…")
+  tab.type("This deposit", "107")
+  expect not tab.is_visible("Set one of them aside…")
 }
