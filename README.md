@@ -58,6 +58,10 @@ the order in which they'd be numbered, observations before dates. It sets aside 
 the entries in force before it, whatever the groups are. **The row that closes a circle needn't be the
 wrong one.** It only came last, so check the whole circle, which Reinstate shows, against the sheets.
 
+**Keeping it.** What's set aside is saved, goes into copies and can be undone. Older saves and copies
+open with nothing set aside. But an older version of the page doesn't see such entries, and leaves them
+out if it saves.
+
 The ticket left these open, so they were decided here:
 
 - Two dates of one deposit that share no year are shown as a contradiction of their own, and either
@@ -97,18 +101,41 @@ The brief leaves these open, so they were decided here.
 
 These hold for every record and grouping. They're about calls that return, so they don't rule out a
 panic or a hang. The files are in `site/src`, where `shows` in `evidence.stet` defines a chain.
+Chains and ranges are made only of the entries that are in force.
 
 **Grouping never alters a recorded observation** (`session.stet`, `app.stet`).
 
 - Moving, gathering, renaming and ungrouping leave the whole record identical, and so does a split or
   a join that's taken when one of them is refused. If it was a new record that was refused, a remedy
   brings in just that record.
-- Only the three tables, the top bar, Undo, Redo and loading what's saved can change the record. The
-  compiler checks that of the whole page, so no drag, Move to, Ungroup or remedy button can. That the
-  same record is then saved is only tested.
+- Only the three tables, the top bar, Undo, Redo, loading what's saved, saving a reason and "Import,
+  and set aside" can change the record. The compiler checks that of the whole page, so no drag, Move
+  to, Ungroup or remedy button can. That the same record is then saved is only tested.
 - Adding or removing an observation or a date keeps every other entry, and so does describing a
   deposit. Removing a deposit takes only its own entries (`record.stet`). The groups that are proposed
   with a changed record are kept, less any deposit that has gone.
+
+**An entry that's set aside counts for nothing, and isn't lost** (`record.stet`, `evidence.stet`,
+`session.stet`, `app.stet`).
+
+- Setting one aside leaves in force just what removing it would, and takes away just the links that
+  rest on it. That the same chain is then cited, the same splits are suggested, and no line or date
+  mark is drawn for it, are only tested.
+- Setting aside, rewording and reinstating change how that one entry stands. Every entry keeps its
+  number and its words, and a reason is never blank.
+- Adding an entry never reinstates one or changes a reason. That a repeated one isn't recorded a
+  second time is only tested.
+- The page only sets an entry aside from a question about its reason or from an import's offer, and
+  only reinstates one from its table. Undo, Redo and opening a site bring back a record as it was.
+- A refused grouping can't set anything aside, and nor can another site. While a change is still
+  refused, whatever it would set aside, the site stays as it was.
+
+**An import sets aside no row that could stand** (`sifting.stet`, `session.stet`).
+
+- Each row that it sets aside is new, and would make the record contradict itself if it alone were
+  reinstated. That still holds if more entries are then set aside by hand before it goes in.
+- Every other entry stands as it did. That the rows are taken in order, that enough are set aside to
+  leave no circle, and that the offer's count is theirs, are only tested.
 
 **A change of grouping does just what was asked** (`grouping.stet`, `remedies.stet`).
 
@@ -132,15 +159,15 @@ remain marked as unordered** (`phasing.stet`).
 
 - It has two chains that run opposite ways between the same two things, and each link is an entry of
   the record that was proposed. The two things are groups under one parent, unless the record
-  contradicts itself.
+  contradicts itself. Then they're deposits, or a single one if two of its dates disagree.
 - An entry's label is its number just if your record has that very entry under it, or the saved copy
   that's being refused does. Otherwise it's "new", and the list of new entries has exactly those of
   the two chains (`citing.stet`, `session.stet`). That the dialog draws those labels and that list,
   and that only opening a copy counts as another site, are only tested.
 - In what's accepted, no chain leads from a deposit back to itself, no chains put a group both before
-  and after another, and every grouped deposit is in the record.
-- Observations and dates only name deposits that exist, one deposit's dates agree, and only a
-  structure can be inside another group, which is a phase.
+  and after another, one deposit's dates in force agree, and every grouped deposit is in the record.
+- Observations and dates only name deposits that exist, even when set aside, and only a structure can
+  be inside another group, which is a phase.
 
 **A date range never rules out a possible year** (`chronology.stet`). `Timing.fits` in `events.stet`
 defines what's possible.
@@ -175,6 +202,8 @@ defines what's possible.
 - That chains are the right thing to follow, and that a range is no wider than it has to be.
   `histories.tests` compares refusals, orders, the ranges of groups and deposits, and the dates that
   they cite, with a model that tries every order in which five deposits could have been laid.
+- That "would fit" and "conflicts" are right. They're compared with the same model, and so are the
+  rows that an import sets aside.
 - That the search for a split always ends with one, and that a remedy moves just the deposits that
   it says. A split may not be the smallest there is.
 - That a drag or a menu asks for the change that was meant, and that forms and files are read rightly.
