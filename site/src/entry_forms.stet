@@ -162,6 +162,7 @@ pub view ObservationForm() {
 
 pub view DateForm() {
   var problem = ""
+
   // What the form held when it was last refused for disagreeing with another date.
   var disagreed: DateEntry? = none
 
