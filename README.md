@@ -32,6 +32,32 @@ It opens on an invented trackway of 191 deposits.
   text has been copied aside. If there's no room for that, the warning says that it isn't saved.
 - Ctrl+K finds a deposit or a group, Ctrl+Z undoes, and Ctrl+Shift+Z redoes.
 
+## Reading the phase numbers
+
+The page numbers the phases from 1 at the earliest, and skips none. The number is in a colored pill
+beside the name, in the outline, the Sequence, the Timeline and the phase's panel, and in the export's
+last column, "Phase number". It follows every accepted change, Undo and Redo, and is no part of the
+name. A structure has none. Nor has a phase with no deposits, which doesn't use one up.
+
+- **A single number, such as 5,** is settled: the evidence puts four phases before this one, and all
+  the rest after it.
+- **A range, such as 3–4,** in a hollow pill, means "3 or 4, and the evidence doesn't say which". It
+  doesn't mean that the phase lasted through both. In the sample, Plank road and Pool offerings are
+  unordered, so both are 3–4. Add "812 lies over 707", and they become 3 and 4.
+- **Where two phases' numbers don't overlap,** the lower is the earlier. Where they do, the numbers
+  don't say, so look at the Sequence or the panel. A phase that nothing ties to the others could come
+  anywhere, so until something does, it makes all of theirs ranges.
+
+These must always hold:
+
+- A phase has the same number wherever it's shown, and after a reload or in a saved copy.
+- Numbering changes no entry, group, name or date range.
+- Numbers never put two phases in an order that no chain of observations or dates supports.
+
+**A question for the owner.** The ticket doesn't say how to number phases that are unordered. A single
+number each would tell a report's readers which came first, which the brief forbids. So ranges were
+decided here. Would the report rather have another mark for them?
+
 ## Setting entries aside
 
 These must always hold:
@@ -42,7 +68,8 @@ These must always hold:
   happens unless you ask, and never by a change of grouping alone.
 - An import sets aside no row that could stand with the entries left in force, groups apart.
 
-**In the tables.** Setting an entry aside takes a reason, which can't be blank and can be reworded.
+**In the tables.** An entry that counts says "In force", beside its **Set aside** button.
+Setting an entry aside takes a reason, which can't be blank and can be reworded.
 The entry keeps its row, and the Standing filter shows only such rows. It's listed in its deposit's
 panel and counted in the overview, and it may disagree with its deposit's other dates. It says "would
 fit" if it alone could come back with today's record and groups, and otherwise "conflicts".
