@@ -26,7 +26,8 @@ fn date(tab: BrowserTab, deposit: Str, year: Str) {
 test "one observation orders two phases, and removing it unorders them" {
   tab = open_register("Observations")
   observe(tab, "812", "707")
-  expect tab.texts(css("tbody tr"))[0] == "O214 812 Ash pile, east 707 Flagstones Set aside"
+  expect tab.texts(css("tbody tr"))[0]
+    == "O214 812 Ash pile, east 707 Flagstones In force Set aside"
   expect tab.texts(css(".groups .name.phase"))[2..4] == ["Pool offerings", "Plank road"]
   expect not tab.is_visible("Plank road and Pool offerings")
   tab.click("Remove O214")
@@ -107,7 +108,7 @@ test "a date that contradicts the grouping is recorded along with a split" {
   date(tab, "707", "900 BC")
   expect tab.texts(css(".objection .dated cite b")) == ["new", "D6"]
   tab.click("Split Plank road")
-  expect tab.texts(css("tbody tr"))[0] == "D9 707 Flagstones 900 BC Set aside"
+  expect tab.texts(css("tbody tr"))[0] == "D9 707 Flagstones 900 BC In force Set aside"
 }
 
 test "a date that goes in with a split leaves nothing behind for the next one" {
@@ -177,7 +178,7 @@ test "all that is typed about a date is recorded, and removing it takes nothing 
   }
 
   expect tab.texts(css("tbody tr"))[0]
-    == "D9 305 Oak plank, askew 1501–1401 BC, reused Radiocarbon Set aside"
+    == "D9 305 Oak plank, askew 1501–1401 BC, reused Radiocarbon In force Set aside"
 
   tab.click("Remove D9")
   (now, before) = (saved_project(tab).record, sample.excavation().record)

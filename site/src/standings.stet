@@ -19,6 +19,7 @@ pub view StandingCell(entry: Entry) {
   <div class="standing" class.aside={@is_aside}>
     <Note entry={entry}/>
     <div class="buttons">
+      if not @is_aside { <span class="in-force">"In force"</span> }
       // One button does both, so that it keeps the focus.
       <button
         class="small"

@@ -142,6 +142,16 @@ fn open_with_two_aside() -> BrowserTab {
   open_site(record, Grouping())
 }
 
+test "a row says that it's in force just if it is" {
+  tab = open_with_two_aside()
+  tab.click(role(:tab, "Observations"))
+  expect tab.texts(css(".standing"))
+    == ["In force Set aside", "Set aside would fit A burrow Reinstate"]
+  tab.click(role(:tab, "Dates"))
+  expect tab.texts(css(".standing"))
+    == ["Set aside conflicts Roots Reinstate", "In force Set aside"]
+}
+
 test "each table can show only what's set aside" {
   tab = open_with_two_aside()
   (name, label) = each(("Observations", "O1"), ("Dates", "D2"))
