@@ -65,6 +65,20 @@ pub fn random_phasing(seed: u32, size: Int) -> Phasing? {
   }
 }
 
+// Four phases, a structure in the first and another in none. Any of them may be empty.
+pub fn random_phases(seed: u32, size: Int) -> Grouping {
+  var rng = random.new(~seed)
+  var grouping = groups_of(:phase, [[], [], [], []])
+    .changed(:gather([], :structure, "S", 1))
+    .changed(:gather([], :structure, "T", none))
+  for number in 0..size {
+    home = rng.below(7)
+    if home > 0 { grouping = grouping.changed(:move([:deposit(number)], home)) }
+  }
+
+  grouping
+}
+
 // Adds entries that pay no heed to the others, so that many contradict them, and returns those that
 // are new.
 pub fn add_slips(seed: u32, edit record: Record) -> List<Entry> {

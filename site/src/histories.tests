@@ -2,8 +2,9 @@
 // been laid, keeps those that fit, and reads the answers off them. The proofs say that the code
 // follows chains correctly, and this says that chains are the right thing to follow.
 import ./chronology { Span, Spans }
-import ./fixtures { accepted, add_slips, groups_of, random_phasing, random_site }
+import ./fixtures { accepted, add_slips, groups_of, random_phases, random_phasing, random_site }
 import ./grouping { Grouping }
+import ./numbering
 import ./phasing { Phasing, judge }
 import ./record { Deposit, Entry, Record }
 import ./sifting
@@ -168,6 +169,29 @@ fn has_part_of_two(grouping: Grouping, deposits: [Int], outsider: Int) -> Bool {
   parted.any(a => parted.any(b => a.id != b.id and a.parent == b.parent))
 }
 
+// The phases as a history meets them, which is how its report would number them.
+fn phases_met(grouping: Grouping, history: History) -> List<Int> {
+  var met = List<Int>()
+  for number in history {
+    for id in grouping.holders(:deposit(number)) {
+      if grouping.group(id).kind == :phase and not met.has(id) { met.push(id) }
+    }
+  }
+
+  met
+}
+
+fn check_numbers(phasing: Phasing, histories: [History]) {
+  numbers = numbering.numbers(phasing)
+  reports = histories.map(history => phases_met(phasing.grouping, history))
+  for id, _ in phasing.grouping.groups {
+    for place in 1..=6 {
+      is_shown = numbers.get(id) is some(number) and number.lowest <= place <= number.highest
+      expect is_shown == reports.any(report => report.get(place - 1) == id)
+    }
+  }
+}
+
 fn check_site(record: Record, grouping: Grouping) {
   histories = every_history(5).filter(history => fits(record, grouping, history))
   match judge(record, grouping) {
@@ -176,6 +200,7 @@ fn check_site(record: Record, grouping: Grouping) {
       expect not histories.is_empty()
       for id, _ in grouping.groups { check_order(phasing, histories, id) }
       check_ranges(phasing, histories)
+      check_numbers(phasing, histories)
     }
   }
 }
@@ -184,6 +209,14 @@ test "refusals, orders and date ranges are just what the possible histories give
   set_time_limit(2m)
   (record, grouping) = random_site(seed, 5)
   check_site(record, grouping)
+}
+
+test "a phase shows just the numbers that it has in some history" (seed: u32) {
+  set_time_limit(2m)
+  (record, _) = random_site(seed, 5)
+  grouping = random_phases(seed, 5)
+  :accepted(phasing) = judge(record, grouping) else return
+  check_numbers(phasing, every_history(5).filter(history => fits(record, grouping, history)))
 }
 
 test "a further date is refused just if no history fits it, even beside its deposit's own" (

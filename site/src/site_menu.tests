@@ -97,6 +97,6 @@ test "the exported phasing marks what is unordered" {
   choose(tab, "Export the phasing as CSV")
   rows = csv.rows(tab.downloads()[0].body.utf8_lossy(), ',').map(row => row.join("|"))
   expect rows[11]
-    == "Pool offerings|phase||1690–1010 BC|Great flood|Plank road|807; 808; 809; 810; 811; 812; 813"
-  expect rows[12] == "Bronze hoard|structure|Pool offerings|1410–1010 BC|||807; 808; 809"
+    == "Pool offerings|phase||1690–1010 BC|Great flood|Plank road|807; 808; 809; 810; 811; 812; 813|3–4"
+  expect rows[12] == "Bronze hoard|structure|Pool offerings|1410–1010 BC|||807; 808; 809|"
 }

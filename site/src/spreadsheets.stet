@@ -3,6 +3,7 @@ import csv
 import ./chronology { Spans }
 import ./entries { DateEntry, Unusable }
 import ./grouping { Grouping }
+import ./numbering
 import ./phasing { Phasing }
 import ./record { Deposit, Material, Record }
 
@@ -129,10 +130,11 @@ fn is_yes(answer: Str) -> Bool {
 
 // A row for each group, in the outline's order.
 pub fn report(phasing: Phasing) -> Text {
-  (grouping, spans) = (phasing.grouping, Spans(phasing))
+  (grouping, spans, numbers) = (phasing.grouping, Spans(phasing), numbering.numbers(phasing))
   var out = csv.Writer.for_people(',')
   out.write_row([
     "Group", "Kind", "Phase", "Possible dates", "Directly before", "Unordered with", "Deposits",
+    "Phase number",
   ])
   for id in phasing.outline_order() {
     out.write_row([
@@ -143,6 +145,7 @@ pub fn report(phasing: Phasing) -> Text {
       names(grouping, phasing.next_after(id)),
       names(grouping, phasing.unordered_with(id)),
       grouping.deposits_in(id).sorted().map(number => "{number}").join("; "),
+      numbers.get(id)?.text() else "",
     ])
   }
 

@@ -164,5 +164,6 @@ test "the export has a row for each group, which says just what the evidence doe
     expect names_in(row[4]) == next.map(it => it.name).sorted()
     expect names_in(row[5]) == unordered.map(it => it.name).sorted()
     expect names_in(row[6]) == inside.map(number => "{number}").sorted()
+    expect row[7..] == [numbering.numbers(phasing).get(group.id)?.text() else ""]
   }
 }
