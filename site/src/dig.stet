@@ -4,6 +4,7 @@ import extra/undo { History }
 import widgets/toasts
 import ./chronology { Spans }
 import ./grouping { Change, Grouping }
+import ./numbering
 import ./phasing { Phasing }
 import ./project { Project }
 import ./record { Entry, Reason, Record }
@@ -32,6 +33,7 @@ pub live known_record = @session.known_record()
 pub live record = @phasing.record
 pub live grouping = @phasing.grouping
 pub live spans = Spans(@phasing)
+pub live phase_numbers = numbering.numbers(@phasing)
 pub live loose = @record.deposits.keys().filter(number => not @grouping.homes.has(number)).sorted()
 pub live can_undo = @history.can_undo()
 pub live can_redo = @history.can_redo()

@@ -27,8 +27,8 @@ test "a deposit becomes a structure and then a phase, which takes its place by i
   move_to(tab, "A new phase…")
   give_name(tab, "Repairs")
   expect tab.texts(css(".groups .name.phase"))[..3] == ["Raised bog", "Repairs", "Great flood"]
-  expect tab.is_visible(css(".groups .text", text: "Repairs 961 BC"))
-  expect tab.is_visible(css(".groups .text", text: "Great flood 1259–961 BC"))
+  expect tab.is_visible(css(".groups .text", text: "6 Repairs 961 BC"))
+  expect tab.is_visible(css(".groups .text", text: "5 Great flood 1259–961 BC"))
 }
 
 test "a structure made of a phase's deposits stays in that phase" {

@@ -18,9 +18,11 @@ header {
   background: var(--tone-wash);
 }
 
-header .caption { font-size: 0.72rem; color: var(--tone-ink) }
+hgroup { display: flex; flex-wrap: wrap; align-items: baseline; gap: 0 0.5rem }
+hgroup :global(.phase-number) { font-size: 1rem }
+header .caption { width: 100%; font-size: 0.72rem; color: var(--tone-ink) }
 .actions { display: flex; flex-wrap: wrap; grid-column: 1 / -1; gap: 0.35rem }
-h2 { font-size: 1.45rem; overflow-wrap: anywhere }
+h2 { flex: 1; min-width: 0; font-size: 1.45rem; overflow-wrap: anywhere }
 .years strong { font: 700 1.35rem var(--font-heading) }
 
 .inspector :global(section) { display: grid; grid-template-columns: minmax(0, 1fr); gap: 0.2rem }

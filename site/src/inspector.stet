@@ -3,7 +3,7 @@ import icons { Icon }
 import ./chain { Label }
 import ./dig
 import ./grouping { Item }
-import ./marks { ItemButton, tone }
+import ./marks { ItemButton, NumberPill, tone }
 import ./move_menu { MoveMenu }
 import ./naming
 import ./overview { Overview }
@@ -26,9 +26,13 @@ pub view Inspector() {
   </aside>
 }
 
-view Heading(caption: Str, title: Str, children: view(), ...header) {
+view Heading(caption: Str, title: Str, group: Int? = none, children: view(), ...header) {
   <header ...>
-    <hgroup><p class="caption">{caption}</p><h2>{title}</h2></hgroup>
+    <hgroup>
+      <p class="caption">{caption}</p>
+      if group is some(id) { <NumberPill id={id}/> }
+      <h2>{title}</h2>
+    </hgroup>
     <button class="ghost icon small" aria-label="Clear the selection" on.click={selection.clear()}>
       <Icon name={icons.x}/>
     </button>
@@ -45,10 +49,14 @@ view GroupDetails(id: Int) {
     class={tone(dig.grouping, :group(id))}
     caption="A {group.kind.name} of {@size}"
     title={group.name}
+    group={id}
   >
     <button class="small" on.click={naming.ask(:rename(id))}>"Rename"</button>
     <button class="small" on.click={dig.regroup(:dissolve(id))}>"Ungroup"</button>
   </Heading>
+  if dig.phase_numbers.get(id) is some(number) and not number.is_settled() {
+    <p class="muted open-number">"{number.in_words()}. The evidence doesn't say which."</p>
+  }
   <Years item={:group(id)}/>
   <Relations id={id}/>
 }

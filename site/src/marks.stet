@@ -47,6 +47,21 @@ pub view Mark(item: Item) {
   </svg>
 }
 
+// A phase's number, in a pill so that it isn't taken for a deposit's. Other groups have none.
+pub view NumberPill(id: Int) {
+  number = dig.phase_numbers.get(id) else return
+
+  <span
+    class="phase-number {tone(dig.grouping, :group(id))}"
+    class.unsettled={not number.is_settled()}
+    role="img"
+    aria-label={number.in_words()}
+    data-tip={number.in_words()}
+  >
+    {number.text()}
+  </span>
+}
+
 // Names an item, and selects it when pressed.
 pub view ItemButton(item: Item, note: Str = "") {
   <button class="plain line" on.click={selection.select(item)}>

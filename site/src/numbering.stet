@@ -12,6 +12,15 @@ pub fn PhaseNumber.text(self) -> Text {
   if @is_settled() { "{@lowest}" } else { "{@lowest}–{@highest}" }
 }
 
+// A range could be misread as a phase that lasted through several, so this spells it out.
+pub fn PhaseNumber.in_words(self) -> Text {
+  match @highest - @lowest {
+    0 => "Phase {@lowest}"
+    1 => "Phase {@lowest} or {@highest}"
+    else => "One of phases {@lowest} to {@highest}"
+  }
+}
+
 // By the id of each phase that has a number.
 pub type Numbers = Map<Int, PhaseNumber>
 

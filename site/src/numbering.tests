@@ -32,3 +32,8 @@ test "a phase only has a number once it, or a structure in it, has a deposit" {
   expect texts([[1, 2, 3]], grouping) == ["1", "", "2", ""]
   expect texts([[1, 2, 3]], grouping.changed(:move([:deposit(2)], 4))) == ["1", "2", "3", ""]
 }
+
+test "a range is put in words that can't be read as a phase that lasted through it" {
+  expect [3, 4, 5].map(highest => PhaseNumber { lowest: 3, highest }.in_words())
+    == ["Phase 3", "Phase 3 or 4", "One of phases 3 to 5"]
+}

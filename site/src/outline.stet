@@ -8,7 +8,7 @@ import ./carrying
 import ./dig
 import ./naming
 import ./grouping { Item, Kind }
-import ./marks { Mark }
+import ./marks { Mark, NumberPill }
 import ./outline_rows { deposit_rows, group_rows, item_of, row_id }
 import ./selection
 
@@ -142,7 +142,12 @@ view ItemTree(rows: [trees.Item], label: Str) {
 
 view RowText(item: Item) {
   <span class="text">
-    <Mark item={item}/>
+    // The pill has its phase's color, so it takes the mark's place and leaves the name its room.
+    if item is :group(id) and dig.phase_numbers.has(id) {
+      <NumberPill id={id}/>
+    } else {
+      <Mark item={item}/>
+    }
     match item {
       :deposit(number) => {
         <b class="number">"{number}"</b>

@@ -5,23 +5,23 @@ with test_tabs
 
 test "the outline lists every group, latest first, with the years that it can fall in" {
   expect open_tab("/").texts(css(".groups .text")) == [
-    "Raised bog from 1130 BC",
+    "6 Raised bog from 1130 BC",
     "Drained surface from 790 BC",
     "Sphagnum peat from 1130 BC",
-    "Great flood 1259–540 BC",
+    "5 Great flood 1259–540 BC",
     "Pool mud 1130–540 BC",
     "Flood silts 1259–961 BC",
-    "Plank road unordered 1690–1010 BC",
+    "3–4 Plank road unordered 1690–1010 BC",
     "Oak walkway unordered 1690–1010 BC",
     "Stone landing unordered 1690–1010 BC",
     "Brushwood bed 1690–1259 BC",
-    "Pool offerings unordered 1690–1010 BC",
+    "3–4 Pool offerings unordered 1690–1010 BC",
     "Bronze hoard 1410–1010 BC",
     "Pool platform 1690–1010 BC",
-    "First crossing 2310–1259 BC",
+    "2 First crossing 2310–1259 BC",
     "Hurdle path 2310–1259 BC",
     "Cattle trail 2310–1520 BC",
-    "Lake and fen by 1520 BC",
+    "1 Lake and fen by 1520 BC",
     "Fen wood by 1520 BC",
     "Lake bed by 2290 BC",
   ]

@@ -19,7 +19,7 @@ fn exported_row(tab: BrowserTab, group: Str) -> Text {
 }
 
 fn expect_d3_counts_for_nothing(tab: BrowserTab) {
-  expect tab.is_visible(css(".groups .text", text: "Pool offerings unordered 2310–1010 BC"))
+  expect tab.is_visible(css(".groups .text", text: "2–4 Pool offerings unordered 2310–1010 BC"))
   expect tab.is_visible(css(".groups .text", text: "Bronze hoard 2310–1010 BC"))
   expect tab.is_visible("First crossing and Pool offerings")
   expect exported_row(tab, "Pool offerings")

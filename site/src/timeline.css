@@ -2,7 +2,7 @@
 .timeline > p { margin-top: 0.9rem; font-size: 0.84rem; text-align: center; color: var(--muted-foreground) }
 .empty { margin: 2rem }
 
-.lane { display: grid; grid-template-columns: min(9.5rem, 32%) 1fr; align-items: center; gap: 0; width: 100%; height: auto; min-height: 28px; padding: 0; text-align: start }
+.lane { display: grid; grid-template-columns: min(12.5rem, 40%) 1fr; align-items: center; gap: 0; width: 100%; height: auto; min-height: 28px; padding: 0; text-align: start }
 .lane.outermost { min-height: 36px; border-top: 1px solid var(--border); border-radius: 0 }
 button.lane:is(:hover, .picked) { background: var(--tone-wash) }
 
@@ -12,6 +12,8 @@ button.lane:is(:hover, .picked) { background: var(--tone-wash) }
 .label { display: grid; padding-inline: 1rem 0.25rem; padding-block: 5px; line-height: 1.1 }
 .label small { font-size: 0.66rem; line-height: 1 }
 .outermost .label { padding-inline-start: 0.25rem }
+.title { display: flex; align-items: center; gap: 0.45rem; min-width: 0 }
+.title:has(:global(.phase-number)) + small { margin-top: 2px }
 .name { overflow: hidden; text-overflow: ellipsis; white-space: nowrap }
 .phase .name { font: 700 1.02rem var(--font-heading) }
 

@@ -1,6 +1,6 @@
 // Each group's possible years as a bar, with the dates of its own timbers marked on it.
 import ./dig
-import ./marks { tone }
+import ./marks { NumberPill, tone }
 import ./selection
 import ./year_scale { Scale }
 import ./years
@@ -35,16 +35,17 @@ view Lane(id: Int, scale: Scale) {
   live dates = dig.record.dates.values().filter(date => dig.grouping.homes.get(date.deposit) == id)
 
   group = dig.grouping.groups.get(id) else return
+  number = dig.phase_numbers.get(id).map(it => "{it.in_words()}, ") else ""
 
   <button
     class="plain lane {group.kind.name} {tone(dig.grouping, :group(id))}"
     class.outermost={group.parent is none}
     class.picked={selection.items.has(:group(id))}
-    aria-label="{group.name}, {@span.text()}"
+    aria-label="{group.name}, {number}{@span.text()}"
     on.click={selection.select(:group(id))}
   >
     <span class="label">
-      <span class="name">{group.name}</span>
+      <span class="title"><NumberPill id={id}/><span class="name">{group.name}</span></span>
       if not dig.phasing.unordered_with(id).is_empty() {
         <small class="warning">"unordered"</small>
       }

@@ -20,7 +20,7 @@ test "bars and timbers line up with their years on the axis" with test_tabs {
     expect (year_at(tab, box.x + box.width) - to).abs() < 5.0
   }
 
-  expect tab.texts(css(".lane:has(.open-start)")) == ["Lake and fen", "Fen wood", "Lake bed"]
+  expect tab.texts(css(".lane:has(.open-start)")) == ["1 Lake and fen", "Fen wood", "Lake bed"]
   expect tab.texts(css(".lane:has(.reused) .name")) == ["Oak walkway"]
   expect tab.texts(css(".outermost:has(.warning) .name")) == ["Plank road", "Pool offerings"]
 }
