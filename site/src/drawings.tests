@@ -2,6 +2,7 @@
 import test_tabs { BrowserTab, css }
 import ./chronology { Spans }
 import ./fixtures { random_phasing }
+import ./numbering
 import ./pages { open_site }
 import ./phasing { Phasing }
 import ./sequence_plan { Line, Plan, plan }
@@ -17,7 +18,7 @@ fn all_lines(level: Plan) -> List<Line> {
 }
 
 fn check_lines(tab: BrowserTab, phasing: Phasing) {
-  lines = all_lines(plan(phasing))
+  lines = all_lines(plan(phasing, numbering.numbers(phasing)))
   expect tab.count(css(".order")) == lines.size
   for line in lines {
     // Lines in two phases can have the same path, since each is drawn from its own corner.

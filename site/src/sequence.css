@@ -10,3 +10,8 @@ path { fill: none; stroke-linecap: round; stroke-linejoin: round }
 text { font-size: 12.5px; fill: var(--foreground) }
 .name { font: 700 16px var(--font-heading) }
 .years { font-size: 11.5px; text-anchor: end; fill: var(--tone-ink) }
+
+.phase-number rect { fill: var(--tone-ink); stroke: var(--tone-ink) }
+.phase-number text { font-weight: 700; text-anchor: middle; fill: var(--card) }
+.unsettled rect { fill: var(--card) }
+.unsettled text { fill: var(--tone-ink) }

@@ -2,11 +2,12 @@
 import ./dig
 import ./figure { Figure, Shape }
 import ./marks { drawing }
+import ./numbering { PhaseNumber }
 import ./record { Material }
-import ./sequence_plan { Placed, Plan, plan, shortened, title_height }
+import ./sequence_plan { Placed, Plan, pill_width, plan, room_for, shortened, title_height }
 
 pub view Sequence() {
-  live whole = plan(dig.phasing)
+  live whole = plan(dig.phasing, dig.phase_numbers)
 
   <Figure
     label="The sequence of phases"
@@ -45,6 +46,7 @@ view Level(level: Plan, x: F64, y: F64) {
 
 view PhaseBlock(placed: Placed) {
   (id, frame) = (placed.id, placed.frame)
+  number = dig.phase_numbers.get(id)
 
   <Shape class="block" item={:group(id)} x={frame.x} y={frame.y}>
     <pattern id="hatch-{id}" width="44" height="36" y={title_height} patternUnits="userSpaceOnUse">
@@ -60,9 +62,21 @@ view PhaseBlock(placed: Placed) {
       height={frame.height - title_height - 4.0}
       fill="url(#hatch-{id})"
     />
-    <text class="name" x="11" y="21">{shortened(dig.grouping.name_of(:group(id)))}</text>
+    if number is some(it) { <Pill number={it}/> }
+    <text class="name" x={11.0 + room_for(number)} y="21">
+      {shortened(dig.grouping.name_of(:group(id)))}
+    </text>
     <text class="years" x={frame.width - 11.0} y="20">{dig.spans.of(:group(id)).text()}</text>
   </Shape>
+}
+
+view Pill(number: PhaseNumber) {
+  width = pill_width(number)
+
+  <g class="phase-number" class.unsettled={not number.is_settled()} data-tip={number.in_words()}>
+    <rect x="11" y="6" width={width} height="20" rx="10"/>
+    <text x={11.0 + width / 2.0} y="20.5">{number.text()}</text>
+  </g>
 }
 
 view StructureCard(placed: Placed) {

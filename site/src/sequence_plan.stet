@@ -1,6 +1,7 @@
 // Where each group goes in the drawing of the sequence. A line joins two groups only if one is the
 // very next after the other, so groups that no lines lead between are unordered.
 import ./layout { Frame, Gaps, Node, arrange }
+import ./numbering { Numbers, PhaseNumber }
 import ./phasing { Phasing }
 
 pub const title_height = 31.0
@@ -11,7 +12,7 @@ pub data Line { earlier: Int, later: Int, path: Text, needs_dates: Bool }
 pub data Placed { key id: Int, frame: Frame, inside: Plan }
 pub data Plan { groups: List<Placed>, lines: List<Line>, width: F64, height: F64 }
 
-pub fn plan(phasing: Phasing, parent: Int? = none) -> Plan {
+pub fn plan(phasing: Phasing, numbers: Numbers, parent: Int? = none) -> Plan {
   claim every drawn in result.lines { is_joined(phasing, parent, drawn.earlier, drawn.later) }
   claim every a: Int {
     every b: Int {
@@ -24,10 +25,10 @@ pub fn plan(phasing: Phasing, parent: Int? = none) -> Plan {
   ids = phasing.latest_first(parent)
   pairs = joined_pairs(phasing, parent)
   ends = pairs.map(((earlier, later)) => (position(ids, later), position(ids, earlier)))
-  insides = ids.map(id => plan(phasing, id))
+  insides = ids.map(id => plan(phasing, numbers, id))
   var nodes = List<Node>()
   for at, id in ids {
-    (width, height) = size_of(phasing, id, insides[at])
+    (width, height) = size_of(phasing, id, numbers.get(id), insides[at])
     lines_up = ends.filter(((_, lower)) => lower == at)
     row = lines_up.map(((upper, _)) => nodes[upper].row + 1).max() else 0
     nodes.push(Node { row, width, height })
@@ -91,17 +92,22 @@ fn line(phasing: Phasing, earlier: Int, later: Int, path: Str) -> Line {
 }
 
 // Text can't be measured here, so its width is guessed generously from its length.
-fn size_of(phasing: Phasing, id: Int, inside: Plan) -> (F64, F64) {
+fn size_of(phasing: Phasing, id: Int, number: PhaseNumber?, inside: Plan) -> (F64, F64) {
   group = phasing.grouping.group(id)
   letters = F64(shortened(group.name).char_count())
   match group.kind {
     :structure => (max(126.0, 38.0 + 6.8 * letters), 27.0)
     :phase => (
-      max(inside.width + 2.0 * padding, max(250.0, 125.0 + 8.6 * letters)),
+      max(inside.width + 2.0 * padding, max(250.0, 125.0 + room_for(number) + 8.6 * letters)),
       title_height + inside.height + padding,
     )
   }
 }
+
+pub fn pill_width(number: PhaseNumber) -> F64 { 12.0 + 8.0 * F64(number.text().char_count()) }
+
+// How far a phase's name moves over for its number.
+pub fn room_for(number: PhaseNumber?) -> F64 { number.map(it => pill_width(it) + 7.0) else 0.0 }
 
 pub fn shortened(name: Str) -> Text {
   if name.char_count() <= longest_name { name } else { "{name.first_chars(longest_name - 1)}…" }

@@ -1,5 +1,7 @@
 import ./fixtures { accepted, groups_of, random_phasing, record_of }
 
+fn whole_plan(phasing: Phasing) -> Plan { plan(phasing, numbering.numbers(phasing)) }
+
 fn frame_of(level: Plan, id: Int) -> Frame {
   (level.groups.first_where(placed => placed.id == id) else panic("it is drawn")).frame
 }
@@ -24,7 +26,7 @@ test "every group is drawn, and each line runs down from its later group to its 
   seed: u32,
 ) {
   phasing = random_phasing(seed, 12) else return
-  check_level(phasing, plan(phasing), none)
+  check_level(phasing, whole_plan(phasing), none)
 }
 
 test "a line is dashed if any link of its chain is a date, unless observations would do" {
@@ -32,10 +34,10 @@ test "a line is dashed if any link of its chain is a date, unless observations w
   record.date(2, 10, 20)
   record.date(3, 30, 40)
   grouping = groups_of(:phase, [[1], [3]])
-  expect plan(accepted(record, grouping)).lines.map(it => it.needs_dates) == [true]
+  expect whole_plan(accepted(record, grouping)).lines.map(it => it.needs_dates) == [true]
 
   for (upper, lower) in [(4, 1), (5, 4), (3, 5)] { record.observe(upper, lower) }
-  expect plan(accepted(record, grouping)).lines.map(it => it.needs_dates) == [false]
+  expect whole_plan(accepted(record, grouping)).lines.map(it => it.needs_dates) == [false]
 }
 
 test "a long name keeps as many letters in any alphabet" {

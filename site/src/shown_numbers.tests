@@ -11,17 +11,20 @@ import ./sample
 
 with test_tabs
 
+// The numbers in one part of the page, each with the name that follows it.
+fn numbers_in(tab: BrowserTab, part: Str) -> List<Text> {
+  texts = tab.texts(css("{part} .phase-number, {part} .phase-number + .name"))
+  texts.chunks(2).map(pair => pair.join(" ")).sorted()
+}
+
 // Each is a number and a name, as in "1 Lake and fen". No other group may have a number.
 fn expect_numbers(tab: BrowserTab, phases: [Text]) {
   wanted = phases.sorted()
-  expect tab.texts(css(".groups .phase-number, .groups .phase-number + .name"))
-      .chunks(2)
-      .map(pair => pair.join(" "))
-      .sorted()
-    == wanted
-
+  expect numbers_in(tab, ".groups") == wanted
+  tab.click(role(:tab, "Sequence"))
+  expect numbers_in(tab, ".block") == wanted
   tab.click(role(:tab, "Timeline"))
-  expect tab.texts(css(".lane .title:has(.phase-number)")).sorted() == wanted
+  expect numbers_in(tab, ".lane") == wanted
 
   rows = csv.rows(exported(tab), ',')
   expect rows[0][6..] == ["Deposits", "Phase number"]
@@ -93,9 +96,10 @@ test "two unordered phases share a range, which their panels explain, until evid
 test "the numbers follow a split, Undo and Redo, but not a refusal" {
   set_time_limit(2m)
   tab = ordered_sample()
+  tab.click(role(:tab, "Sequence"))
   tab.click("Put it in the walkway")
   expect tab.is_visible(css(".objection"))
-  expect tab.texts(css(".groups .phase-number")) == ["6", "5", "4", "3", "2", "1"]
+  expect numbers_in(tab, ".groups") == in_order and numbers_in(tab, ".block") == in_order
   tab.click("Split Plank road")
   split = in_order[..5] + ["6 Plank road (later)", "7 Raised bog"]
   expect_numbers(tab, split)
@@ -155,4 +159,53 @@ test "dates alone number the phases" {
   }
 
   expect_numbers(tab, ["1 Cotton grass", "2 Alder", "3 Birch"])
+}
+
+// Each number is in the window, and ends before its name begins.
+fn expect_room(tab: BrowserTab, part: Str, count: Int) {
+  pills = tab.bounding_boxes(css("{part} .phase-number"))
+  names = tab.bounding_boxes(css("{part} .phase-number + *"))
+  expect pills.size == count and names.size == count
+  for i, pill in pills {
+    expect pill.y >= 0.0 and pill.y + pill.height <= 900.0
+    expect pill.x >= 0.0 and pill.x + pill.width + 4.0 <= names[i].x
+  }
+}
+
+test "twelve phases are numbered as numbers, and none is cut off or covers a name" {
+  set_time_limit(2m)
+
+  // With a thirteenth that nothing ties to them, each has a range, which is wider.
+  count = each(12, 13)
+  var record = deposits_up_to(count), grouping = Grouping()
+  for number in 1..12 { record.observe(number, number + 1) }
+  for number in 1..=count {
+    grouping = grouping.changed(:gather([:deposit(number)], :phase, "Level of {number}", none))
+  }
+
+  tab = open_site(record, grouping)
+  tab.resize(1440, 900)
+  expect_room(tab, ".groups", count)
+  expect_room(tab, ".block", count)
+  digits = tab.bounding_boxes(css(".block .phase-number text"))
+  for i, pill in tab.bounding_boxes(css(".block .phase-number rect")) {
+    expect pill.x < digits[i].x and digits[i].x + digits[i].width < pill.x + pill.width
+  }
+
+  tab.click(group_row("Level of 1"))
+  expect_room(tab, ".inspector", 1)
+  tab.click("Clear the selection")
+
+  // The Timeline isn't drawn until there's a date, and one alone orders nothing.
+  add_date(tab, 1, "500 BC")
+  tab.click(role(:tab, "Timeline"))
+  expect_room(tab, ".lane", count)
+  expect_numbers(
+    tab,
+    if count == 12 {
+      List.filled_by(12, i => "{i + 1} Level of {12 - i}")
+    } else {
+      List.filled_by(12, i => "{i + 1}–{i + 2} Level of {12 - i}") + ["1–13 Level of 13"]
+    },
+  )
 }
