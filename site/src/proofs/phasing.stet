@@ -1,7 +1,7 @@
 // Lemmas about the order of groups.
 part of phasing
 
-proof fn never_both_ways(phasing: Phasing, a: Int, b: Int) {
+pub proof fn never_both_ways(phasing: Phasing, a: Int, b: Int) {
   claim not (phasing.is_before(a, b) and phasing.is_before(b, a))
 
   // Both questions are put to the same order, which has no circle.
@@ -11,7 +11,7 @@ proof fn never_both_ways(phasing: Phasing, a: Int, b: Int) {
   }
 }
 
-proof fn order_carries_on(phasing: Phasing, a: Int, b: Int, c: Int) {
+pub proof fn order_carries_on(phasing: Phasing, a: Int, b: Int, c: Int) {
   require phasing.grouping.are_siblings(a, b) and phasing.grouping.are_siblings(b, c)
   require phasing.is_before(a, b) and phasing.is_before(b, c)
   claim phasing.is_before(a, c)
@@ -22,7 +22,7 @@ proof fn order_carries_on(phasing: Phasing, a: Int, b: Int, c: Int) {
   misses_no_order(phasing, phasing.way(a, b) + phasing.way(b, c), a, c)
 }
 
-spec fn all_siblings(grouping: Grouping, ids: [Int]) -> Bool {
+pub spec fn all_siblings(grouping: Grouping, ids: [Int]) -> Bool {
   every a in ids {
     every b in ids { grouping.are_siblings(a, b) }
   }
@@ -44,7 +44,7 @@ proof fn fewer_are_later(phasing: Phasing, ids: [Int], a: Int, b: Int) {
   }
 }
 
-proof fn counts_less(ids: [Int], narrow: fn(Int) -> Bool, wide: fn(Int) -> Bool) {
+pub proof fn counts_less(ids: [Int], narrow: fn(Int) -> Bool, wide: fn(Int) -> Bool) {
   require every id in ids {
     if narrow(id) { wide(id) }
   }
@@ -56,7 +56,7 @@ proof fn counts_less(ids: [Int], narrow: fn(Int) -> Bool, wide: fn(Int) -> Bool)
 }
 
 // Going back from `last` ends at a group that has none before it.
-proof fn one_is_first(phasing: Phasing, ids: [Int], last: Int) {
+pub proof fn one_is_first(phasing: Phasing, ids: [Int], last: Int) {
   require all_siblings(phasing.grouping, ids) and ids.has(last)
   claim any first in ids {
     (first == last or phasing.is_before(first, last))
