@@ -70,10 +70,6 @@ proof fn settles_if_ordered(phasing: Phasing, ids: [Int], id: Int) {
 proof fn counts_once(ids: [Int], id: Int, passes: fn(Int) -> Bool) {
   require has_no_repeats(ids) and ids.has(id) and passes(id)
   claim (ids.count(passes) == 1) == every other in ids { other == id or not passes(other) }
-
-  if ids.find(id) is some(at) {
-    count_differs_at(ids, at, passes, c => c != id and passes(c))
-  }
 }
 
 spec fn could_be(phasing: Phasing, ids: [Int], id: Int, place: Int) -> Bool {
@@ -103,6 +99,8 @@ proof fn skips_none(phasing: Phasing, ids: [Int], place: Int) {
       if later.first_where(id => later.all(c => not phasing.is_before(c, id))) is some(next) {
         compares_truly(phasing, ids, last, next)
         counts_apart(ids, c => phasing.is_before(last, c), c => phasing.is_before(c, next))
+
+        // Its range ends later than `last`'s, and begins no later than just after that.
         prove could_be(phasing, ids, next, place)
       }
     }

@@ -105,6 +105,8 @@ proof fn finds_any_new_circle(
       and circle.find_where(link => not evidence.is_recorded(phasing.record, link)) is some(at) {
     evidence.rests_on_what_is_in_force(phasing.record, circle[at])
     evidence.rests_on_what_is_in_force(record, circle[at])
+
+    // The entry is all that has changed, so the new link has to rest on it.
     prove circle[at].rests_on(entry)
     first = if circle[at].earlier() == entry.deposit() {
       at
