@@ -37,16 +37,18 @@ It opens on an invented trackway of 191 deposits.
 The page numbers the phases from 1 at the earliest, and skips none. The number is in a colored pill
 beside the name, in the outline, the Sequence, the Timeline and the phase's panel, and in the export's
 last column, "Phase number". It follows every accepted change, Undo and Redo, and is no part of the
-name. A structure has none. Nor has a phase with no deposits, which doesn't use one up.
+name. A structure has none. Nor has a phase with no deposits, which doesn't use one up. The numbers
+only order the numbered phases, so one that has a single number may still be marked as unordered with
+an empty phase, or with a structure that's in no phase.
 
-- **A single number, such as 5,** is settled: the evidence puts four phases before this one, and all
-  the rest after it.
+- **A single number, such as 5,** is settled: as things are recorded and grouped now, four phases come
+  before this one, and all the rest after it.
 - **A range, such as 3–4,** in a hollow pill, means "3 or 4, and the evidence doesn't say which". It
   doesn't mean that the phase lasted through both. In the sample, Plank road and Pool offerings are
   unordered, so both are 3–4. Add "812 lies over 707", and they become 3 and 4.
 - **Where two phases' numbers don't overlap,** the lower is the earlier. Where they do, the numbers
-  don't say, so look at the Sequence or the panel. A phase that nothing ties to the others could come
-  anywhere, so until something does, it makes all of theirs ranges.
+  don't say, so look at the Sequence or the panel. A phase whose deposits nothing ties to the others
+  could come anywhere, so until something does, it makes all of theirs ranges.
 
 These must always hold:
 
@@ -68,8 +70,8 @@ These must always hold:
   happens unless you ask, and never by a change of grouping alone.
 - An import sets aside no row that could stand with the entries left in force, groups apart.
 
-**In the tables.** An entry that counts says "In force", beside its **Set aside** button.
-Setting an entry aside takes a reason, which can't be blank and can be reworded.
+**In the tables.** An entry that counts says "In force", beside its **Set aside** button. Setting an
+entry aside takes a reason, which can't be blank and can be reworded.
 The entry keeps its row, and the Standing filter shows only such rows. It's listed in its deposit's
 panel and counted in the overview, and it may disagree with its deposit's other dates. It says "would
 fit" if it alone could come back with today's record and groups, and otherwise "conflicts".
@@ -182,6 +184,16 @@ remain marked as unordered** (`phasing.stet`).
 - The Sequence's plan has a line exactly where one such group comes before another with none between,
   and every order among them follows from those lines (`sequence_plan.stet`).
 
+**Phase numbers follow the evidence, and claim no more than it does** (`numbering.stet`).
+
+- Just the phases that hold a deposit have a number or a range. Those run from 1 to the count of such
+  phases, and none is skipped.
+- An earlier phase has the lower number, or a range that's lower at both ends. If one phase's numbers
+  are all below another's, it comes before it, and so a chain says so.
+- A phase has a single number just if it's in order with every other phase that holds a deposit.
+- That a range has just the numbers that the phase could have is only tested. So is that the page and
+  the export show these numbers, and the same ones after a reload or in a copy.
+
 **Every reported contradiction lists actual records** (`phasing.stet`).
 
 - It has two chains that run opposite ways between the same two things, and each link is an entry of
@@ -227,8 +239,9 @@ defines what's possible.
 ## What's only tested
 
 - That chains are the right thing to follow, and that a range is no wider than it has to be.
-  `histories.tests` compares refusals, orders, the ranges of groups and deposits, and the dates that
-  they cite, with a model that tries every order in which five deposits could have been laid.
+  `histories.tests` compares refusals, orders, phase numbers, the ranges of groups and deposits, and
+  the dates that they cite, with a model that tries every order in which five deposits could have
+  been laid.
 - That "would fit" and "conflicts" are right. They're compared with the same model, and so are the
   rows that an import sets aside.
 - That the search for a split always ends with one, and that a remedy moves just the deposits that
