@@ -128,110 +128,117 @@ The brief leaves these open, so they were decided here.
 
 ## What's proved
 
-These hold for every record and grouping. They're about calls that return, so they don't rule out a
-panic or a hang. The files are in `site/src`, where `shows` in `evidence.stet` defines a chain.
-Chains and ranges are made only of the entries that are in force.
+These rules hold for every record and grouping. The files that are named are in `site/src`. All the
+rules share two gaps:
 
-**Grouping never alters a recorded observation** (`session.stet`, `app.stet`).
+- They're about the answers that the page works out. That a control, a form or a file asks for what
+  you meant, and that the answer is then drawn, worded, exported and saved rightly, is only tested.
+- They don't rule out a crash or a hang.
 
-- Moving, gathering, renaming and ungrouping leave the whole record identical, and so does a split or
-  a join that's taken when one of them is refused. If it was a new record that was refused, a remedy
-  brings in just that record.
-- Only the three tables, the top bar, Undo, Redo, loading what's saved, saving a reason and "Import,
-  and set aside" can change the record. The compiler checks that of the whole page, so no drag, Move
-  to, Ungroup or remedy button can. That the same record is then saved is only tested.
+A *chain* is a run of observations and dates that are in force, each putting one deposit before
+another (`shows` in `evidence.stet`). It may enter a group by one deposit and leave by another, so an
+order can depend on how you've grouped things.
+
+**Grouping never alters a recorded observation** (`session.stet`, `record.stet`, `app.stet`).
+
+- Moving, gathering, renaming and ungrouping leave the whole record as it was. So does a split or a
+  join. If a change to the record had been refused, the split or join lets in just that change.
+- Nothing else on the page can change the record but the three tables, the top bar, Undo, Redo, loading
+  what's saved, saving a reason and "Import, and set aside".
 - Adding or removing an observation or a date keeps every other entry, and so does describing a
-  deposit. Removing a deposit takes only its own entries (`record.stet`). The groups that are proposed
-  with a changed record are kept, less any deposit that has gone.
+  deposit. Removing a deposit takes only its own entries. The groups stay, less that deposit.
 
 **An entry that's set aside counts for nothing, and isn't lost** (`record.stet`, `evidence.stet`,
 `session.stet`, `app.stet`).
 
-- Setting one aside leaves in force just what removing it would, and takes away just the links that
-  rest on it. That the same chain is then cited, the same splits are suggested, and no line or date
-  mark is drawn for it, are only tested.
-- Setting aside, rewording and reinstating change how that one entry stands. Every entry keeps its
-  number and its words, and a reason is never blank.
+- Setting an entry aside leaves just the evidence that removing it would. That the page then cites the
+  same chain and suggests the same splits is only tested.
+- Setting aside, rewording and reinstating touch just that one entry. Every entry keeps its number and
+  its words, and a reason is never blank.
 - Adding an entry never reinstates one or changes a reason. That a repeated one isn't recorded a
   second time is only tested.
-- The page only sets an entry aside from a question about its reason or from an import's offer, and
-  only reinstates one from its table. Undo, Redo and opening a site bring back a record as it was.
-- A refused grouping can't set anything aside, and nor can another site. While a change is still
-  refused, whatever it would set aside, the site stays as it was.
+- An entry is only set aside by saving a reason or taking an import's offer, and only reinstated from
+  its table. Undo, Redo and opening a site are exceptions, since they swap the whole record.
+- A refused grouping or saved copy can't set anything aside. While any change is still refused, the
+  site stays as it was.
 
 **An import sets aside no row that could stand** (`sifting.stet`, `session.stet`).
 
 - Each row that it sets aside is new, and would make the record contradict itself if it alone were
-  reinstated. That still holds if more entries are then set aside by hand before it goes in.
-- Every other entry stands as it did. That the rows are taken in order, that enough are set aside to
-  leave no circle, and that the offer's count is theirs, are only tested.
+  reinstated. That still holds if you set more entries aside by hand before the import goes in.
+- It sets aside or reinstates nothing else. That the rows are taken in order, that enough are set aside
+  to leave no circle, and that the offer counts them rightly, are only tested.
 
 **A change of grouping does just what was asked** (`grouping.stet`, `remedies.stet`).
 
-- What was named goes where it was sent. Everything else keeps its place, its kind and its name, and
+- What you move goes where you sent it. Everything else keeps its place, its kind and its name, and
   an ungrouped group's contents go up one level.
-- A change is only turned down if it names something that's gone, nests groups wrongly or meets a
+- The rules only turn a change down if it names something that's gone, nests groups wrongly or makes a
   circle. The phasing is then as it was.
-- A suggested split or join has no circle, leaves no deposit loose and draws no loose one in.
+- A suggested split or join has no circle. Grouped deposits stay grouped, and loose ones stay loose.
+  That it moves just the deposits that it says is only tested.
 
-**Two groups are put in order only when a chain of observations or dates supports it, and otherwise
-remain marked as unordered** (`phasing.stet`).
+**Two groups are put in order only when a chain supports it, and otherwise remain unordered**
+(`phasing.stet`, `sequence_plan.stet`).
 
-- Every order has such a chain, the reason that's given is one, and every chain gives an order.
-- Among groups that share a parent, those listed as unordered are exactly those with no chain either
-  way. That the marks, the overview and the export show those lists is only tested.
-- The outline's list of a parent's groups has each of them once, and none above a later one.
-- The Sequence's plan has a line exactly where one such group comes before another with none between,
-  and every order among them follows from those lines (`sequence_plan.stet`).
+- Every order has a chain, every chain gives an order, and the answer to **Why?** is such a chain.
+- A structure takes its phase's order against everything outside that phase. The chain is then the
+  phase's, and may have none of the structure's own deposits in it.
+- The rest is about groups at one level: those at the top of the outline, or the structures of one
+  phase. Two of them are listed as unordered exactly when no chain runs either way.
+- The outline lists each once, and never above a later one.
+- The Sequence has a line exactly where one comes before another with none between, and every order
+  among them follows from those lines.
 
 **Phase numbers follow the evidence, and claim no more than it does** (`numbering.stet`).
 
 - Just the phases that hold a deposit have a number or a range. Those run from 1 to the count of such
   phases, and none is skipped.
 - An earlier phase has the lower number, or a range that's lower at both ends. If one phase's numbers
-  are all below another's, it comes before it, and so a chain says so.
-- A phase has a single number just if it's in order with every other phase that holds a deposit.
-- That a range has just the numbers that the phase could have is only tested. So is that the page and
-  the export show these numbers, and the same ones after a reload or in a copy.
+  are all below another's, a chain puts it first.
+- A phase has a single number exactly when it's in order with every other numbered phase.
+- So if all those phases are in order, every number is proved right. If some are unordered, that each
+  range, and each single number among the ranges, is exactly right is only tested.
 
-**Every reported contradiction lists actual records** (`phasing.stet`).
+**Every reported contradiction lists actual records** (`phasing.stet`, `citing.stet`, `session.stet`).
 
-- It has two chains that run opposite ways between the same two things, and each link is an entry of
-  the record that was proposed. The two things are groups under one parent, unless the record
-  contradicts itself. Then they're deposits, or a single one if two of its dates disagree.
-- An entry's label is its number just if your record has that very entry under it, or the saved copy
-  that's being refused does. Otherwise it's "new", and the list of new entries has exactly those of
-  the two chains (`citing.stet`, `session.stet`). That the dialog draws those labels and that list,
-  and that only opening a copy counts as another site, are only tested.
-- In what's accepted, no chain leads from a deposit back to itself, no chains put a group both before
-  and after another, one deposit's dates in force agree, and every grouped deposit is in the record.
-- Observations and dates only name deposits that exist, even when set aside, and only a structure can
-  be inside another group, which is a phase.
+- It has two chains that run opposite ways between the same two groups. If the record contradicts
+  itself, they run between two deposits, or from one to itself if two of its dates disagree.
+- Every entry in them is in your record, or in the change that's being refused.
+- An entry is cited by a number exactly when your record has that very entry under it. The others are
+  cited, and listed, as "new". A refused copy's entries go by the copy's numbers.
+- In a site that's accepted, no chain leads from a deposit back to itself, no group is both before and
+  after another, and each deposit's dates in force agree.
+- Groups, observations and dates only name recorded deposits, even when an entry is set aside. Only a
+  structure can be inside another group, which is a phase.
 
-**A date range never rules out a possible year** (`chronology.stet`). `Timing.fits` in `events.stet`
-defines what's possible.
+**A date range never rules out a possible year** (`chronology.stet`). A year is possible if it fits the
+observations, the dates and the order of your groups (`Timing.fits` in `events.stet`).
 
-- The date cited for a deposit's limit is in the record, and its timber was laid on that side of the
-  deposit in every possible timing. A reused timber is never cited for a latest year.
-- A deposit's range keeps to the limits of its own dates. It begins no earlier than that of a deposit
-  seen under it, or in a group just before its own, and likewise ends no later than one that follows.
+- The date that's cited for a deposit's limit is in the record, and really does limit it. A reused
+  timber is never cited for a latest year.
+- A deposit's range keeps within its own dates. It begins no earlier than that of a deposit seen under
+  it, or in a group just before its own, and likewise ends no later than one that follows.
 - A group's range just covers those of its deposits, and cites their dates.
 
 **The page asks before it replaces your work** (`app.stet`, `unread_saves.stet`, `importing.stet`).
 
-- Another site is only opened after a question has been answered yes. That a saved copy, an empty
-  site and the sample all come in that way, and what the questions say, are only tested.
+- Another site is only opened after you've answered yes. That a saved copy, an empty site and the
+  sample all come in that way is only tested. What another tab saves is taken without asking, and
+  clears this tab's Undo.
 - A save that can't be read is only discarded after a yes, and then just that text is erased. Nothing
-  else writes to storage but saving the site. That saving sets such a text aside first, and that the
-  warning offers it, are only tested.
-- An import leaves each recorded deposit's description and material as they are, except for changes
-  in a list of those agreed to, and only asks if there's another. That this list is the one that was
-  shown, and that an import removes no deposit, are only tested.
+  else writes to storage but saving the site. That saving first keeps a copy of such a text is only
+  tested.
+- An import only changes the description or the material of a recorded deposit if you've agreed to
+  that very change, and only asks if there's a change that you haven't agreed to. That it removes no
+  recorded deposit is only tested.
+- Deposits that are new in an import aren't covered. If two files that are imported together describe
+  one differently, the later file wins without a question (see REVIEWS.md).
 
 ## What's checked as it runs
 
-- A saved copy, or what's saved in the browser, is checked for the shape above as it's read, and then
-  for circles.
+- A saved copy, or what's saved in the browser, is checked as it's read: first that its entries and
+  groups are well formed, and then for circles.
 - A grouping that's handed to `judge` or `retry` has to name only recorded deposits.
 - The date ranges and the Matrix panic if the deposits and groups can't be put in one order. The
   circles that would cause that are proved absent, but not that they're the only cause.
@@ -244,9 +251,7 @@ defines what's possible.
   been laid.
 - That "would fit" and "conflicts" are right. They're compared with the same model, and so are the
   rows that an import sets aside.
-- That the search for a split always ends with one, and that a remedy moves just the deposits that
-  it says. A split may not be the smallest there is.
-- That a drag or a menu asks for the change that was meant, and that forms and files are read rightly.
+- That the search for a split always ends with one. A split may not be the smallest there is.
 - All that's drawn or worded. No claim covers a view or the export's text, so tests read back the
   marks, lines, chains and cells, on the sample and on small or random sites.
 - Undo, saving, and two tabs at once.
