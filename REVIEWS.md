@@ -55,3 +55,62 @@ gave a wrong order, numbers or date ranges at odds with the order, or a panic.
   1 was laid by AD 6, but its panel says "No date stops it being later".
 - **One phase that's tied to nothing turns every phase's number into a range,** as README.md says.
   Twelve phases in a row then read 1–2, 2–3 and so on, which a report can't cite.
+
+## 2027-01-09, a second review, at f35debb
+
+The code is as it was for the review above, so its four bugs stand, and aren't repeated here.
+
+**Tried.** The built page in Chromium, at widths from 360 to 1440, in dark mode and by touch: the
+shortcuts, Find, the tables' search, sorting and filters, odd years, lists imported again, the export,
+coming back by Back, storage that's full or blocked, and questions left open while another tab works.
+Lists of up to 900 deposits with "upper" and "lower" swapped were refused or set aside in under 3 s. I
+also opened about 2,700 random tangled copies of up to 23 deposits, took a split or a join in each,
+and checked the splits' sentences against a separate model. None said the wrong deposits or the wrong
+order, changed the record or panicked.
+
+### Bugs, worst first
+
+1. **A replaced site is lost after 200 changes, even in one tab.** Choose "Start an empty site", which
+   says "Undo can bring it back until you leave the page". Press Replace, type in deposits 1 to 200,
+   and press Undo until it's disabled. The old site should be back, or else the question should give
+   the limit. Instead Undo stops at the empty site, and the old one isn't in the browser's storage.
+   This breaks the same promise as bug 2 above, with no second tab.
+
+2. **"Remove deposit 101?" can remove a different deposit, of a different site.** On the sample, press
+   Remove on 101, Milled peat and roots, and leave the question open. In a second tab, start an empty
+   site, and import 101 "Gold torc", 102 "Peat" and "102 lies over 101". Go back to the first tab, and
+   press Remove. It should say that the deposit has changed meanwhile, since the question was about the
+   peat. Instead the torc and its observation go from both tabs, without a word. Only the first tab's
+   Undo can bring them back.
+
+3. **Editing a description of two lines runs its words together.** Import this, as a spreadsheet saves
+   a cell with a line break in it:
+
+       deposit,description
+       6,"Oak plank
+       with mortise"
+
+   The table shows "Oak plank with mortise". Press Edit, add ", broken" at the end, and save. What
+   wasn't touched should stay as it was. Instead the record says "Oak plankwith mortise, broken".
+
+4. **The Timeline's years are drawn over each other in a window 900 to about 1080 wide.** Open the
+   sample's Timeline at 1024 by 768. The axis should read 2500 BC, 2000 BC and so on, as it does on a
+   phone and at 1440. Instead each label's "BC" covers the next one's first digit, so 2000, 1500 and
+   1000 can't be read. They overlap by 8 pixels there, and by 15 at a width of 900.
+
+### For the owner to decide
+
+- **A corrected list doesn't correct the record, and nothing says so.** Import a date of 1500 BC for
+  deposit 1, change its "reused" to yes, and import the list again. Both dates are then in force, so
+  the panel still says "No later than 1500 BC". Likewise, set "2 lies over 1 (Section 1)" aside, and
+  import it with the source "section 1": it counts again, as a new entry. README.md only promises to
+  spot the very same entry. Should an import point out a row that nearly repeats one?
+- **Work that can't be saved is warned of just once.** With storage full, the first change shows "Your
+  changes couldn't be saved on this device". Once that's dismissed, later changes show nothing, and a
+  reload loses them all without asking. Should the warning stay, as it does for an unreadable save?
+- **"Outline, latest first" lists a phase's own deposits below its structures, even if they're later.**
+  Ungroup Hurdle path. Its hurdles are then listed below Cattle trail, which they lie over.
+- **Find doesn't put an exact number first.** Add a deposit 12 to the sample, open Find, type 12 and
+  press Enter. It selects 112, and 12 is the last of 14 matches. Deposit 1 is the last of 108.
+- **The halves of a split can have the same label in the Sequence.** Rename Oak walkway to "Oak walkway,
+  second building", drag 305 into it, and take the split. Both halves read "Oak walkway, second build…".
