@@ -135,3 +135,37 @@ test "Escape answers either question with a no, and other files can then be chos
   tab.drop_files(css(".drop-zone"), ["b.csv"])
   expect tally(tab) == ["10", "0", "0"] and saved_project(tab).record.description_of(1) == ""
 }
+
+const deposit_columns = "deposit,description,material\n"
+
+test "two lists that describe a new deposit differently are refused, in either order" {
+  set_time_limit(2m)
+  last_row: Str = each("1,Gravel,stone", "1,Oak plank,stone")
+  north = "{deposit_columns}1,Oak plank,timber\n2,Moss,peat\n"
+  south = "{deposit_columns}3,Peg,stake\n{last_row}\n"
+  files: List<(Str, Str)> = [("north.csv", north), ("south.csv", south)]
+  tab = open_site(Record(), Grouping())
+  for chosen in [files, files.reversed()] {
+    bring(tab, chosen)
+    expect tally(tab) == ["0", "0", "0"]
+    for words in ["deposit 1 ", "line 2 of north.csv", "line 3 of south.csv"] {
+      expect tab.has_text(css("dialog [role=alert]"), words)
+    }
+
+    tab.click("Close")
+  }
+}
+
+test "two lists that describe a recorded deposit differently are refused with no question" {
+  tab = open_tab("/")
+  bring(tab, [
+    ("a.csv", "{deposit_columns}107,Hearth,\n"),
+    ("b.csv", "{deposit_columns}107,Ash,\n"),
+  ])
+  expect not tab.is_visible(css(".redescribing"))
+  expect tab.is_visible(
+    "Nothing was changed. Two rows describe deposit 107 differently: line 2 of a.csv has “Hearth”, and line 2 of b.csv has “Ash”."
+  )
+  tab.click("Close")
+  expect tab.is_disabled("Undo") and tab.stored(:unsent, "excavation") is none
+}
