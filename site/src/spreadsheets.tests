@@ -65,6 +65,65 @@ test "all that a list says of its deposits is recorded, or the list is refused" 
   }
 }
 
+type Pair = Int where 0 <= it <= 1
+
+// There are few values, so that rows often meet, and often agree.
+data SpreadRow { file: Few, number: Pair, description: Pair?, material: Pair? }
+
+const some_descriptions: List<Text> = ["Oak plank", "Gravel"]
+const some_materials: List<Material> = [:timber, :other]
+
+fn SpreadRow.text(self) -> Text {
+  description = @description.map(it => some_descriptions[it]) else ""
+  "{@number},{description},{@material.map(it => some_materials[it].name) else ""}\n"
+}
+
+fn are_at_odds(a: SpreadRow, b: SpreadRow) -> Bool {
+  a.number == b.number
+    and [(a.description, b.description), (a.material, b.material)].any(
+      ((one, other)) => one is not none and other is not none and one != other
+    )
+}
+
+test "however rows are spread over files, all they say is recorded or two at odds are named" (
+  first: SpreadRow,
+  second: SpreadRow,
+  third: SpreadRow,
+  fourth: SpreadRow,
+  is_recorded: Bool,
+) {
+  rows = [first, second, third, fourth]
+  var sheets =
+    List.filled_by(4, file => Sheet { name: "{file}.csv", text: "deposit,description,material\n" })
+  var places = List<Text>()
+  for row in rows {
+    sheets[row.file].text.add(row.text())
+    places.push("line {sheets[row.file].text.count("\n")} of {row.file}.csv")
+  }
+
+  var before = Record()
+  if is_recorded {
+    before.describe(Deposit { number: 0, material: :peat, description: "Moss" })
+  }
+
+  after = imported(before, sheets) catch e {
+    named = [0, 1, 2, 3].filter(at => e.reason.contains(places[at])).map(at => rows[at])
+    expect named is [a, b] and are_at_odds(a, b) and e.reason.contains("deposit {a.number} ")
+    return
+  }
+
+  for row in rows {
+    was = before.deposits.get(row.number) else Deposit { number: row.number }
+    now = after.deposits.get(row.number) else panic("it was imported")
+    if row.description is some(it) { expect now.description == some_descriptions[it] }
+    if row.material is some(it) { expect now.material == some_materials[it] }
+
+    its_rows = rows.filter(it => it.number == row.number)
+    if its_rows.all(it => it.description is none) { expect now.description == was.description }
+    if its_rows.all(it => it.material is none) { expect now.material == was.material }
+  }
+}
+
 test "every column of an observation and of a date is read" {
   record = imported(record_of([]), [
     Sheet { name: "a.csv", text: "source,lower,upper\nPlan 4,1,2\n" },
