@@ -122,7 +122,10 @@ The brief leaves these open, so they were decided here.
 - Deposits have whole numbers, and a year needs its era, as in 1259 BC.
 - An import leaves out columns that it doesn't know. A list of dates that fills in such a column must
   also have `latest` and `reused`, even if empty, so that neither is missed under another heading.
-- A list is refused if it has an unknown material, or describes one deposit in two ways.
+- A list is refused if it has an unknown material.
+- If two rows of one import, in one file or in two, fill in a deposit's description or its material
+  differently, the whole import is refused with no question, and both rows are named. A blank cell
+  disagrees with nothing, so rows may repeat or complete each other.
 - If lists would change the description or the material of a recorded deposit, even a blank one, the
   page shows each change and asks first. It asks again if another tab has meanwhile made them differ.
 
@@ -232,8 +235,6 @@ observations, the dates and the order of your groups (`Timing.fits` in `events.s
 - An import only changes the description or the material of a recorded deposit if you've agreed to
   that very change, and only asks if there's a change that you haven't agreed to. That it removes no
   recorded deposit is only tested.
-- Deposits that are new in an import aren't covered. If two files that are imported together describe
-  one differently, the later file wins without a question (see REVIEWS.md).
 
 ## What's checked as it runs
 

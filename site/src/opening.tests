@@ -169,3 +169,14 @@ test "two lists that describe a recorded deposit differently are refused with no
   tab.click("Close")
   expect tab.is_disabled("Undo") and tab.stored(:unsent, "excavation") is none
 }
+
+test "two lists that complete each other go in with no question, in either order" {
+  (one, other) =
+    ("{deposit_columns}1,Oak plank,\n2,Moss,peat\n", "{deposit_columns}1,,timber\n2,Moss,peat\n")
+  files: List<(Str, Str)> = [("a.csv", one), ("b.csv", other)]
+  tab = open_site(Record(), Grouping())
+  bring(tab, each(files, files.reversed()))
+  expect tally(tab) == ["2", "0", "0"] and tab.count(css("dialog")) == 0
+  expect saved_project(tab).record.deposits.get(1)
+    == Deposit { number: 1, material: :timber, description: "Oak plank" }
+}

@@ -1,47 +1,61 @@
 // CSV files: lists of records coming in, and the finished phasing going out.
 import csv
 import ./chronology { Spans }
+import ./deposit_rows { Clash, Row }
 import ./entries { DateEntry, Unusable }
 import ./grouping { Grouping }
 import ./numbering
 import ./phasing { Phasing }
-import ./record { Deposit, Material, Record }
+import ./record { Material, Record }
 
 pub data Sheet { name: Text, text: Text }
 
-// In the order in which they have to be read.
 type Contents = deposits | observations | dates
 
 // If any row of any sheet can't be used, this fails and says which, so nothing is half imported.
+// The deposits come first, since the other lists name them.
 pub fn imported(record: Record, sheets: [Sheet]) -> Record {
-  var larger = copy record
-  for wanted in Contents.all {
-    for sheet in sheets {
-      read_if(wanted, sheet.text, edit larger) catch e {
-        reason: Text = match e {
-          Unusable(problem) => problem.reason
-          csv.ParseError(problem) => "{problem}"
-        }
-
-        fail Unusable { reason: "{sheet.name}: {reason}" }
-      }
-    }
+  var rows = List<Row>()
+  read_rows(:deposits, sheets, (file, row) => rows.push(deposit_in(file, row)))
+  var larger = deposit_rows.added(record, rows) catch clash {
+    fail Unusable { reason: explained(clash) }
   }
 
+  read_rows(:observations, sheets, (_, row) => {
+    entries.add_observation(
+      edit larger,
+      cell(row, "upper"),
+      cell(row, "lower"),
+      cell(row, "source"),
+    )
+  })
+
+  read_rows(:dates, sheets, (_, row) => { entries.add_date(edit larger, date_in(row)) })
   larger
 }
 
-fn read_if(wanted: Contents, text: Str, edit record: Record) {
+// Hands over each row of the sheets that have the wanted contents, with the name of its file.
+fn read_rows(wanted: Contents, sheets: [Sheet], use_row: fn(Str, csv.Reader) fails Unusable) {
+  for sheet in sheets {
+    read_if(wanted, sheet.text, row => use_row(sheet.name, row)) catch e {
+      reason: Text = match e {
+        Unusable(problem) => problem.reason
+        csv.ParseError(problem) => "{problem}"
+      }
+
+      fail Unusable { reason: "{sheet.name}: {reason}" }
+    }
+  }
+}
+
+fn read_if(wanted: Contents, text: Str, use_row: fn(csv.Reader) fails Unusable) {
   var rows = csv.named_reader(text, csv.guess_separator(text))
   rows.rename_columns(name => name.trim().lower_ascii())
   if contents_of(rows.names) != wanted { return }
 
-  var listed = Set<Int>()
   while rows.next() {
     if rows.row.all(it => it.is_blank()) { continue }
-    add_row(wanted, rows, edit record, edit listed) catch e {
-      fail Unusable { reason: "line {rows.line}: {e.reason}" }
-    }
+    use_row(rows) catch e { fail Unusable { reason: "line {rows.line}: {e.reason}" } }
   }
 }
 
@@ -54,39 +68,25 @@ fn contents_of(columns: [Text]) -> Contents {
 
 fn cell(row: csv.Reader, column: Str) -> Text { (row.get(column) else "").trim() }
 
-// `listed` has the deposits that this sheet has described so far.
-fn add_row(contents: Contents, row: csv.Reader, edit record: Record, edit listed: Set<Int>) {
-  match contents {
-    :deposits => add_deposit(deposit_in(row, record), edit record, edit listed)
-    :observations => entries.add_observation(
-      edit record,
-      cell(row, "upper"),
-      cell(row, "lower"),
-      cell(row, "source"),
-    )
-    :dates => entries.add_date(edit record, date_in(row))
-  }
-}
-
-fn add_deposit(deposit: Deposit, edit record: Record, edit listed: Set<Int>) {
-  if listed.has(deposit.number) and record.deposits.get(deposit.number) != deposit {
-    fail Unusable { reason: "An earlier line describes deposit {deposit.number} differently." }
-  }
-
-  listed.add(deposit.number)
-  record.describe(deposit)
-}
-
-// A blank cell doesn't erase what the record already says about a deposit.
-fn deposit_in(row: csv.Reader, record: Record) -> Deposit {
-  number = entries.deposit_number(cell(row, "deposit"))
-  known = record.deposits.get(number) else Deposit { number }
+fn deposit_in(file: Str, row: csv.Reader) -> Row {
   (material, description) = (cell(row, "material"), cell(row, "description"))
-  Deposit {
-    number,
-    material: if material.is_empty() { known.material } else { material_called(material) },
-    description: if description.is_empty() { known.description } else { description },
+  Row {
+    file,
+    line: row.line,
+    number: entries.deposit_number(cell(row, "deposit")),
+    description: if description.is_empty() { none } else { description },
+    material: if material.is_empty() { none } else { material_called(material) },
   }
+}
+
+fn explained(clash: Clash) -> Text {
+  "Two rows describe deposit {clash.first.number} differently: {quoted(clash.first)}, and {quoted(clash.second)}."
+}
+
+fn quoted(row: Row) -> Text {
+  description = row.description.map(it => "“{it}”") else "no description"
+  material = row.material.map(it => " ({it.label})") else ""
+  "line {row.line} of {row.file} has {description}{material}"
 }
 
 fn material_called(word: Str) -> Material {

@@ -1,12 +1,13 @@
 import ./fixtures { random_phasing, record_of }
-import ./record { Dating, Observation }
+import ./record { Dating, Deposit, Observation }
 import ./years { Year }
 
-test "a second list keeps whatever it doesn't mention" {
-  record = imported(Record(), [
+test "a second import keeps whatever it doesn't mention" {
+  earlier = imported(Record(), [
     Sheet { name: "a.csv", text: "deposit,description,material\n1,Plank,Timber\n2,Moss,peat\n" },
-    Sheet { name: "b.csv", text: "deposit,description\n1,Oak plank\n2,\n" },
   ])
+  record =
+    imported(earlier, [Sheet { name: "b.csv", text: "deposit,description\n1,Oak plank\n2,\n" }])
   expect record.deposits.values() == [
     Deposit { number: 1, material: :timber, description: "Oak plank" },
     Deposit { number: 2, material: :peat, description: "Moss" },
@@ -26,7 +27,44 @@ test "a material is read as the page writes it, and one that isn't known is poin
 test "a number that a list gives to two deposits doesn't make them one" {
   sheet = Sheet { name: "a.csv", text: "deposit,description\n1,Plank\n2,Moss\n1,Gravel\n" }
   expect imported(Record(), [sheet]) fails Unusable {
-    reason: "a.csv: line 4: An earlier line describes deposit 1 differently.",
+    reason: "Two rows describe deposit 1 differently: line 2 of a.csv has “Plank”, and line 4 of a.csv has “Gravel”.",
+  }
+}
+
+fn deposit_list(name: Str, rows: [Text]) -> Sheet {
+  Sheet { name, text: "deposit,description,material\n{rows.join("\n")}\n" }
+}
+
+// One of all the orders that the items can be put in.
+fn in_some_order(take items: List<Text>) -> List<Text> {
+  var ordered = List<Text>()
+  while not items.is_empty() { ordered.push(items.remove(each(0..items.size))) }
+  ordered
+}
+
+test "rows may repeat or complete each other, in any order and in one file or two" {
+  rows = in_some_order(["1,Oak plank,", "2,Moss,peat", "1,,timber", "2,Moss,peat"])
+  cut = each(2, 4)
+  record =
+    imported(Record(), [deposit_list("a.csv", rows[..cut]), deposit_list("b.csv", rows[cut..])])
+  expect record.deposits.values().sorted_by(it => it.number) == [
+    Deposit { number: 1, material: :timber, description: "Oak plank" },
+    Deposit { number: 2, material: :peat, description: "Moss" },
+  ]
+}
+
+test "a blank cell between two that differ doesn't hide them" {
+  sheets = in_some_order(["Oak plank", "", "Gravel"]).map(it => deposit_list("a.csv", ["1,{it},"]))
+  expect imported(Record(), sheets) fails Unusable { .. }
+}
+
+test "the row that's named is the one that filled in the cell" {
+  sheets = [
+    deposit_list("a.csv", ["1,Plank,", "1,,timber"]),
+    deposit_list("b.csv", ["1,Plank,stone"]),
+  ]
+  expect imported(Record(), sheets) fails Unusable {
+    reason: "Two rows describe deposit 1 differently: line 3 of a.csv has no description (Timber), and line 2 of b.csv has “Plank” (Stone).",
   }
 }
 
