@@ -180,3 +180,41 @@ test "two lists that complete each other go in with no question, in either order
   expect saved_project(tab).record.deposits.get(1)
     == Deposit { number: 1, material: :timber, description: "Oak plank" }
 }
+
+fn site_of_10_and_20() -> Record {
+  var record = Record()
+  for number in [10, 20] { record.describe(Deposit { number }) }
+  record
+}
+
+test "a file whose columns fit two kinds of list is refused, and so is a good one beside it" {
+  set_time_limit(2m)
+  (record, depths) = (site_of_10_and_20(), "“upper” and “lower”")
+  tab = open_site(record, Grouping())
+  files: List<(Str, Str)> = [
+    ("deposit,description,upper,lower\n10,Moss peat,10,20\n", depths),
+    ("Deposit,Upper,Lower\n10,10,20\n", depths),
+    (
+      "deposit,description,earliest,latest,reused\n10,Oak plank,1259 BC,,no\n",
+      "“description” and “earliest”",
+    ),
+  ]
+  for (text, columns) in files {
+    bring(tab, [("good.csv", "deposit,description\n30,Peg\n"), ("mixed.csv", text)])
+    expect saved_project(tab).record == record
+    expect tab.is_visible(
+      "Nothing was changed. mixed.csv: it has “deposit” beside {columns}, so it could be more than one kind of list. Rename or remove one of those columns."
+    )
+    tab.click("Close")
+  }
+}
+
+test "depths under other headings are left out, and so is an observation's description" {
+  tab = open_site(site_of_10_and_20(), Grouping())
+  bring(tab, [("a.csv", "deposit,description,top,base\n10,Moss peat,10,20\n")])
+  tab.click("Import")
+  expect tally(tab) == ["2", "0", "0"]
+  bring(tab, [("b.csv", "upper,lower,description\n10,20,Sharp contact\n")])
+  expect tally(tab) == ["2", "1", "0"]
+  expect saved_project(tab).record.description_of(10) == "Moss peat"
+}
