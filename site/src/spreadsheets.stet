@@ -60,6 +60,11 @@ fn read_if(wanted: Contents, text: Str, use_row: fn(csv.Reader) fails Unusable) 
 }
 
 fn contents_of(columns: [Text]) -> Contents {
+  // No observation is read from a list of deposits, and none of its descriptions is passed over.
+  claim if succeeds and columns.has("deposit") {
+    result != :observations and (result == :deposits) == columns.has("description")
+  }
+
   if columns.has("upper") and columns.has("lower") { return :observations }
   if columns.has("deposit") and columns.has("earliest") { return :dates }
   if columns.has("deposit") and columns.has("description") { return :deposits }

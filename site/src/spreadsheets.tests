@@ -193,6 +193,31 @@ fn sheet_of(columns: [(Text, Text)]) -> Sheet {
   Sheet { name: "a.csv", text: "{headings.join(",")}\n{cells.join(",")}\n" }
 }
 
+test "whichever columns a file has, it's read as the one list that it is, or else refused" {
+  row: List<(Text, Text)> = [
+    ("deposit", "1"), ("description", "Moss"), ("upper", "2"), ("lower", "3"), ("earliest", "AD 5"),
+  ]
+  var columns: List<(Text, Text)> = [("latest", ""), ("reused", "")]
+  for column in row {
+    if each(false, true) { columns.push(column) }
+  }
+
+  headings = columns.map(it => it.0)
+  describes = headings.has("deposit") and headings.has("description")
+  observes = headings.has("upper") and headings.has("lower")
+  dates = headings.has("deposit") and headings.has("earliest")
+  is_clear =
+    [describes, observes, dates].count(it => it) == 1 and not (observes and headings.has("deposit"))
+  record = imported(record_of([]), [sheet_of(columns)]) catch _ {
+    expect not is_clear
+    return
+  }
+
+  expect is_clear
+  expect (record.description_of(1) == "Moss", record.observations.size == 1, record.dates.size == 1)
+    == (describes, observes, dates)
+}
+
 table Spelling | latest: Str   | reused: Str | is_known: Bool {
   plain        | "latest"      | "reused"    | true
   capitals     | " LATEST"     | "Reused "   | true
