@@ -122,6 +122,9 @@ The brief leaves these open, so they were decided here.
 - Deposits have whole numbers, and a year needs its era, as in 1259 BC.
 - An import leaves out columns that it doesn't know. A list of dates that fills in such a column must
   also have `latest` and `reused`, even if empty, so that neither is missed under another heading.
+- A file that has `deposit` beside `upper` and `lower`, or beside `description` and `earliest`, could
+  be more than one kind of list. It's refused, with any that were chosen with it, until one of those
+  columns is renamed or removed. So give depths other headings, such as `top` and `base`.
 - A list is refused if it has an unknown material.
 - If two rows of one import, in one file or in two, fill in a deposit's description or its material
   differently, the whole import is refused with no question, and both rows are named. A blank cell

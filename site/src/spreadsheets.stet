@@ -65,10 +65,23 @@ fn contents_of(columns: [Text]) -> Contents {
     result != :observations and (result == :deposits) == columns.has("description")
   }
 
+  if columns.has("deposit") {
+    refuse_beside_deposit(columns, "upper", "lower")
+    refuse_beside_deposit(columns, "description", "earliest")
+  }
+
   if columns.has("upper") and columns.has("lower") { return :observations }
   if columns.has("deposit") and columns.has("earliest") { return :dates }
   if columns.has("deposit") and columns.has("description") { return :deposits }
   fail Unusable { reason: "its first row doesn't name the columns of any list above." }
+}
+
+fn refuse_beside_deposit(columns: [Text], one: Str, other: Str) {
+  if columns.has(one) and columns.has(other) {
+    fail Unusable {
+      reason: "it has “deposit” beside “{one}” and “{other}”, so it could be more than one kind of list. Rename or remove one of those columns.",
+    }
+  }
 }
 
 fn cell(row: csv.Reader, column: Str) -> Text { (row.get(column) else "").trim() }
