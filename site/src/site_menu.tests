@@ -100,3 +100,18 @@ test "the exported phasing marks what is unordered" {
     == "Pool offerings|phase||1690–1010 BC|Great flood|Plank road|807; 808; 809; 810; 811; 812; 813|3–4"
   expect rows[12] == "Bronze hoard|structure|Pool offerings|1410–1010 BC|||807; 808; 809|"
 }
+
+test "every way of replacing the site gives the limits of Undo, and advises a copy" {
+  tab = open_tab("/")
+  successor: Str = each("an empty site", "the sample", "a.json")
+  match successor {
+    "an empty site" => choose(tab, "Start an empty site")
+    "the sample" => choose(tab, "Go back to the sample")
+    else =>
+      bring(tab, [(successor, json.encode(Project { record: Record(), grouping: Grouping() }))])
+  }
+
+  expect tab.is_visible(
+    "It will be replaced by {successor}. Undo keeps only the last 200 changes, and forgets them all if you reload or leave the page, or change the site in another tab. To keep this site, save a copy first."
+  )
+}
