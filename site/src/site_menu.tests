@@ -1,7 +1,7 @@
 import csv
 import test_tabs { BrowserTab, css, open_tab, role }
 import ./fixtures { groups_of, record_of }
-import ./pages { bring, choose, tally }
+import ./pages { bring, choose, saved_project, tally }
 
 with test_tabs
 
@@ -114,4 +114,53 @@ test "every way of replacing the site gives the limits of Undo, and advises a co
   expect tab.is_visible(
     "It will be replaced by {successor}. Undo keeps only the last 200 changes, and forgets them all if you reload or leave the page, or change the site in another tab. To keep this site, save a copy first."
   )
+}
+
+// What may happen after the site is replaced, and the words that have to warn of it, if it's fatal.
+table Sequel           | warning: Str? {
+  changes_to_the_limit | none
+  one_change_more      | "last 200 changes"
+  reload               | "reload"
+  leaving              | "leave"
+  look_in_other_tab    | none
+  change_in_other_tab  | "another tab"
+}
+
+fn type_in_deposits(tab: BrowserTab, count: Int) {
+  tab.click(role(:tab, "Deposits"))
+  for number in 1..=count {
+    tab.type(css("#first-field"), "{number}")
+    tab.press("enter")
+  }
+}
+
+test "Undo brings a replaced site back, unless the question warned of what came next" {
+  set_time_limit(5m)
+  (tab, sequel) = (open_tab("/"), each(Sequel.all))
+  choose(tab, "Start an empty site")
+  question = tab.texts(css(".confirm")).join("")
+  tab.click("Replace")
+  match sequel {
+    :changes_to_the_limit => type_in_deposits(tab, 199)
+    :one_change_more => for count in 1..=200 {
+      tab.type(css(".titles input"), "Site {count}")
+      tab.press("enter")
+    }
+    :reload => tab.reload()
+    :leaving => tab.close()
+    :look_in_other_tab => open_tab("/").click(role(:tab, "Deposits"))
+    :change_in_other_tab => type_in_deposits(open_tab("/"), 1)
+  }
+
+  last = if sequel == :leaving { open_tab("/") } else { tab }
+  undo = css("[aria-label=Undo]")
+  if sequel is :changes_to_the_limit | :one_change_more {
+    for _ in 0..200 { last.click(undo) }
+  } else if last.is_enabled(undo) {
+    last.click(undo)
+  }
+
+  expect last.is_disabled(undo)
+  expect (saved_project(last) == Project.of(sample.excavation())) == (sequel.warning is none)
+  if sequel.warning is some(words) { expect question.contains(words) }
 }
