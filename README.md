@@ -26,7 +26,9 @@ It opens on an invented trackway of 191 deposits.
   it's accepted or the page is reloaded.
 - **Set aside** keeps a doubtful observation or date, with your reason, and stops it counting.
 - The **Site** menu starts an empty site, imports CSV lists, saves or opens a copy, and exports the
-  phasing. It asks before it replaces the site.
+  phasing. It asks before it replaces the site. To keep the old one, save a copy first.
+- **Undo** keeps only the last 200 changes, and forgets them all if you reload or leave the page, or
+  change the site in another tab. A site that you replaced is then gone, unless you saved a copy.
 - If what's saved in the browser **can't be read**, a warning offers to download it, exactly as it
   was. It's kept until you discard it, and so is each further one. New work is saved once the old
   text has been copied aside. If there's no room for that, the warning says that it isn't saved.

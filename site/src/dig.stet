@@ -12,6 +12,8 @@ import ./sample
 import ./session { Origin, Session }
 import ./unread_saves
 
+pub const undo_limit = 200
+
 live saved = storage.slot(
   unread_saves.site_key,
   Project.of(sample.excavation()),
@@ -23,7 +25,7 @@ live saved = storage.slot(
 live other_tabs = storage.watch(unread_saves.site_key, on.outside_change: follow_discard())
 
 var session = saved_session()
-var history = History<Project>.new(200)
+var history = History<Project>.new(undo_limit)
 var stored = unread_saves.stored()
 
 pub live phasing = @session.phasing

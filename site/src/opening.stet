@@ -115,7 +115,7 @@ fn open_copy(file: Sheet) -> Bool {
 pub fn may_replace_with(successor: Str) -> Bool {
   await dialog.confirm(
     "Replace this site?",
-    detail: "It will be replaced by {successor}. Undo can bring it back until you leave the page. To keep it, save a copy first.",
+    detail: "It will be replaced by {successor}. Undo keeps only the last {dig.undo_limit} changes, and forgets them all if you reload or leave the page, or change the site in another tab. To keep this site, save a copy first.",
     accept: "Replace",
     is_destructive: true,
   )
