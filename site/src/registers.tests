@@ -1,5 +1,5 @@
 import test_tabs { BrowserTab, css, open_tab, role }
-import ./pages { deposit_row, move_to, saved_project }
+import ./pages { add_observation, bring, choose, deposit_row, move_to, saved_project, tally }
 import ./record { Dating, Deposit, Observation }
 import ./sample
 
@@ -232,4 +232,37 @@ test "a date that disagrees with its deposit's other one is refused in the form"
   expect tab.is_visible("Set one of them aside…")
   tab.type("This deposit", "107")
   expect not tab.is_visible("Set one of them aside…")
+}
+
+const has_changed = "Deposit 101 has changed meanwhile, so nothing was removed."
+
+test "a yes to removing a deposit doesn't remove another site's" {
+  set_time_limit(2m)
+  (first, second) = (open_register("Deposits"), open_tab("/"))
+  first.click("Remove 101")
+  choose(second, "Start an empty site")
+  second.click("Replace")
+  bring(second, [
+    ("deposits.csv", "deposit,description\n101,Gold torc\n102,Peat\n"),
+    ("over.csv", "upper,lower\n102,101\n"),
+  ])
+  first.click("Remove")
+  for tab in [first, second] { expect tally(tab) == ["2", "1", "0"] }
+  expect first.is_visible(has_changed)
+
+  first.click("Remove 101")
+  first.click("Remove")
+  for tab in [first, second] { expect tally(tab) == ["1", "0", "0"] }
+}
+
+test "an observation that's added meanwhile stops a removal just if it's of that deposit" {
+  set_time_limit(2m)
+  (first, second) = (open_register("Deposits"), open_tab("/"))
+  first.click("Remove 101")
+  (upper, lower) = each((101, 103), (812, 707))
+  add_observation(second, upper, lower)
+  first.click("Remove")
+  expect tally(first) == if upper == 101 { ["191", "214", "8"] } else { ["190", "213", "8"] }
+  expect first.is_visible(has_changed) == (upper == 101)
+  expect saved_project(first).record.observations.get(214) == Observation { id: 214, upper, lower }
 }
