@@ -1,6 +1,12 @@
+import json
 import test_tabs { BrowserTab, css, open_tab, role }
-import ./pages { add_observation, bring, choose, deposit_row, move_to, saved_project, tally }
-import ./record { Dating, Deposit, Observation }
+import ./fixtures { groups_of, record_of }
+import ./grouping { Grouping }
+import ./pages {
+  add_observation, bring, choose, deposit_row, move_to, open_site, saved_project, tally,
+}
+import ./project { Project }
+import ./record { Dating, Deposit, Observation, Record }
 import ./sample
 
 with test_tabs
@@ -265,4 +271,69 @@ test "an observation that's added meanwhile stops a removal just if it's of that
   expect tally(first) == if upper == 101 { ["191", "214", "8"] } else { ["190", "213", "8"] }
   expect first.is_visible(has_changed) == (upper == 101)
   expect saved_project(first).record.observations.get(214) == Observation { id: 214, upper, lower }
+}
+
+type Meanwhile =
+  | describe
+  | change_material
+  | remove
+  | lay_over
+  | lay_under
+  | remove_observation
+  | add_date
+  | remove_date
+  | set_aside
+  | reword
+  | reinstate
+  | remove_aside
+  | group
+
+// Deposits 1 and 2 each have an observation, a date, and a date that's set aside.
+fn twin_deposits() -> Record {
+  var record = record_of([[1, 3], [2, 4]])
+  for number in 1..=2 { record.date(number, 5, 9) }
+  for number in 1..=2 { record.set_aside(record.date(number, 6, 9), "Doubtful") }
+  record
+}
+
+fn changed(change: Meanwhile, number: Int) -> Project {
+  var record = twin_deposits(), grouping = Grouping()
+  aside = record.entries_aside()[number - 1]
+  match change {
+    :describe => record.describe(Deposit { number, description: "Gold torc" })
+    :change_material => record.describe(Deposit { number, material: :find })
+    :remove => record.remove_deposit(number)
+    :lay_over => record.observe(number, 5)
+    :lay_under => record.observe(5, number)
+    :remove_observation => record.remove_observation(number)
+    :add_date => record.date(number, 7, 9)
+    :remove_date => record.remove_date(number)
+    :set_aside => record.set_aside(:observation(record.all_observations()[number - 1]), "Doubtful")
+    :reword => record.set_aside(aside, "Mislabeled")
+    :reinstate => record.reinstate(aside)
+    :remove_aside => record.remove_date(aside.id())
+    :group => grouping = groups_of(:phase, [[number, 9]])
+  }
+
+  Project { record, grouping }
+}
+
+test "a deposit is removed just if all that's recorded of it is as it was at the question" {
+  set_time_limit(2m)
+  (change, number) = (each(Meanwhile.all), each(1, 2))
+  tab = open_site(twin_deposits(), Grouping())
+  tab.click(role(:tab, "Deposits"))
+  tab.click("Remove 1")
+  var expected = changed(change, number)
+  tab.store(:unsent, "excavation", json.encode(expected))
+  tab.click("Remove")
+
+  is_as_asked = number != 1 or change == :group
+  if is_as_asked {
+    expected.record.remove_deposit(1)
+    expected.grouping.keep_only(Set.of(expected.record.deposits.keys()))
+  }
+
+  expect saved_project(tab) == expected
+  expect tab.is_visible("Deposit 1 has changed meanwhile, so nothing was removed.") != is_as_asked
 }
