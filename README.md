@@ -24,6 +24,9 @@ It opens on an invented trackway of 191 deposits.
 - **Sequence**, **Timeline** and **Matrix** draw the result. **Deposits**, **Observations** and
   **Dates** hold the record, and are where you add to it. What's typed in their forms stays until
   it's accepted or the page is reloaded.
+- **Removing a deposit** takes its observations and dates too, and asks first. If the deposit or any
+  of those has changed or gone by the time you answer, nothing is removed, and the page says so.
+  Setting one aside, rewording its reason or reinstating it counts as a change, and regrouping doesn't.
 - **Set aside** keeps a doubtful observation or date, with your reason, and stops it counting.
 - The **Site** menu starts an empty site, imports CSV lists, saves or opens a copy, and exports the
   phasing. It asks before it replaces the site. To keep the old one, save a copy first.

@@ -51,6 +51,10 @@ claim before dig.open(_) { dialog.confirm returned true }
 claim before unread_saves.erase(_) { dialog.confirm returned true }
 claim never uses Storage.set except [dig.save, unread_saves.erase]
 
+// A deposit is only removed after a yes, and by the way that checks that it hasn't changed since.
+claim before Record.remove_if_unchanged(_, _, _) { dialog.confirm returned true }
+claim never uses Record.remove_deposit except [Record.remove_if_unchanged]
+
 // Lists only come in by the way that asks before a recorded deposit is described differently.
 claim never uses spreadsheets.imported except [importing.attempt]
 

@@ -3,6 +3,7 @@ import fields
 import icons { Icon }
 import extra/data_table { Column, DataTable, FilterOption, actions_column, column }
 import widgets/dialog
+import widgets/toasts
 import ./dig
 import ./entry_forms { DateForm, DepositForm, ObservationForm }
 import ./marks { ItemButton }
@@ -184,6 +185,8 @@ view RemoveButton(...button) {
 action remove_deposit(number: Int) {
   skip if running
 
+  // While the question is open, Undo or another tab may change what has this number.
+  asked = copy dig.record
   if not await dialog.confirm(
     "Remove deposit {number}?",
     detail: "Its observations and dates go with it.",
@@ -194,8 +197,11 @@ action remove_deposit(number: Int) {
   }
 
   var record = copy dig.record
-  record.remove_deposit(number)
-  dig.amend(record)
+  if record.remove_if_unchanged(number, asked) {
+    dig.amend(record)
+  } else {
+    toasts.show("Deposit {number} has changed meanwhile, so nothing was removed.", kind: :warning)
+  }
 }
 
 fn remove_observation(id: Int) {
