@@ -337,3 +337,32 @@ test "a deposit is removed just if all that's recorded of it is as it was at the
   expect saved_project(tab) == expected
   expect tab.is_visible("Deposit 1 has changed meanwhile, so nothing was removed.") != is_as_asked
 }
+
+test "editing a description of two lines keeps its words apart" {
+  set_time_limit(2m)
+  description = "Oak plank{each("\n", "\r\n")}with mortise"
+  list = "deposit,description\n6,\"{description}\"\n"
+  tab = open_site(Record(), Grouping())
+  if each(false, true) {
+    var record = Record()
+    record.describe(Deposit { number: 6, description })
+    bring(tab, [("a.json", json.encode(Project { record, grouping: Grouping() }))])
+    tab.click("Replace")
+  } else {
+    bring(tab, [("a.csv", list)])
+  }
+
+  tab.click(role(:tab, "Deposits"))
+  tab.click("Edit 6")
+  tab.click("Save")
+  bring(tab, [("a.csv", list)])
+  expect tab.count(css("dialog")) == 0
+
+  tab.click("Edit 6")
+  tab.type("What it is", "{tab.value("What it is")}, broken")
+  tab.click("Save")
+  expect saved_project(tab).record.description_of(6) == "Oak plank with mortise, broken"
+  tab.reload()
+  tab.click(role(:tab, "Deposits"))
+  expect tab.texts(css("tbody tr")) == ["6 Oak plank with mortise, broken Other Loose"]
+}
