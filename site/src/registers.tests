@@ -366,3 +366,17 @@ test "editing a description of two lines keeps its words apart" {
   tab.click(role(:tab, "Deposits"))
   expect tab.texts(css("tbody tr")) == ["6 Oak plank with mortise, broken Other Loose"]
 }
+
+test "saving a deposit without typing leaves its description exactly as it was" {
+  set_time_limit(2m)
+  description: Text = each(" Oak  plank\t", "\nOak\r\nplank\n", "\n")
+  var record = Record()
+  record.describe(Deposit { number: 6, description })
+  tab = open_site(record, Grouping())
+  tab.click(role(:tab, "Deposits"))
+  tab.click("Edit 6")
+  tab.type("Made of", "Timber")
+  tab.click("Save")
+  expect saved_project(tab).record.deposits.get(6)
+    == Deposit { number: 6, material: :timber, description }
+}
