@@ -24,6 +24,8 @@ It opens on an invented trackway of 191 deposits.
 - **Sequence**, **Timeline** and **Matrix** draw the result. **Deposits**, **Observations** and
   **Dates** hold the record, and are where you add to it. What's typed in their forms stays until
   it's accepted or the page is reloaded.
+- **Editing a description** that has line breaks shows a space for each gap between its lines, and
+  saves it that way if you type in it. If you don't, it stays exactly as it was.
 - **Removing a deposit** takes its observations and dates too, and asks first. If the deposit or any
   of those has changed or gone by the time you answer, nothing is removed, and the page says so.
   Setting one aside, rewording its reason or reinstating it counts as a change, and regrouping doesn't.

@@ -146,7 +146,7 @@ table Field   | label: Str {
 fn open_field(tab: BrowserTab, field: Field) {
   match field {
     :description => for button in [role(:tab, "Deposits"), "Edit 1"] { tab.click(button) }
-    :group_name => for button in [css(".groups .name"), "Rename"] { tab.click(button) }
+    :group_name => for button in [css(".groups .name.phase"), "Rename"] { tab.click(button) }
     :reason => for button in [role(:tab, "Observations"), "Reword the reason for O1"] {
       tab.click(button)
     }

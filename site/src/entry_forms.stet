@@ -3,6 +3,7 @@
 import ./citing
 import ./dig
 import ./entries { DateEntry }
+import ./one_line { on_one_line }
 import ./record { Deposit, Entry, Material, Record }
 import ./wording
 
@@ -86,11 +87,12 @@ view DepositFields(editing: Deposit?, edit entry: DepositEntry) {
       return
     }
 
+    is_untouched = editing?.description == @entry.description
     var record = copy dig.record
     record.describe(Deposit {
       number: parsed,
       material: @entry.material,
-      description: @entry.description.trim(),
+      description: if is_untouched { @entry.description } else { @entry.description.trim() },
     })
 
     dig.amend(record)
@@ -116,7 +118,7 @@ view DepositFields(editing: Deposit?, edit entry: DepositEntry) {
       </select>
     </label>
     <label class="long">
-      "What it is" <input autofocus={editing is not none} value={edit @entry.description}/>
+      "What it is" <input autofocus={editing is not none} value={on_one_line(@entry.description)} on.input={@entry.description = value}/>
     </label>
     <button class="primary">
       if editing is none { "Add" } else { "Save" }

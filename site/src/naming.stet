@@ -4,6 +4,7 @@ import widgets/dialog
 import widgets/toasts
 import ./dig
 import ./grouping { Item, Kind }
+import ./one_line { on_one_line }
 import ./selection
 
 pub type Request = new(kind: Kind, items: List<Item>, parent: Int?) | rename(id: Int)
@@ -46,7 +47,7 @@ view NameForm(asked: Request) {
     <form on.submit={finish(asked, @trimmed)}>
       <label>
         "Name"
-        <input autofocus autocomplete="off" value={edit @name}/>
+        <input autofocus autocomplete="off" value={on_one_line(@name)} on.input={@name = value}/>
       </label>
       if @is_taken {
         <p class="danger" role="alert">"Another group has that name."</p>

@@ -2,6 +2,7 @@
 import unicode
 import widgets/dialog
 import ./chain { Label }
+import ./one_line { on_one_line }
 import ./record { Entry, Reason, Record }
 import ./wording
 
@@ -31,7 +32,7 @@ pub view ReasonDialog(
     <form on.submit={submit()}>
       <label>
         "Reason"
-        <input autofocus value={edit @typed}/>
+        <input autofocus value={on_one_line(@typed)} on.input={@typed = value}/>
       </label>
       <small class="muted">"The entry stays in the record, and counts for nothing."</small>
       if @was_blank and @typed.is_blank() {

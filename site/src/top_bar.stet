@@ -2,6 +2,7 @@ import icons { Icon }
 import router
 import ./commands
 import ./dig
+import ./one_line { on_one_line }
 import ./site_menu { SiteMenu }
 
 pub view TopBar() {
@@ -44,6 +45,7 @@ pub view TopBar() {
 // The name is only saved at Enter or when the focus leaves, so that Undo takes it back in one step.
 view SiteName() {
   var unsaved: Text? = none
+  live title = on_one_line(dig.record.title)
 
   task warn_of_loss {
     run while @unsaved is not none
@@ -53,8 +55,8 @@ view SiteName() {
 
   <input
     aria-label="Name of the site"
-    value={@unsaved else dig.record.title}
-    on.input={@unsaved = if value == dig.record.title { none } else { value }}
+    value={@unsaved else @title}
+    on.input={@unsaved = if value == @title { none } else { value }}
     on.change={
       retitle(value)
       @unsaved = none
