@@ -380,3 +380,28 @@ test "saving a deposit without typing leaves its description exactly as it was" 
   expect saved_project(tab).record.deposits.get(6)
     == Deposit { number: 6, material: :timber, description }
 }
+
+const year_range = "Years run from 100000 BC to AD 9999, with no year 0."
+
+test "a year that has its era, but is out of range, is refused by giving the range" {
+  set_time_limit(2m)
+  tab = open_site(record_of([]), Grouping())
+  tab.click(role(:tab, "Dates"))
+  for (year, message) in [
+    ("100001 BC", year_range),
+    ("AD 12590", year_range),
+    ("AD 0", year_range),
+    ("1259", "Write each year with its era, as in 1259 BC or AD 43."),
+  ] {
+    date(tab, "1", year)
+    expect tab.texts(css("form [role=alert]")) == [message]
+    bring(tab, [("a.csv", "deposit,earliest\n1,{year}\n")])
+    expect tab.is_visible("Nothing was changed. a.csv: line 2: {message}")
+    tab.click("Close")
+  }
+
+  expect tally(tab) == ["9", "0", "0"]
+  tab.type("To", "AD 9999")
+  date(tab, "1", "100000 BC")
+  expect tab.texts(css("tbody tr")) == ["D1 1 100000 BC–AD 9999 In force Set aside"]
+}
