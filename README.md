@@ -126,7 +126,8 @@ The brief leaves these open, so they were decided here.
   contradicts other records is refused until one of them is set aside or removed.
 - An entry that's being refused has no number yet, so it's cited as "new", and named under the
   contradiction's heading. A refused copy's entries keep the copy's numbers.
-- Deposits have whole numbers, and a year needs its era, as in 1259 BC.
+- Deposits have whole numbers, and a year needs its era, as in 1259 BC. Years are written in digits
+  alone, and run from 100000 BC to AD 9999, with no year 0.
 - An import leaves out columns that it doesn't know. A list of dates that fills in such a column must
   also have `latest` and `reused`, even if empty, so that neither is missed under another heading.
 - A file that has `deposit` beside `upper` and `lower`, or beside `description` and `earliest`, could

@@ -1,6 +1,6 @@
 // Reads entries as people write them, in a form or a spreadsheet, and adds them to a record.
 import ./record { Entry, Mistake, Record }
-import ./years { Year }
+import ./years { Slip, Year }
 
 pub data Unusable { reason: Text }
 
@@ -11,8 +11,13 @@ pub fn deposit_number(text: Str) -> Int {
 }
 
 fn year(text: Str) -> Year {
-  years.parse(text)
-    else fail Unusable { reason: "Write each year with its era, as in 1259 BC or AD 43." }
+  years.parse(text) catch slip { fail Unusable { reason: advice(slip) } }
+}
+
+table advice(slip: Slip) -> Str {
+  :no_era       => "Write each year with its era, as in 1259 BC or AD 43."
+  :not_digits   => "Write each year's number in digits alone, as in 1259 BC or AD 43."
+  :out_of_range => "Years run from 100000 BC to AD 9999, with no year 0."
 }
 
 fn explained(mistake: Mistake) -> Text {

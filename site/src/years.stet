@@ -14,20 +14,30 @@ pub fn show_span(earliest: Year, latest: Year) -> Text {
   "{show(earliest)}–{show(latest)}"
 }
 
+pub type Slip = no_era | not_digits | out_of_range
+
 // Reads a year such as "1259 BC", "1400 cal BC" or "AD 43". A bare number is refused, since a wrong
 // guess at its era would move it by thousands of years.
-pub fn parse(text: Str) -> Year? {
+pub fn parse(text: Str) -> Year {
   lowered = text.lower_ascii()
   plain = lowered.replace("cal", "")
-  if number_beside(plain.trim(), ["bce", "bc"]) is some(number) { return Year.of(1 - number) }
-  Year.of(try number_beside(plain.trim(), ["ad", "ce"]))
+  year = number_beside(plain.trim(), ["bce", "bc"]).map(number => 1 - number)
+    else number_beside(plain.trim(), ["ad", "ce"])
+    else fail Slip.no_era
+  Year.of(year) else fail Slip.out_of_range
 }
 
+// It's none unless the text has one of these eras, and a digit.
 fn number_beside(text: Str, eras: [Str]) -> Int? {
   for era in eras {
     digits = text.strip_suffix(era) else text.strip_prefix(era) else continue
-    number = try digits.trim().to_int()
-    return if number > 0 { number } else { none }
+    if not digits.bytes.any(it => it.is_digit()) { return none }
+    number = digits.trim().parse_int() catch e {
+      fail if e == :too_large { Slip.out_of_range } else { Slip.not_digits }
+    }
+
+    if number <= 0 { fail Slip.out_of_range }
+    return number
   }
 
   none

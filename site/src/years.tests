@@ -14,5 +14,7 @@ test "the usual spellings are read" {
 }
 
 test "a year that could be misread is refused" {
-  expect parse(each("", "1259", "-1259", "0 BC", "-5 BC", "12.5 BC", "3200 BP", "AD 99999")) is none
+  expect parse(each("", "1259", "-1259", "3200 BP")) fails Slip.no_era
+  expect parse(each("0 BC", "-5 BC", "AD 99999")) fails Slip.out_of_range
+  expect parse("12.5 BC") fails Slip.not_digits
 }
