@@ -6,7 +6,7 @@ grouping that would make time run in a circle is refused, with the records respo
 suggestion of where to split.
 
 It's written in Stet, whose pages are experimental, and has only been tried in Chromium. There's no
-server, and work is saved in the browser.
+server, and work is saved in the browser, if it has room.
 
     stet run --watch    # serves the page, and needs Node 22.15 or later
     stet test           # the page tests need Chromium
@@ -23,7 +23,7 @@ It opens on an invented trackway of 191 deposits.
   Select two groups to compare them.
 - **Sequence**, **Timeline** and **Matrix** draw the result. **Deposits**, **Observations** and
   **Dates** hold the record, and are where you add to it. What's typed in their forms stays until
-  it's accepted or the page is reloaded.
+  it's accepted or the page is reloaded, except that Cancel or any Edit drops an unsaved edit.
 - **Editing a description** that has line breaks shows a space for each gap between its lines, and
   saves it that way if you type in it. If you don't, it stays exactly as it was.
 - **Removing a deposit** takes its observations and dates too, and asks first. If the deposit or any
@@ -62,10 +62,6 @@ These must always hold:
 - A phase has the same number wherever it's shown, and after a reload or in a saved copy.
 - Numbering changes no entry, group, name or date range.
 - Numbers never put two phases in an order that no chain of observations or dates supports.
-
-**A question for the owner.** The ticket doesn't say how to number phases that are unordered. A single
-number each would tell a report's readers which came first, which the brief forbids. So ranges were
-decided here. Would the report rather have another mark for them?
 
 ## Setting entries aside
 
@@ -140,6 +136,24 @@ The brief leaves these open, so they were decided here.
 - If lists would change the description or the material of a recorded deposit, even a blank one, the
   page shows each change and asks first. It asks again if another tab has meanwhile made them differ.
 
+## Known limits
+
+REVIEWS.md has an example of each.
+
+- Pressing Edit on a deposit throws away an edit that hasn't been saved, without asking.
+- Work that can't be saved is warned of only once, and a reload then loses it without asking.
+- An older version of the page erases what's set aside when it saves, and neither version says so.
+- Importing a corrected list adds the new date or observation, and leaves the old one in force.
+- A row that's set aside counts again, as a new entry, if it's imported with its source respelled.
+- A badly tangled grouping of hundreds of deposits can freeze the page for most of a minute.
+- A loose deposit can read "undated", or have too wide a range, though the evidence limits it.
+- One phase that's tied to nothing turns every phase's number into a range.
+- The outline lists a phase's own deposits below its structures, even if they're later.
+- Find doesn't put an exact number first, so typing 12 and Enter may select 112.
+- In the Sequence, a long name in capitals can be drawn over its phase's dates.
+- In the Sequence, the halves of a split can be shortened to the same label.
+- The Timeline's years overlap in a window that's 900 to about 1080 pixels wide.
+
 ## What's proved
 
 These rules hold for every record and grouping. The files that are named are in `site/src`. All the
@@ -200,7 +214,7 @@ order can depend on how you've grouped things.
   phase's, and may have none of the structure's own deposits in it.
 - The rest is about groups at one level: those at the top of the outline, or the structures of one
   phase. Two of them are listed as unordered exactly when no chain runs either way.
-- The outline lists each once, and never above a later one.
+- The outline lists each once, and never above a later one. That doesn't cover its rows of deposits.
 - The Sequence has a line exactly where one comes before another with none between, and every order
   among them follows from those lines.
 
@@ -257,10 +271,10 @@ observations, the dates and the order of your groups (`Timing.fits` in `events.s
 
 ## What's only tested
 
-- That chains are the right thing to follow, and that a range is no wider than it has to be.
-  `histories.tests` compares refusals, orders, phase numbers, the ranges of groups and deposits, and
-  the dates that they cite, with a model that tries every order in which five deposits could have
-  been laid.
+- That chains are the right thing to follow, and that a range is no wider than it has to be, though a
+  loose deposit's may be. `histories.tests` compares refusals, orders, phase numbers, the ranges of
+  groups and deposits, and the dates that they cite, with a model that tries every order in which
+  five deposits could have been laid.
 - That "would fit" and "conflicts" are right. They're compared with the same model, and so are the
   rows that an import sets aside.
 - That the search for a split always ends with one. A split may not be the smallest there is.
