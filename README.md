@@ -39,6 +39,13 @@ It opens on an invented trackway of 191 deposits.
   text has been copied aside. If there's no room for that, the warning says that it isn't saved.
 - Ctrl+K finds a deposit or a group, Ctrl+Z undoes, and Ctrl+Shift+Z redoes.
 
+These must always hold:
+
+- An import never chooses between two rows that describe a deposit differently, and records no
+  observation from a list of deposits.
+- A yes to removing a deposit removes only what was there when you were asked.
+- Editing a description never joins two words that you left apart.
+
 ## Reading the phase numbers
 
 The page numbers the phases from 1 at the earliest, and skips none. The number is in a colored pill
@@ -249,7 +256,18 @@ observations, the dates and the order of your groups (`Timing.fits` in `events.s
   it, or in a group just before its own, and likewise ends no later than one that follows.
 - A group's range just covers those of its deposits, and cites their dates.
 
-**The page asks before it replaces your work** (`app.stet`, `unread_saves.stet`, `importing.stet`).
+**An import records only what its lists say** (`deposit_rows.stet`, `spreadsheets.stet`).
+
+- An import's rows of deposits are refused as a clash exactly when two fill in one deposit's
+  description, or its material, differently. Otherwise every such cell that's filled in is recorded.
+  Gathering those rows from the files, naming the two that clash, and that a blank cell erases
+  nothing, are only tested.
+- A file that has a `deposit` column is never taken for a list of observations. If it also has
+  `description`, it's taken for a list of deposits or refused. Just which files are refused is only
+  tested.
+
+**The page asks before it replaces your work** (`app.stet`, `unread_saves.stet`, `importing.stet`,
+`record.stet`).
 
 - Another site is only opened after you've answered yes. That a saved copy, an empty site and the
   sample all come in that way is only tested. What another tab saves is taken without asking, and
@@ -260,6 +278,10 @@ observations, the dates and the order of your groups (`Timing.fits` in `events.s
 - An import only changes the description or the material of a recorded deposit if you've agreed to
   that very change, and only asks if there's a change that you haven't agreed to. That it removes no
   recorded deposit is only tested.
+- A deposit is only removed after a yes, and then exactly if it and its entries, in force or set
+  aside, are as they were in an earlier record. Nothing else is removed with it. That the earlier
+  record is the one from when you were asked is only tested. Undo, Redo and opening a site swap the
+  whole record, so they aren't covered.
 
 ## What's checked as it runs
 
@@ -280,7 +302,8 @@ observations, the dates and the order of your groups (`Timing.fits` in `events.s
 - That the search for a split always ends with one. A split may not be the smallest there is.
 - All that's drawn or worded. No claim covers a view or the export's text, so tests read back the
   marks, lines, chains and cells, on the sample and on small or random sites.
-- Undo, saving, and two tabs at once.
+- Undo and its limits, saving, and two tabs at once.
+- That editing text keeps its words apart, and that a refused year is given the right reason.
 
 ## Stet's parts
 
