@@ -21,15 +21,21 @@ pub spec fn is_recorded(row: Row, record: Record) -> Bool {
 
 // A blank cell doesn't erase what the record already says about a deposit.
 pub fn added(record: Record, rows: [Row]) -> Record {
-  claim fails == any a in rows { any b in rows { are_at_odds(a, b) } }
-  claim if succeeds { every row in rows { is_recorded(row, result) } }
+  claim fails == any a in rows {
+    any b in rows { are_at_odds(a, b) }
+  }
+
+  claim if succeeds {
+    every row in rows { is_recorded(row, result) }
+  }
+
   claim if succeeds {
     identical(result.observations, record.observations) and identical(result.dates, record.dates)
   }
 
   var larger = copy record
 
-  // For each deposit, the first row that gave its description, and the first that gave its material.
+  // For each deposit, the first row to give its description, and the first to give its material.
   var described = Map<Int, Row>(), classed = Map<Int, Row>()
   for at, row in rows {
     invariant every number, first in described {

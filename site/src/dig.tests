@@ -179,8 +179,11 @@ test "no field joins words that were on two lines, or changes them unless it's t
   expect text_of(saved_project(tab), field) == lines
 
   open_field(tab, field)
-  for key in ["end", "space", "x", "enter"] { tab.press_in(field.label, key) }
-  expect text_of(saved_project(tab), field) == "Oak plank with one mortise x"
+  for key in ["home", "a", "n", "space", "end", "space", "x", "enter"] {
+    tab.press_in(field.label, key)
+  }
+
+  expect text_of(saved_project(tab), field) == "an Oak plank with one mortise x"
 }
 
 // Expects the last step to have saved another grouping of the sample's own record.

@@ -118,7 +118,12 @@ view DepositFields(editing: Deposit?, edit entry: DepositEntry) {
       </select>
     </label>
     <label class="long">
-      "What it is" <input autofocus={editing is not none} value={on_one_line(@entry.description)} on.input={@entry.description = value}/>
+      "What it is"
+      <input
+        autofocus={editing is not none}
+        value={on_one_line(@entry.description)}
+        on.input={@entry.description = value}
+      />
     </label>
     <button class="primary">
       if editing is none { "Add" } else { "Save" }

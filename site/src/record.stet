@@ -362,13 +362,14 @@ pub fn Record.remove_deposit(edit self, number: Int) {
   @deposits.retain((other, _) => other != number)
 }
 
-// `asked` is the record as it was when the person was asked. This returns false, and removes nothing,
-// if the deposit or any of its entries has changed since.
+// `asked` is the record as it was when the person was asked. This returns false, and removes
+// nothing, if the deposit or any of its entries has changed since.
 pub fn Record.remove_if_unchanged(edit self, number: Int, asked: Record) -> Bool {
   claim result
     == ((old @deposits).get(number) == asked.deposits.get(number) and every entry: Entry {
       if entry.is_about(number) { (old self).standing(entry) == asked.standing(entry) }
     })
+
   claim if result { not @deposits.has(number) } else { identical(self, old self) }
 
   // Nothing is lost but what was there at the question, and is of this deposit.
@@ -382,7 +383,10 @@ pub fn Record.remove_if_unchanged(edit self, number: Int, asked: Record) -> Bool
   }
 
   if @deposits.get(number) != asked.deposits.get(number) { return false }
-  if not (@keeps_entries_of(number, asked) and asked.keeps_entries_of(number, self)) { return false }
+  if not (@keeps_entries_of(number, asked) and asked.keeps_entries_of(number, self)) {
+    return false
+  }
+
   @remove_deposit(number)
   true
 }
@@ -393,13 +397,16 @@ fn Record.keeps_entries_of(self, number: Int, other: Record) -> Bool {
     if entry.is_about(number) and other.has(entry) { @standing(entry) == other.standing(entry) }
   }
 
-  other.all_entries().all(entry => not entry.is_about(number) or @standing(entry) == other.standing(entry))
+  other.all_entries()
+    .all(entry => not entry.is_about(number) or @standing(entry) == other.standing(entry))
 }
 
 fn Record.all_entries(self) -> List<Entry> {
   claim every entry: Entry { result.has(entry) == @has(entry) }
 
-  @observations.values().map(it => Entry.observation(it)) + @dates.values().map(it => Entry.date(it)) + @entries_aside()
+  @observations.values().map(it => Entry.observation(it))
+    + @dates.values().map(it => Entry.date(it))
+    + @entries_aside()
 }
 
 pub fn Record.remove_observation(edit self, id: Int) {

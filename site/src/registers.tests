@@ -141,6 +141,7 @@ test "a date that was refused doesn't slip in with the remedy for a later move" 
 test "a deposit can be added, described again and removed, but not added twice" {
   tab = open_register("Deposits")
   for _ in 0..2 {
+    expect tab.value("What it is") == ""
     tab.type("Number", "7")
     tab.type("What it is", "Bog butter")
     tab.click("Add")
