@@ -1,7 +1,9 @@
 import json
 import test_tabs { BrowserTab, css, open_tab, role }
 import ./fixtures { groups_of, record_of, two_phases }
-import ./pages { deposit_row, give_name, group_row, holders, move_to, open_site, saved_project }
+import ./pages {
+  add_observation, deposit_row, give_name, group_row, holders, move_to, open_site, saved_project,
+}
 import ./record { Deposit, Reason }
 
 with test_tabs
@@ -17,6 +19,21 @@ test "a move can be undone and redone, and outlasts a reload" {
   tab.click("Redo")
   tab.reload()
   expect tab.is_visible("15 loose deposits")
+}
+
+test "Redo is kept through a save that changes nothing and a refusal, but not through a change" {
+  set_time_limit(2m)
+  tab = open_tab("/")
+  add_observation(tab, 812, 707)
+  tab.click("Undo")
+  expect tab.is_disabled("Undo") and tab.is_enabled("Redo")
+  for button in [role(:tab, "Deposits"), "Edit 101", "Save"] { tab.click(button) }
+  expect tab.is_disabled("Undo") and tab.is_enabled("Redo")
+  for button in ["Put it in the walkway", "Leave things as they were"] { tab.click(button) }
+  expect tab.is_disabled("Undo") and tab.is_enabled("Redo")
+  tab.type("Name of the site", "Corlea")
+  tab.press("enter")
+  expect tab.is_enabled("Undo") and tab.is_disabled("Redo")
 }
 
 test "a deposit becomes a structure and then a phase, which takes its place by itself" {

@@ -3,7 +3,8 @@ import test_tabs { BrowserTab, css, open_tab, role }
 import ./fixtures { groups_of, record_of }
 import ./grouping { Grouping }
 import ./pages {
-  add_observation, bring, choose, deposit_row, move_to, open_site, saved_project, tally,
+  add_date, add_observation, bring, choose, deposit_row, move_to, open_site, saved_project,
+  set_aside, standing, tally,
 }
 import ./project { Project }
 import ./record { Dating, Deposit, Observation, Record }
@@ -405,4 +406,32 @@ test "a year that has its era, but is out of range, is refused by giving the ran
   tab.type("To", "AD 9999")
   date(tab, "1", "100000 BC")
   expect tab.texts(css("tbody tr")) == ["D1 1 100000 BC–AD 9999 In force Set aside"]
+}
+
+fn labels(tab: BrowserTab) -> List<Text> { tab.texts(css("tbody tr > :first-child")) }
+
+test "the dates are listed newest first, sort by their years, and are found by reason or reuse" {
+  set_time_limit(2m)
+  tab = open_register("Dates")
+  expect labels(tab) == ["D8", "D7", "D6", "D5", "D4", "D3", "D2", "D1"]
+  tab.click("Years")
+  expect labels(tab) == ["D1", "D2", "D5", "D3", "D4", "D6", "D7", "D8"]
+  set_aside(tab, "D3", reason: "Root contamination")
+  for (word, label) in [("root", "D3"), ("reused", "D5")] {
+    tab.type(css(".register input[type=search]"), word)
+    expect labels(tab) == [label]
+  }
+}
+
+test "a date that's set aside is removed with no question, and Undo brings it back as it stood" {
+  set_time_limit(2m)
+  tab = open_tab("/")
+  set_aside(tab, "D8", reason: "Roots")
+  tab.click("Remove D8")
+  expect tab.count(css("dialog")) == 0
+  expect tally(tab) == ["191", "213", "7"] and tab.is_visible("0 entries set aside")
+  add_date(tab, 503, "600 BC")
+  expect standing(tab, "D9") == "in force"
+  for _ in 0..2 { tab.click("Undo") }
+  expect standing(tab, "D8") == "would fit" and tab.texts(css(".reason")) == ["Roots"]
 }

@@ -1,7 +1,7 @@
 import csv
 import test_tabs { BrowserTab, css, open_tab, role }
 import ./fixtures { groups_of, record_of }
-import ./pages { bring, choose, saved_project, tally }
+import ./pages { bring, choose, deposit_row, picked, saved_project, tally }
 
 with test_tabs
 
@@ -74,6 +74,19 @@ test "the site is only replaced after a yes" {
   choose(tab, "Start an empty site")
   tab.click("Cancel")
   expect tally(tab) == ["191", "213", "8"] and tab.is_disabled("Undo")
+}
+
+test "going back to the sample clears the selection, and can be undone" {
+  set_time_limit(2m)
+  tab = empty_site()
+  bring(tab, [("a.csv", "deposit,description\n115,Torc\n")])
+  tab.click(deposit_row(115))
+  expect picked(tab) == ["115"]
+  choose(tab, "Go back to the sample")
+  tab.click("Replace")
+  expect tally(tab) == ["191", "213", "8"] and picked(tab).is_empty()
+  tab.click("Undo")
+  expect tally(tab) == ["1", "0", "0"] and tab.texts(css(".tray .text")) == ["115 Torc"]
 }
 
 test "a file that isn't a saved copy is refused" {

@@ -42,6 +42,30 @@ fn in_some_order(take items: List<Text>) -> List<Text> {
   ordered
 }
 
+// Each file has one mistake, and these words are in just its message. The ranks are the order in
+// which they're looked for, and within a rank the file that was chosen first is reported.
+table Flawed  | rank: Int | words: Str          | text: Str {
+  headings    | 0         | "its first row"     | "trench,note\n1,Wet\n"
+  deposit     | 0         | "“x” isn't"         | "deposit,description\nx,Pit\n"
+  clash       | 1         | "Two rows describe" | "deposit,description\n1,Pit\n1,Ditch\n"
+  observation | 2         | "no deposit 99"     | "upper,lower\n1,99\n\"\n"
+  quote       | 2         | "quote.csv"         | "upper,lower\n\"\n"
+  date        | 3         | "with its era"      | "deposit,earliest\n1,1259\n"
+}
+
+test "the mistake that's reported goes by its kind, and then by the order of the files" {
+  pair = [each(Flawed.all), each(Flawed.all)]
+  first = if pair[1].rank < pair[0].rank { pair[1] } else { pair[0] }
+  files = pair.map(it => Sheet { name: "{it.name}.csv", text: it.text })
+  record = record_of([])
+  _ = imported(record, files) catch e {
+    expect e.reason.contains(first.words)
+    return
+  }
+
+  panic("it should be refused")
+}
+
 test "rows may repeat or complete each other, in any order and in one file or two" {
   rows = in_some_order(["1,Oak plank,", "2,Moss,peat", "1,,timber", "2,Moss,peat"])
   cut = each(2, 4)
