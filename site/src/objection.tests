@@ -1,5 +1,6 @@
 import json
 import test_tabs { BrowserTab, css, open_tab, role }
+import ./exporting
 import ./fixtures { groups_of, random_site, record_of }
 import ./pages {
   add_date, add_observation, bring, doubt, exported, is_in_sight, reinstate, set_aside, standing,
@@ -9,7 +10,6 @@ import ./pages {
 import ./project { Project }
 import ./record { Deposit }
 import ./sample
-import ./spreadsheets
 
 with test_tabs
 
@@ -238,7 +238,7 @@ test "nothing is set aside until the whole change goes in, and a new entry then 
   doubt(tab, "“102 lies over 101”")
   expect tab.value("This deposit") == "" and tab.is_visible("1 entry set aside")
   expect standing(tab, "O214") == "conflicts" and standing(tab, "O1") == "in force"
-  expect exported(tab) == spreadsheets.report(sample.excavation())
+  expect exported(tab) == exporting.report(sample.excavation())
 
   add_observation(tab, 102, 101)
   expect tab.has_text(css("form [role=alert]"), "O214 is set aside")

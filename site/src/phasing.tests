@@ -1,9 +1,9 @@
+import ./exporting
 import ./fixtures {
   accepted, add_slips, deposits_along, groups_of, random_site, record_of, refused, remove,
 }
 import ./matrix_plan
 import ./remedies { suggest }
-import ./spreadsheets
 
 test "order is carried through loose deposits and through other phases" {
   phasing = accepted(record_of([[1, 2, 3], [4, 5]]), groups_of(:phase, [[1], [3, 4], [5], [9]]))
@@ -86,7 +86,7 @@ test "every order, range, line, refusal and split is the same as if what's aside
 
   match (judge(aside, grouping), judge(removed, grouping)) {
     (:accepted(a), :accepted(b)) => {
-      expect spreadsheets.report(a) == spreadsheets.report(b)
+      expect exporting.report(a) == exporting.report(b)
       expect matrix_plan.plan(a) == matrix_plan.plan(b)
     }
     (:refused(a), :refused(b)) => {

@@ -4,13 +4,13 @@ import icons { Icon }
 import json
 import widgets/menus
 import ./dig
+import ./exporting
 import ./grouping { Grouping }
 import ./opening { OpenDialog }
 import ./project { Project }
 import ./record { Record }
 import ./sample
 import ./selection
-import ./spreadsheets
 
 pub view SiteMenu() {
   var is_opening = false
@@ -23,9 +23,7 @@ pub view SiteMenu() {
     >
       "Save a copy"
     </menus.MenuItem>
-    <menus.MenuItem
-      on.click={Files.download(File([spreadsheets.report(dig.phasing)], "phasing.csv"))}
-    >
+    <menus.MenuItem on.click={Files.download(File([exporting.report(dig.phasing)], "phasing.csv"))}>
       "Export the phasing as CSV"
     </menus.MenuItem>
     <hr/>

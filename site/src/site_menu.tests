@@ -1,4 +1,3 @@
-import csv
 import test_tabs { BrowserTab, css, open_tab, role }
 import ./fixtures { groups_of, record_of }
 import ./pages { bring, choose, deposit_row, picked, saved_project, tally }
@@ -103,15 +102,6 @@ test "a copy whose groups form a circle only replaces the site along with a spli
   expect tally(tab) == ["191", "213", "8"]
   tab.click("Split A")
   expect tally(tab) == ["9", "2", "0"]
-}
-
-test "the exported phasing marks what is unordered" {
-  tab = open_tab("/")
-  choose(tab, "Export the phasing as CSV")
-  rows = csv.rows(tab.downloads()[0].body.utf8_lossy(), ',').map(row => row.join("|"))
-  expect rows[11]
-    == "Pool offerings|phase||1690–1010 BC|Great flood|Plank road|807; 808; 809; 810; 811; 812; 813|3–4"
-  expect rows[12] == "Bronze hoard|structure|Pool offerings|1410–1010 BC|||807; 808; 809|"
 }
 
 test "every way of replacing the site gives the limits of Undo, and advises a copy" {

@@ -1,6 +1,7 @@
 import csv
 import json
 import test_tabs { BrowserTab, css, open_tab, role }
+import ./exporting
 import ./fixtures { record_of }
 import ./grouping { Grouping }
 import ./pages {
@@ -9,7 +10,6 @@ import ./pages {
 }
 import ./project { Project }
 import ./sample
-import ./spreadsheets
 
 with test_tabs
 
@@ -54,7 +54,7 @@ test "a date that's set aside counts for nothing, through a reload and a copy, u
   expect_d3_counts_for_nothing(other)
 
   reinstate(other, "D3")
-  expect exported(other) == spreadsheets.report(sample.excavation())
+  expect exported(other) == exporting.report(sample.excavation())
   expect saved_project(other) == Project.of(sample.excavation())
   expect not other.screen().contains("Root contamination")
     and other.is_visible("0 entries set aside")
