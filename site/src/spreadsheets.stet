@@ -8,52 +8,75 @@ pub data Sheet { name: Text, text: Text }
 
 type Contents = deposits | observations | dates
 
-// If any row of any sheet can't be used, this fails and says which, so nothing is half imported.
-// The deposits come first, since the other lists name them.
+// A file whose headings have been read, and whose rows are still to come.
+type OpenList { name: Str, contents: Contents, rows: csv.Reader }
+
+// This fails at the first mistake and says where it is, so nothing is half imported. The order of
+// the steps therefore decides which of several mistakes is reported. Within a step, the files are
+// taken in the order in which they were chosen, and each from the top.
 pub fn imported(record: Record, sheets: [Sheet]) -> Record {
-  var rows = List<Row>()
-  read_rows(:deposits, sheets, (file, row) => rows.push(deposit_in(file, row)))
-  var larger = deposit_rows.added(record, rows) catch clash {
+  // First come each file's headings, and its rows too if they're of deposits. The other lists name
+  // deposits, so they have to wait.
+  var deposits = List<Row>(), observation_lists = List<OpenList>(), date_lists = List<OpenList>()
+  for sheet in sheets {
+    list = open_list(sheet)
+    match list.contents {
+      :deposits => read_rows(list, row => deposits.push(deposit_in(sheet.name, row)))
+      :observations => observation_lists.push(list)
+      :dates => date_lists.push(list)
+    }
+  }
+
+  // Then the deposits' rows are held against each other.
+  var larger = deposit_rows.added(record, deposits) catch clash {
     fail Unusable { reason: explained(clash) }
   }
 
-  read_rows(:observations, sheets, (_, row) => {
-    entries.add_observation(
-      edit larger,
-      cell(row, "upper"),
-      cell(row, "lower"),
-      cell(row, "source"),
-    )
-  })
+  // Then come the observations, and last the dates.
+  for list in take observation_lists {
+    read_rows(list, row => {
+      entries.add_observation(
+        edit larger,
+        cell(row, "upper"),
+        cell(row, "lower"),
+        cell(row, "source"),
+      )
+    })
+  }
 
-  read_rows(:dates, sheets, (_, row) => { entries.add_date(edit larger, date_in(row)) })
+  for list in take date_lists {
+    read_rows(list, row => { entries.add_date(edit larger, date_in(row)) })
+  }
+
   larger
 }
 
-// Hands over each row of the sheets that have the wanted contents, with the name of its file.
-fn read_rows(wanted: Contents, sheets: [Sheet], use_row: fn(Str, csv.Reader) fails Unusable) {
-  for sheet in sheets {
-    read_if(wanted, sheet.text, row => use_row(sheet.name, row)) catch e {
-      reason: Text = match e {
-        Unusable(problem) => problem.reason
-        csv.ParseError(problem) => "{problem}"
-      }
+fn open_list(sheet: Sheet) -> OpenList {
+  var rows = csv.named_reader(sheet.text, csv.guess_separator(sheet.text)) catch e {
+    fail mistake_in(sheet.name, "{e}")
+  }
 
-      fail Unusable { reason: "{sheet.name}: {reason}" }
+  rows.rename_columns(name => name.trim().lower_ascii()) catch e {
+    fail mistake_in(sheet.name, "{e}")
+  }
+
+  contents = contents_of(rows.names) catch e { fail mistake_in(sheet.name, e.reason) }
+  OpenList { name: sheet.name, contents, rows }
+}
+
+// Hands over each row that isn't blank.
+fn read_rows(take list: OpenList, use_row: fn(csv.Reader) fails Unusable) {
+  loop {
+    has_row = list.rows.next() catch e { fail mistake_in(list.name, "{e}") }
+    if not has_row { return }
+    if list.rows.row.all(it => it.is_blank()) { continue }
+    use_row(list.rows) catch e {
+      fail mistake_in(list.name, "line {list.rows.line}: {e.reason}")
     }
   }
 }
 
-fn read_if(wanted: Contents, text: Str, use_row: fn(csv.Reader) fails Unusable) {
-  var rows = csv.named_reader(text, csv.guess_separator(text))
-  rows.rename_columns(name => name.trim().lower_ascii())
-  if contents_of(rows.names) != wanted { return }
-
-  while rows.next() {
-    if rows.row.all(it => it.is_blank()) { continue }
-    use_row(rows) catch e { fail Unusable { reason: "line {rows.line}: {e.reason}" } }
-  }
-}
+fn mistake_in(file: Str, reason: Str) -> Unusable { Unusable { reason: "{file}: {reason}" } }
 
 fn contents_of(columns: [Text]) -> Contents {
   // No observation is read from a list of deposits, and none of its descriptions is passed over.
