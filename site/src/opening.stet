@@ -1,10 +1,8 @@
 // The dialog that opens a saved copy, or adds lists from a spreadsheet to the record.
-import json
 import uploads
 import widgets/dialog
 import ./dig
 import ./entries { Unusable }
-import ./evidence
 import ./importing { Redescription }
 import ./project { Project }
 import ./redescribing { RedescribeDialog }
@@ -104,9 +102,8 @@ fn read_all(files: [File]) -> List<Sheet> {
 
 // Returns false if the person thinks better of it.
 fn open_copy(file: Sheet) -> Bool {
-  unusable = Unusable { reason: "{file.name} isn't a saved copy of a site." }
-  other = json.try_decode<Project>(file.text) else fail unusable
-  if evidence.disagreement(other.record) is not none { fail unusable }
+  other = project.read_copy(file.text)
+    else fail Unusable { reason: "{file.name} isn't a saved copy of a site." }
   if not await may_replace_with(file.name) { return false }
   dig.open(other)
   true

@@ -1,5 +1,6 @@
 // An excavation as it's saved. Orders and dates are never saved, and are worked out again instead.
 import json { Json }
+import ./evidence
 import ./grouping { Grouping }
 import ./phasing { Phasing, Verdict, judge }
 import ./record { Record }
@@ -28,4 +29,13 @@ pub fn Project.judge(self) -> Verdict {
 pub fn read_saved(text: Str) -> Project? {
   found = try json.try_decode<Project>(text)
   if found.judge() is :accepted(_) { found } else { none }
+}
+
+// A copy that has a circle is still read, so that it can be shown as a contradiction. But dates of
+// one deposit that disagree make it malformed, like a date that ends before it begins, since the
+// page never saves those. Decoding doesn't catch them, because a Record has to be able to hold a
+// typed or imported one until the person has chosen which to set aside.
+pub fn read_copy(text: Str) -> Project? {
+  found = try json.try_decode<Project>(text)
+  if evidence.disagreement(found.record) is none { found } else { none }
 }

@@ -1,7 +1,7 @@
 // The question that's asked before lists describe recorded deposits differently.
 import widgets/dialog
 import ./importing { Redescription }
-import ./record { Deposit }
+import ./wording
 
 pub view RedescribeDialog(changes: [Redescription], on.accept, on.cancel) {
   <dialog.AlertDialog class="redescribing" aria-label="Change deposits?" on.close={on.cancel()}>
@@ -9,11 +9,7 @@ pub view RedescribeDialog(changes: [Redescription], on.accept, on.cancel) {
     <p>"These are already in the record, and the lists describe them differently."</p>
     <ul class="changes" aria-label="Changes" tabindex="0">
       for change in changes key change.was.number {
-        has_material = change.was.material != change.now.material
-        <li>
-          <b>"{change.was.number}"</b>
-          " {described(change.was, has_material)} becomes {described(change.now, has_material)}"
-        </li>
+        <li><b>"{change.was.number}"</b> " {told(change)}"</li>
       }
     </ul>
     <p>
@@ -26,12 +22,12 @@ pub view RedescribeDialog(changes: [Redescription], on.accept, on.cancel) {
   </dialog.AlertDialog>
 }
 
-fn described(deposit: Deposit, has_material: Bool) -> Text {
-  words: Text = if deposit.description.is_empty() {
-    "no description"
-  } else {
-    "“{deposit.description}”"
-  }
-
-  if has_material { "{words} ({deposit.material.label})" } else { words }
+// The material is only mentioned if it would change.
+fn told(change: Redescription) -> Text {
+  has_material = change.was.material != change.now.material
+  [change.was, change.now]
+    .map(
+      it => wording.described(it.description, if has_material { some(it.material) } else { none })
+    )
+    .join(" becomes ")
 }

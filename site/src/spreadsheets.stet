@@ -3,6 +3,7 @@ import csv
 import ./deposit_rows { Clash, Row }
 import ./entries { DateEntry, Unusable }
 import ./record { Material, Record }
+import ./wording
 
 pub data Sheet { name: Text, text: Text }
 
@@ -121,9 +122,7 @@ fn explained(clash: Clash) -> Text {
 }
 
 fn quoted(row: Row) -> Text {
-  description = row.description.map(it => "“{it}”") else "no description"
-  material = row.material.map(it => " ({it.label})") else ""
-  "line {row.line} of {row.file} has {description}{material}"
+  "line {row.line} of {row.file} has {wording.described(row.description else "", row.material)}"
 }
 
 fn material_called(word: Str) -> Material {

@@ -1,9 +1,9 @@
-// The sentences in which contradictions and remedies are put.
+// The words in which deposits, entries, contradictions and remedies are put.
 import ./citing
 import ./grouping { Grouping, Item }
 import ./order { Contradiction, is_real }
 import ./phasing { Phasing, Refusal }
-import ./record { Dating, Entry, Record }
+import ./record { Dating, Entry, Material, Record }
 import ./remedies { Cut, Plan }
 
 const most_listed = 8
@@ -53,6 +53,12 @@ pub const reuse_hint = "The older of the two may be reused wood."
 
 pub fn disagreement(other: Dating) -> Text {
   "That contradicts D{other.id}, which dates deposit {other.deposit} to {other.years()}. {reuse_hint}"
+}
+
+// What's said of a deposit, as in “Oak plank” (Timber).
+pub fn described(description: Str, material: Material?) -> Text {
+  words: Text = if description.is_empty() { "no description" } else { "“{description}”" }
+  if material is some(it) { "{words} ({it.label})" } else { words }
 }
 
 // What an entry says, so that it can be told without its chain.
