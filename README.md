@@ -256,7 +256,7 @@ observations, the dates and the order of your groups (`Timing.fits` in `events.s
   it, or in a group just before its own, and likewise ends no later than one that follows.
 - A group's range just covers those of its deposits, and cites their dates.
 
-**An import records only what its lists say** (`deposit_rows.stet`, `spreadsheets.stet`).
+**An import records only what its lists say** (`deposit_lists.stet`, `spreadsheets.stet`).
 
 - An import's rows of deposits are refused as a clash exactly when two fill in one deposit's
   description, or its material, differently. Otherwise every such cell that's filled in is recorded.

@@ -40,7 +40,7 @@ pub fn add_observation(
   }
 }
 
-pub data DateEntry {
+pub data TypedDate {
   deposit: Text = "",
   earliest: Text = "",
   latest: Text = "",
@@ -49,11 +49,11 @@ pub data DateEntry {
 }
 
 // A date with no latest year is exact.
-pub fn add_date(edit record: Record, entry: DateEntry) -> ignorable Entry {
-  number = deposit_number(entry.deposit)
-  earliest = year(entry.earliest)
-  latest = if entry.latest.is_blank() { earliest } else { year(entry.latest) }
-  record.date(number, earliest, latest, entry.is_reused, entry.source.trim()) catch mistake {
+pub fn add_date(edit record: Record, typed: TypedDate) -> ignorable Entry {
+  number = deposit_number(typed.deposit)
+  earliest = year(typed.earliest)
+  latest = if typed.latest.is_blank() { earliest } else { year(typed.latest) }
+  record.date(number, earliest, latest, typed.is_reused, typed.source.trim()) catch mistake {
     fail Unusable { reason: explained(mistake) }
   }
 }

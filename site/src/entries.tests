@@ -12,13 +12,13 @@ table Era | before: Str | after: Str | last: Int {
 // What's wrong with a date that has this for its earliest year or its latest, if anything.
 fn objection_to(written: Str, is_latest: Bool) -> Text? {
   var record = record_of([])
-  entry = if is_latest {
-    DateEntry { deposit: "1", earliest: "100000 BC", latest: written }
+  typed = if is_latest {
+    TypedDate { deposit: "1", earliest: "100000 BC", latest: written }
   } else {
-    DateEntry { deposit: "1", earliest: written }
+    TypedDate { deposit: "1", earliest: written }
   }
 
-  add_date(edit record, entry) catch e { return e.reason }
+  add_date(edit record, typed) catch e { return e.reason }
   none
 }
 

@@ -2,26 +2,26 @@
 // kept outside the views, which go whenever another tab is chosen or the screen is turned.
 import ./citing
 import ./dig
-import ./entries { DateEntry }
+import ./entries { TypedDate }
 import ./one_line { on_one_line }
 import ./record { Deposit, Entry, Material, Record }
 import ./wording
 
-data DepositEntry { number: Text = "", material: Material = :peat, description: Text = "" }
-data ObservationEntry { upper: Text = "", lower: Text = "", source: Text = "" }
+data TypedDeposit { number: Text = "", material: Material = :peat, description: Text = "" }
+data TypedObservation { upper: Text = "", lower: Text = "", source: Text = "" }
 
-var new_deposit = DepositEntry {}
-var new_observation = ObservationEntry {}
-var new_date = DateEntry {}
+var new_deposit = TypedDeposit {}
+var new_observation = TypedObservation {}
+var new_date = TypedDate {}
 
 // The deposit that's being described again, as it was when that began, and what's typed about it.
 var original: Deposit? = none
-var revision = DepositEntry {}
+var revision = TypedDeposit {}
 
 pub fn begin_editing(number: Int) {
   deposit = dig.record.deposits.get(number) else return
   @original = deposit
-  @revision = DepositEntry {
+  @revision = TypedDeposit {
     number: "{number}",
     material: deposit.material,
     description: deposit.description,
@@ -53,8 +53,8 @@ fn propose(form: Form, wanted: Record, entry: Entry) -> Text {
 // An observation's source stays, since the next is likely to be from the same drawing.
 fn empty(form: Form) {
   match form {
-    :observation => @new_observation = ObservationEntry { source: @new_observation.source }
-    :date => @new_date = DateEntry {}
+    :observation => @new_observation = TypedObservation { source: @new_observation.source }
+    :date => @new_date = TypedDate {}
   }
 
   Window.focus("first-field")
@@ -62,17 +62,17 @@ fn empty(form: Form) {
 
 pub view DepositForm() {
   if @original is some(deposit) {
-    <DepositFields key={deposit} editing={deposit} entry={edit @revision}/>
+    <DepositFields key={deposit} editing={deposit} typed={edit @revision}/>
   } else {
-    <DepositFields editing={none} entry={edit @new_deposit}/>
+    <DepositFields editing={none} typed={edit @new_deposit}/>
   }
 }
 
-view DepositFields(editing: Deposit?, edit entry: DepositEntry) {
+view DepositFields(editing: Deposit?, edit typed: TypedDeposit) {
   var problem = ""
 
   fn submit() {
-    parsed = entries.deposit_number(@entry.number) catch e {
+    parsed = entries.deposit_number(@typed.number) catch e {
       @problem = e.reason
       return
     }
@@ -87,16 +87,16 @@ view DepositFields(editing: Deposit?, edit entry: DepositEntry) {
       return
     }
 
-    is_untouched = editing?.description == @entry.description
+    is_untouched = editing?.description == @typed.description
     var record = copy dig.record
     record.describe(Deposit {
       number: parsed,
-      material: @entry.material,
-      description: if is_untouched { @entry.description } else { @entry.description.trim() },
+      material: @typed.material,
+      description: if is_untouched { @typed.description } else { @typed.description.trim() },
     })
 
     dig.amend(record)
-    (@entry, @problem) = (DepositEntry {}, "")
+    (@typed, @problem) = (TypedDeposit {}, "")
     Window.focus("first-field")
     @original = none
   }
@@ -108,12 +108,12 @@ view DepositFields(editing: Deposit?, edit entry: DepositEntry) {
         id="first-field"
         inputmode="numeric"
         disabled={editing is not none}
-        value={edit @entry.number}
+        value={edit @typed.number}
       />
     </label>
     <label>
       "Made of"
-      <select value={edit @entry.material}>
+      <select value={edit @typed.material}>
         for choice in Material.all { <option value={choice.name}>{choice.label}</option> }
       </select>
     </label>
@@ -121,8 +121,8 @@ view DepositFields(editing: Deposit?, edit entry: DepositEntry) {
       "What it is"
       <input
         autofocus={editing is not none}
-        value={on_one_line(@entry.description)}
-        on.input={@entry.description = value}
+        value={on_one_line(@typed.description)}
+        on.input={@typed.description = value}
       />
     </label>
     <button class="primary">
@@ -171,7 +171,7 @@ pub view DateForm() {
   var problem = ""
 
   // What the form held when it was last refused for disagreeing with another date.
-  var disagreed: DateEntry? = none
+  var disagreed: TypedDate? = none
 
   fn submit(may_disagree: Bool) {
     @disagreed = none

@@ -1,13 +1,13 @@
 // Lists only describe a recorded deposit differently if the person has agreed to just that change.
 import ./record { Deposit, Record }
-import ./spreadsheets { Sheet }
+import ./spreadsheets { ChosenFile }
 
 pub data Redescription { was: Deposit, now: Deposit }
 
 // The record with the lists added, or else all that the person has to agree to first.
 pub type Outcome = ready(Record) | needs_consent(List<Redescription>)
 
-pub fn attempt(record: Record, sheets: [Sheet], agreed: [Redescription]) -> Outcome {
+pub fn attempt(record: Record, files: [ChosenFile], agreed: [Redescription]) -> Outcome {
   claim if succeeds and result is :ready(larger) {
     every number, was in record.deposits {
       if larger.deposits.get(number) is some(now) {
@@ -23,7 +23,7 @@ pub fn attempt(record: Record, sheets: [Sheet], agreed: [Redescription]) -> Outc
     }
   }
 
-  merged = spreadsheets.imported(record, sheets)
+  merged = spreadsheets.imported(record, files)
   changes = record.deposits.values().filter_map(was => redescription(was, merged))
   if changes.all(change => agreed.has(change)) { :ready(merged) } else { :needs_consent(changes) }
 }

@@ -6,7 +6,7 @@ import ./entries { Unusable }
 import ./importing { Redescription }
 import ./project { Project }
 import ./redescribing { RedescribeDialog }
-import ./spreadsheets { Sheet }
+import ./spreadsheets { ChosenFile }
 
 const examples = [
   ("Deposits", "deposit,description,material\n107,Oak plank,timber"),
@@ -15,7 +15,7 @@ const examples = [
 ]
 
 // Lists that are waiting for a yes, and the changes that it would agree to.
-data Question { sheets: List<Sheet>, changes: List<Redescription> }
+data Question { files: List<ChosenFile>, changes: List<Redescription> }
 
 pub view OpenDialog(on.close) {
   var problem = ""
@@ -33,19 +33,19 @@ pub view OpenDialog(on.close) {
     if is_done { await on.close() }
   }
 
-  fn bring_in(sheets: [Sheet]) -> Bool {
-    if sheets is [only] and only.name.lower_ascii().ends_with(".json") {
+  fn bring_in(files: [ChosenFile]) -> Bool {
+    if files is [only] and only.name.lower_ascii().ends_with(".json") {
       await open_copy(only)
     } else {
-      add_lists(sheets, [])
+      add_lists(files, [])
     }
   }
 
   // Returns false if it has to ask first.
-  fn add_lists(sheets: [Sheet], agreed: [Redescription]) -> Bool {
-    match importing.attempt(dig.record, sheets, agreed) {
+  fn add_lists(files: [ChosenFile], agreed: [Redescription]) -> Bool {
+    match importing.attempt(dig.record, files, agreed) {
       :ready(larger) => dig.take_lists(larger)
-      :needs_consent(changes) => @question = Question { sheets, changes }
+      :needs_consent(changes) => @question = Question { files, changes }
     }
 
     @question is none
@@ -54,7 +54,7 @@ pub view OpenDialog(on.close) {
   // The lists are read again, since another tab may have changed the site meanwhile.
   fn agree() {
     asked = @question.take() else return
-    is_done = add_lists(asked.sheets, asked.changes) catch e {
+    is_done = add_lists(asked.files, asked.changes) catch e {
       @problem = e.reason
       return
     }
@@ -89,19 +89,19 @@ pub view OpenDialog(on.close) {
   }
 }
 
-fn read_all(files: [File]) -> List<Sheet> {
-  var sheets = List<Sheet>()
+fn read_all(files: [File]) -> List<ChosenFile> {
+  var chosen = List<ChosenFile>()
   for file in files {
     name = Files.name(file)
     text = await Files.read_text(file) else fail Unusable { reason: "{name} isn't UTF-8 text." }
-    sheets.push(Sheet { name, text })
+    chosen.push(ChosenFile { name, text })
   }
 
-  sheets
+  chosen
 }
 
 // Returns false if the person thinks better of it.
-fn open_copy(file: Sheet) -> Bool {
+fn open_copy(file: ChosenFile) -> Bool {
   other = project.read_copy(file.text)
     else fail Unusable { reason: "{file.name} isn't a saved copy of a site." }
   if not await may_replace_with(file.name) { return false }

@@ -1,11 +1,11 @@
 // Reads lists of deposits, observations and dates from CSV files, and adds them to a record.
 import csv
-import ./deposit_rows { Clash, Row }
-import ./entries { DateEntry, Unusable }
+import ./deposit_lists { Clash, Row }
+import ./entries { TypedDate, Unusable }
 import ./record { Material, Record }
 import ./wording
 
-pub data Sheet { name: Text, text: Text }
+pub data ChosenFile { name: Text, text: Text }
 
 type Contents = deposits | observations | dates
 
@@ -15,21 +15,21 @@ type OpenList { name: Str, contents: Contents, rows: csv.Reader }
 // This fails at the first mistake and says where it is, so nothing is half imported. The order of
 // the steps therefore decides which of several mistakes is reported. Within a step, the files are
 // taken in the order in which they were chosen, and each from the top.
-pub fn imported(record: Record, sheets: [Sheet]) -> Record {
+pub fn imported(record: Record, files: [ChosenFile]) -> Record {
   // First come each file's headings, and its rows too if they're of deposits. The other lists name
   // deposits, so they have to wait.
   var deposits = List<Row>(), observation_lists = List<OpenList>(), date_lists = List<OpenList>()
-  for sheet in sheets {
-    list = open_list(sheet)
+  for file in files {
+    list = open_list(file)
     match list.contents {
-      :deposits => read_rows(list, row => deposits.push(deposit_in(sheet.name, row)))
+      :deposits => read_rows(list, row => deposits.push(deposit_in(file.name, row)))
       :observations => observation_lists.push(list)
       :dates => date_lists.push(list)
     }
   }
 
   // Then the deposits' rows are held against each other.
-  var larger = deposit_rows.added(record, deposits) catch clash {
+  var larger = deposit_lists.added(record, deposits) catch clash {
     fail Unusable { reason: explained(clash) }
   }
 
@@ -52,17 +52,17 @@ pub fn imported(record: Record, sheets: [Sheet]) -> Record {
   larger
 }
 
-fn open_list(sheet: Sheet) -> OpenList {
-  var rows = csv.named_reader(sheet.text, csv.guess_separator(sheet.text)) catch e {
-    fail mistake_in(sheet.name, "{e}")
+fn open_list(file: ChosenFile) -> OpenList {
+  var rows = csv.named_reader(file.text, csv.guess_separator(file.text)) catch e {
+    fail mistake_in(file.name, "{e}")
   }
 
   rows.rename_columns(name => name.trim().lower_ascii()) catch e {
-    fail mistake_in(sheet.name, "{e}")
+    fail mistake_in(file.name, "{e}")
   }
 
-  contents = contents_of(rows.names) catch e { fail mistake_in(sheet.name, e.reason) }
-  OpenList { name: sheet.name, contents, rows }
+  contents = contents_of(rows.names) catch e { fail mistake_in(file.name, e.reason) }
+  OpenList { name: file.name, contents, rows }
 }
 
 // Hands over each row that isn't blank.
@@ -137,7 +137,7 @@ const date_columns: List<Text> = ["deposit", "earliest", "latest", "reused", "so
 
 // With no "latest" a date is exact, and with no "reused" its wood was fresh. Either can put groups
 // in order, so neither is assumed if the row may say otherwise under another heading.
-fn date_in(row: csv.Reader) -> DateEntry {
+fn date_in(row: csv.Reader) -> TypedDate {
   if ["latest", "reused"].first_where(name => not row.names.has(name)) is some(missing) {
     for at, name in row.names {
       if date_columns.has(name) or row.row[at].is_blank() { continue }
@@ -147,7 +147,7 @@ fn date_in(row: csv.Reader) -> DateEntry {
     }
   }
 
-  DateEntry {
+  TypedDate {
     deposit: cell(row, "deposit"),
     earliest: cell(row, "earliest"),
     latest: cell(row, "latest"),

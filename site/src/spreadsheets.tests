@@ -4,10 +4,14 @@ import ./years { Year }
 
 test "a second import keeps whatever it doesn't mention" {
   earlier = imported(Record(), [
-    Sheet { name: "a.csv", text: "deposit,description,material\n1,Plank,Timber\n2,Moss,peat\n" },
+    ChosenFile {
+      name: "a.csv",
+      text: "deposit,description,material\n1,Plank,Timber\n2,Moss,peat\n",
+    },
   ])
-  record =
-    imported(earlier, [Sheet { name: "b.csv", text: "deposit,description\n1,Oak plank\n2,\n" }])
+  record = imported(earlier, [
+    ChosenFile { name: "b.csv", text: "deposit,description\n1,Oak plank\n2,\n" },
+  ])
   expect record.deposits.values() == [
     Deposit { number: 1, material: :timber, description: "Oak plank" },
     Deposit { number: 2, material: :peat, description: "Moss" },
@@ -15,24 +19,24 @@ test "a second import keeps whatever it doesn't mention" {
 }
 
 test "a material is read as the page writes it, and one that isn't known is pointed out" {
-  sheet = Sheet { name: "a.csv", text: "deposit,description,material\n1,Mud,Silt or clay\n" }
-  expect imported(Record(), [sheet]).deposits.get(1)?.material == Material.silt
+  file = ChosenFile { name: "a.csv", text: "deposit,description,material\n1,Mud,Silt or clay\n" }
+  expect imported(Record(), [file]).deposits.get(1)?.material == Material.silt
   expect imported(Record(), [
-    Sheet { ..sheet, text: "{sheet.text}2,Plank,wood\n" },
+    ChosenFile { ..file, text: "{file.text}2,Plank,wood\n" },
   ]) fails Unusable {
     reason: "a.csv: line 3: “wood” isn't one of the materials: peat, silt, sand, stone, brushwood, timber, stake, find, other.",
   }
 }
 
 test "a number that a list gives to two deposits doesn't make them one" {
-  sheet = Sheet { name: "a.csv", text: "deposit,description\n1,Plank\n2,Moss\n1,Gravel\n" }
-  expect imported(Record(), [sheet]) fails Unusable {
+  file = ChosenFile { name: "a.csv", text: "deposit,description\n1,Plank\n2,Moss\n1,Gravel\n" }
+  expect imported(Record(), [file]) fails Unusable {
     reason: "Two rows describe deposit 1 differently: line 2 of a.csv has “Plank”, and line 4 of a.csv has “Gravel”.",
   }
 }
 
-fn deposit_list(name: Str, rows: [Text]) -> Sheet {
-  Sheet { name, text: "deposit,description,material\n{rows.join("\n")}\n" }
+fn deposit_list(name: Str, rows: [Text]) -> ChosenFile {
+  ChosenFile { name, text: "deposit,description,material\n{rows.join("\n")}\n" }
 }
 
 // One of all the orders that the items can be put in.
@@ -56,7 +60,7 @@ table Flawed  | rank: Int | words: Str          | text: Str {
 test "the mistake that's reported goes by its kind, and then by the order of the files" {
   pair = [each(Flawed.all), each(Flawed.all)]
   first = if pair[1].rank < pair[0].rank { pair[1] } else { pair[0] }
-  files = pair.map(it => Sheet { name: "{it.name}.csv", text: it.text })
+  files = pair.map(it => ChosenFile { name: "{it.name}.csv", text: it.text })
   record = record_of([])
   _ = imported(record, files) catch e {
     expect e.reason.contains(first.words)
@@ -78,16 +82,16 @@ test "rows may repeat or complete each other, in any order and in one file or tw
 }
 
 test "a blank cell between two that differ doesn't hide them" {
-  sheets = in_some_order(["Oak plank", "", "Gravel"]).map(it => deposit_list("a.csv", ["1,{it},"]))
-  expect imported(Record(), sheets) fails Unusable { .. }
+  files = in_some_order(["Oak plank", "", "Gravel"]).map(it => deposit_list("a.csv", ["1,{it},"]))
+  expect imported(Record(), files) fails Unusable { .. }
 }
 
 test "the row that's named is the one that filled in the cell" {
-  sheets = [
+  files = [
     deposit_list("a.csv", ["1,Plank,", "1,,timber"]),
     deposit_list("b.csv", ["1,Plank,stone"]),
   ]
-  expect imported(Record(), sheets) fails Unusable {
+  expect imported(Record(), files) fails Unusable {
     reason: "Two rows describe deposit 1 differently: line 3 of a.csv has no description (Timber), and line 2 of b.csv has “Plank” (Stone).",
   }
 }
@@ -114,7 +118,7 @@ test "all that a list says of its deposits is recorded, or the list is refused" 
 ) {
   lines = [first, second, third, first]
   text = "deposit,description,material\n{lines.map(line => line.text()).join("")}"
-  record = imported(record_of([]), [Sheet { name: "a.csv", text }]) catch _ {
+  record = imported(record_of([]), [ChosenFile { name: "a.csv", text }]) catch _ {
     expect lines.any(a => a.material == :unknown or lines.any(b => a.number == b.number and a != b))
     return
   }
@@ -155,12 +159,15 @@ test "however rows are spread over files, all they say is recorded or two at odd
   is_recorded: Bool,
 ) {
   rows = [first, second, third, fourth]
-  var sheets =
-    List.filled_by(4, file => Sheet { name: "{file}.csv", text: "deposit,description,material\n" })
+  var files = List.filled_by(4, file => ChosenFile {
+    name: "{file}.csv",
+    text: "deposit,description,material\n",
+  })
+
   var places = List<Text>()
   for row in rows {
-    sheets[row.file].text.add(row.text())
-    places.push("line {sheets[row.file].text.count("\n")} of {row.file}.csv")
+    files[row.file].text.add(row.text())
+    places.push("line {files[row.file].text.count("\n")} of {row.file}.csv")
   }
 
   var before = Record()
@@ -168,7 +175,7 @@ test "however rows are spread over files, all they say is recorded or two at odd
     before.describe(Deposit { number: 0, material: :peat, description: "Moss" })
   }
 
-  after = imported(before, sheets) catch e {
+  after = imported(before, files) catch e {
     named = [0, 1, 2, 3].filter(at => e.reason.contains(places[at])).map(at => rows[at])
     expect named is [a, b] and are_at_odds(a, b) and e.reason.contains("deposit {a.number} ")
     return
@@ -188,8 +195,11 @@ test "however rows are spread over files, all they say is recorded or two at odd
 
 test "every column of an observation and of a date is read" {
   record = imported(record_of([]), [
-    Sheet { name: "a.csv", text: "source,lower,upper\nPlan 4,1,2\n" },
-    Sheet { name: "b.csv", text: "deposit,earliest,latest,reused,source\n1,AD 5,AD 9,Yes,Rings\n" },
+    ChosenFile { name: "a.csv", text: "source,lower,upper\nPlan 4,1,2\n" },
+    ChosenFile {
+      name: "b.csv",
+      text: "deposit,earliest,latest,reused,source\n1,AD 5,AD 9,Yes,Rings\n",
+    },
   ])
   expect record.observations.values()
     == [Observation { id: 1, upper: 2, lower: 1, source: "Plan 4" }]
@@ -198,23 +208,23 @@ test "every column of an observation and of a date is read" {
 }
 
 test "an unclear answer about reuse isn't taken for a no" {
-  sheet = Sheet { name: "a.csv", text: "deposit,earliest,reused\n1,AD 5,probably\n" }
-  expect imported(record_of([]), [sheet]) fails Unusable {
+  file = ChosenFile { name: "a.csv", text: "deposit,earliest,reused\n1,AD 5,probably\n" }
+  expect imported(record_of([]), [file]) fails Unusable {
     reason: "a.csv: line 2: Write yes or no under “reused”.",
   }
 }
 
 test "a range isn't taken for an exact year because of how its column is headed" {
-  sheet = Sheet { name: "a.csv", text: "deposit,earliest,latest date\n1,1400 BC,1100 BC\n" }
-  expect imported(record_of([]), [sheet]) fails Unusable {
+  file = ChosenFile { name: "a.csv", text: "deposit,earliest,latest date\n1,1400 BC,1100 BC\n" }
+  expect imported(record_of([]), [file]) fails Unusable {
     reason: "a.csv: line 2: The column “latest date” isn't read, and none is called “latest”. Rename the column that means that, or add an empty one.",
   }
 }
 
 // A list of one row, from pairs of a heading and its cell.
-fn sheet_of(columns: [(Text, Text)]) -> Sheet {
+fn file_of(columns: [(Text, Text)]) -> ChosenFile {
   (headings, cells) = (columns.map(it => it.0), columns.map(it => it.1))
-  Sheet { name: "a.csv", text: "{headings.join(",")}\n{cells.join(",")}\n" }
+  ChosenFile { name: "a.csv", text: "{headings.join(",")}\n{cells.join(",")}\n" }
 }
 
 test "whichever columns a file has, it's read as the one list that it is, or else refused" {
@@ -232,7 +242,7 @@ test "whichever columns a file has, it's read as the one list that it is, or els
   dates = headings.has("deposit") and headings.has("earliest")
   is_clear =
     [describes, observes, dates].count(it => it) == 1 and not (observes and headings.has("deposit"))
-  record = imported(record_of([]), [sheet_of(columns)]) catch _ {
+  record = imported(record_of([]), [file_of(columns)]) catch _ {
     expect not is_clear
     return
   }
@@ -277,7 +287,7 @@ test "however a list is headed, a date goes in as it was meant or not at all" (
   if has_extra { columns.push(("lab code", "UBA-1")) }
 
   is_clear = [of_latest, of_reused].all(it => it?.is_known else (not has_extra))
-  record = imported(record_of([]), [sheet_of(columns)]) catch _ {
+  record = imported(record_of([]), [file_of(columns)]) catch _ {
     expect not is_clear
     return
   }
