@@ -105,13 +105,6 @@ pub fn add_slips(seed: u32, edit record: Record) -> List<Entry> {
   fresh
 }
 
-pub fn remove(entry: Entry, edit record: Record) {
-  match entry {
-    :observation(seen) => record.remove_observation(seen.id)
-    :date(date) => record.remove_date(date.id)
-  }
-}
-
 fn random_record(edit rng: random.Rng, size: Int) -> Record {
   var record = Record()
   for number in 0..size { record.describe(Deposit { number }) }

@@ -1,6 +1,6 @@
 import ./exporting
 import ./fixtures {
-  accepted, add_slips, deposits_along, groups_of, random_site, record_of, refused, remove,
+  accepted, add_slips, deposits_along, groups_of, random_site, record_of, refused,
 }
 import ./matrix_plan
 import ./remedies { suggest }
@@ -81,7 +81,7 @@ test "every order, range, line, refusal and split is the same as if what's aside
   for at, entry in entries {
     if (choice >> (at % 16)) & 1 == 1 { continue }
     aside.set_aside(entry, "Doubtful")
-    remove(entry, edit removed)
+    removed.remove(entry)
   }
 
   match (judge(aside, grouping), judge(removed, grouping)) {

@@ -163,6 +163,14 @@ pub fn Record.all_dates(self) -> List<Dating> {
   (@dates.values() + @dates_aside.values().map(it => it.entry)).sorted_by(it => it.id)
 }
 
+// In these two, observations come before dates.
+pub fn Record.entries_in_force(self) -> List<Entry> {
+  claim every entry: Entry { result.has(entry) == @is_in_force(entry) }
+
+  @observations.values().map(it => Entry.observation(it))
+    + @dates.values().map(it => Entry.date(it))
+}
+
 pub fn Record.entries_aside(self) -> List<Entry> {
   claim every entry: Entry { result.has(entry) == (@standing(entry) is some(:aside(_))) }
 
@@ -404,41 +412,38 @@ fn Record.keeps_entries_of(self, number: Int, other: Record) -> Bool {
 fn Record.all_entries(self) -> List<Entry> {
   claim every entry: Entry { result.has(entry) == @has(entry) }
 
-  @observations.values().map(it => Entry.observation(it))
-    + @dates.values().map(it => Entry.date(it))
-    + @entries_aside()
+  @entries_in_force() + @entries_aside()
 }
 
-pub fn Record.remove_observation(edit self, id: Int) {
-  claim identical(@deposits, old @deposits) and identical(@dates, old @dates)
-  claim every other: Int {
-    @observations.get(other) == if other == id { none } else { (old @observations).get(other) }
+// Removes the entry that has this one's kind and number, whether it's in force or set aside.
+pub fn Record.remove(edit self, entry: Entry) {
+  claim identical(@deposits, old @deposits)
+  claim match entry {
+    :observation(seen) => identical(@dates, old @dates) and every id: Int {
+      @observations.get(id) == if id == seen.id { none } else { (old @observations).get(id) }
+    }
+    :date(date) => identical(@observations, old @observations) and every id: Int {
+      @dates.get(id) == if id == date.id { none } else { (old @dates).get(id) }
+    }
   }
 
-  claim every entry: Entry {
-    @standing(entry)
-      == if entry is :observation(_) and entry.id() == id {
+  claim every other: Entry {
+    @standing(other)
+      == if (other is :date(_)) == (entry is :date(_)) and other.id() == entry.id() {
         none
       } else {
-        (old self).standing(entry)
+        (old self).standing(other)
       }
   }
 
-  @observations.retain((other, _) => other != id)
-  @observations_aside.retain((other, _) => other != id)
-}
-
-pub fn Record.remove_date(edit self, id: Int) {
-  claim identical(@deposits, old @deposits) and identical(@observations, old @observations)
-  claim every other: Int {
-    @dates.get(other) == if other == id { none } else { (old @dates).get(other) }
+  match entry {
+    :observation(seen) => {
+      @observations.retain((id, _) => id != seen.id)
+      @observations_aside.retain((id, _) => id != seen.id)
+    }
+    :date(date) => {
+      @dates.retain((id, _) => id != date.id)
+      @dates_aside.retain((id, _) => id != date.id)
+    }
   }
-
-  claim every entry: Entry {
-    @standing(entry)
-      == if entry is :date(_) and entry.id() == id { none } else { (old self).standing(entry) }
-  }
-
-  @dates.retain((other, _) => other != id)
-  @dates_aside.retain((other, _) => other != id)
 }

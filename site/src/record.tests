@@ -69,7 +69,7 @@ test "an entry that's set aside is removed as any other is, by itself or with it
   for entry in entries { record.set_aside(entry, "Roots") }
   record.remove_deposit(1)
   expect record.entries_aside() == [entries[1], entries[3]]
-  record.remove_observation(2)
-  record.remove_date(2)
+  record.remove(entries[1])
+  record.remove(entries[3])
   expect record.entries_aside().is_empty()
 }

@@ -4,6 +4,7 @@ import icons { Icon }
 import extra/data_table { Column, DataTable, FilterOption, actions_column, column }
 import widgets/dialog
 import widgets/toasts
+import ./citing
 import ./dig
 import ./entry_forms { DateForm, DepositForm, ObservationForm }
 import ./marks { ItemButton }
@@ -57,125 +58,97 @@ pub view Deposits() {
   </div>
 }
 
+pub view Observations() {
+  <div class="register">
+    <ObservationForm/>
+    <EntryTable
+      entries={dig.record.all_observations().map(seen => Entry.observation(seen))}
+      own_columns={[column("deposit", "Upper"), column("lower", "Lower")]}
+      label="Recorded observations"
+      empty="Nothing is recorded as lying over anything yet."
+    />
+  </div>
+}
+
+pub view Dates() {
+  <div class="register">
+    <DateForm/>
+    <EntryTable
+      entries={dig.record.all_dates().map(date => Entry.date(date))}
+      own_columns={[
+        column("deposit", "Deposit"),
+        column("earliest", "Years", also_shows: ["years"]),
+      ]}
+      label="Recorded dates"
+      empty="No timber has been dated yet."
+    />
+  </div>
+}
+
+// An entry, with all that a table can sort, search or filter it by.
+data EntryRow {
+  entry: Entry,
+  id: Text,
+  // An observation's upper deposit, or the one that's dated.
+  deposit: Int,
+  // Only an observation has this.
+  lower: Int? = none,
+  // Only a date has these.
+  earliest: Int? = none,
+  years: Text = "",
+  source: Text = "",
+  standing: Text,
+  reason: Text,
+}
+
+EntryRow is fields.Fields
+
+fn row_of(entry: Entry) -> EntryRow {
+  reason = dig.record.reason_for(entry)
+  row = EntryRow {
+    entry,
+    id: citing.label(entry, dig.record),
+    deposit: entry.deposit(),
+    standing: if reason is none { "In force" } else { "Set aside" },
+    reason: reason else "",
+  }
+
+  match entry {
+    :observation(seen) => EntryRow { ..row, lower: seen.lower, source: seen.source }
+    :date(date) => EntryRow {
+      ..row,
+      earliest: date.earliest,
+      years: if date.is_reused { "{date.years()}, reused" } else { date.years() },
+      source: date.source,
+    }
+  }
+}
+
+// The newest entry is at the top. `own_columns` are those that the other kind of entry hasn't.
+view EntryTable(entries: [Entry], own_columns: [Column], label: Str, empty: Str) {
+  live rows = entries.reversed().map(entry => row_of(entry))
+  live columns = [column("id", "Id")]
+    + own_columns
+    + [column("source", "Source"), standing_column(), actions_column("Actions")]
+  live table = data_table.table(@rows, row => row.id, @columns)
+
+  <DataTable table={@table} label={label} empty={empty}>
+    view cell(row, field) {
+      match field {
+        "deposit" => <ItemButton item={:deposit(row.deposit)}/>
+        "lower" => if row.lower is some(lower) { <ItemButton item={:deposit(lower)}/> }
+        "earliest" => "{row.years}"
+        "standing" => <StandingCell entry={row.entry}/>
+        "actions" => <RemoveButton aria-label="Remove {row.id}" on.click={remove_entry(row.entry)}/>
+        else => "{@table.cell_text(row, field)}"
+      }
+    }
+  </DataTable>
+}
+
 fn standing_column() -> Column {
   options = ["In force", "Set aside"].map(it => FilterOption { value: it, label: it })
   column("standing", "Standing", options: options, also_shows: ["reason"])
-}
-
-fn standing_of(entry: Entry) -> Text {
-  if dig.record.is_in_force(entry) { "In force" } else { "Set aside" }
-}
-
-data ObservationRow {
-  id: Text,
-  upper: Int,
-  lower: Int,
-  source: Text,
-  standing: Text,
-  reason: Text,
-  number: Int,
-}
-
-ObservationRow is fields.Fields
-
-pub view Observations() {
-  live entries = Map.of(dig.record.all_observations(), seen => (seen.id, seen))
-  live rows = @entries.values().reversed().map(seen => ObservationRow {
-    id: "O{seen.id}",
-    upper: seen.upper,
-    lower: seen.lower,
-    source: seen.source,
-    standing: standing_of(:observation(seen)),
-    reason: dig.record.reason_for(:observation(seen)) else "",
-    number: seen.id,
-  })
-
-  live columns = [
-    column("id", "Id"), column("upper", "Upper"), column("lower", "Lower"),
-    column("source", "Source"), standing_column(), actions_column("Actions"),
-  ]
-  live table = data_table.table(@rows, row => row.id, @columns)
-
-  <div class="register">
-    <ObservationForm/>
-    <DataTable
-      table={@table}
-      label="Recorded observations"
-      empty="Nothing is recorded as lying over anything yet."
-    >
-      view cell(row, field) {
-        match field {
-          "upper" => <ItemButton item={:deposit(row.upper)}/>
-          "lower" => <ItemButton item={:deposit(row.lower)}/>
-          "standing" => if @entries.get(row.number) is some(seen) {
-            <StandingCell entry={:observation(seen)}/>
-          }
-          "actions" => <RemoveButton
-            aria-label="Remove {row.id}"
-            on.click={remove_observation(row.number)}
-          />
-          else => "{@table.cell_text(row, field)}"
-        }
-      }
-    </DataTable>
-  </div>
-}
-
-data DateRow {
-  id: Text,
-  deposit: Int,
-  earliest: Int,
-  years: Text,
-  source: Text,
-  standing: Text,
-  reason: Text,
-  number: Int,
-}
-
-DateRow is fields.Fields
-
-pub view Dates() {
-  live entries = Map.of(dig.record.all_dates(), date => (date.id, date))
-  live rows = @entries.values().reversed().map(date => DateRow {
-    id: "D{date.id}",
-    deposit: date.deposit,
-    earliest: date.earliest,
-    years: if date.is_reused { "{date.years()}, reused" } else { date.years() },
-    source: date.source,
-    standing: standing_of(:date(date)),
-    reason: dig.record.reason_for(:date(date)) else "",
-    number: date.id,
-  })
-
-  live columns = [
-    column("id", "Id"),
-    column("deposit", "Deposit"),
-    column("earliest", "Years", also_shows: ["years"]),
-    column("source", "Source"),
-    standing_column(),
-    actions_column("Actions"),
-  ]
-  live table = data_table.table(@rows, row => row.id, @columns)
-
-  <div class="register">
-    <DateForm/>
-    <DataTable table={@table} label="Recorded dates" empty="No timber has been dated yet.">
-      view cell(row, field) {
-        match field {
-          "deposit" => <ItemButton item={:deposit(row.deposit)}/>
-          "earliest" => "{row.years}"
-          "standing" => if @entries.get(row.number) is some(date) {
-            <StandingCell entry={:date(date)}/>
-          }
-          "actions" => <RemoveButton
-            aria-label="Remove {row.id}"
-            on.click={remove_date(row.number)}
-          />
-          else => "{@table.cell_text(row, field)}"
-        }
-      }
-    </DataTable>
-  </div>
 }
 
 view RemoveButton(...button) {
@@ -204,14 +177,8 @@ action remove_deposit(number: Int) {
   }
 }
 
-fn remove_observation(id: Int) {
+fn remove_entry(entry: Entry) {
   var record = copy dig.record
-  record.remove_observation(id)
-  dig.amend(record)
-}
-
-fn remove_date(id: Int) {
-  var record = copy dig.record
-  record.remove_date(id)
+  record.remove(entry)
   dig.amend(record)
 }

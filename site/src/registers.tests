@@ -300,6 +300,8 @@ fn twin_deposits() -> Record {
 
 fn changed(change: Meanwhile, number: Int) -> Project {
   var record = twin_deposits(), grouping = Grouping()
+  seen = Entry.observation(record.all_observations()[number - 1])
+  dated = Entry.date(record.all_dates()[number - 1])
   aside = record.entries_aside()[number - 1]
   match change {
     :describe => record.describe(Deposit { number, description: "Gold torc" })
@@ -307,13 +309,13 @@ fn changed(change: Meanwhile, number: Int) -> Project {
     :remove => record.remove_deposit(number)
     :lay_over => record.observe(number, 5)
     :lay_under => record.observe(5, number)
-    :remove_observation => record.remove_observation(number)
+    :remove_observation => record.remove(seen)
     :add_date => record.date(number, 7, 9)
-    :remove_date => record.remove_date(number)
-    :set_aside => record.set_aside(:observation(record.all_observations()[number - 1]), "Doubtful")
+    :remove_date => record.remove(dated)
+    :set_aside => record.set_aside(seen, "Doubtful")
     :reword => record.set_aside(aside, "Mislabeled")
     :reinstate => record.reinstate(aside)
-    :remove_aside => record.remove_date(aside.id())
+    :remove_aside => record.remove(aside)
     :group => grouping = groups_of(:phase, [[number, 9]])
   }
 

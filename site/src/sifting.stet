@@ -82,9 +82,7 @@ pub fn contradicted(wanted: Record, known: Record) -> Set<Entry> {
 fn new_rows(wanted: Record, known: Record) -> List<Entry> {
   claim every row in result { wanted.is_in_force(row) and not known.has(row) }
 
-  entries = wanted.observations.values().map(seen => Entry.observation(seen))
-    + wanted.dates.values().map(date => Entry.date(date))
-  entries.filter(entry => not known.has(entry))
+  wanted.entries_in_force().filter(entry => not known.has(entry))
 }
 
 // Most rows are on no circle even with every row let in, and need no network of their own.
