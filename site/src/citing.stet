@@ -11,7 +11,11 @@ pub fn label(entry: Entry, known: Record) -> Text {
     :date(date) => result == if known.has(entry) { "D{date.id}" } else { "new" }
   }
 
-  if not known.has(entry) { return "new" }
+  if known.has(entry) { recorded_label(entry) } else { "new" }
+}
+
+// The label of an entry that was taken from the accepted record, as in O12 or D3.
+pub fn recorded_label(entry: Entry) -> Text {
   match entry {
     :observation(seen) => "O{seen.id}"
     :date(date) => "D{date.id}"

@@ -1,6 +1,7 @@
 // The pane that explains whatever is selected.
 import icons { Icon }
 import ./chain { Label }
+import ./citing
 import ./dig
 import ./grouping { Item }
 import ./marks { ItemButton, NumberPill, tone }
@@ -83,7 +84,7 @@ view DepositDetails(number: Int) {
   <section class="under">
     <h3>"Lies under"</h3>
     for seen in @above {
-      <ItemButton item={:deposit(seen.upper)} note="O{seen.id}"/>
+      <ItemButton item={:deposit(seen.upper)} note={citing.recorded_label(:observation(seen))}/>
     }
     if @above.is_empty() {
       <Nothing
@@ -95,7 +96,7 @@ view DepositDetails(number: Int) {
   <section class="over">
     <h3>"Lies over"</h3>
     for seen in @below {
-      <ItemButton item={:deposit(seen.lower)} note="O{seen.id}"/>
+      <ItemButton item={:deposit(seen.lower)} note={citing.recorded_label(:observation(seen))}/>
     }
     if @below.is_empty() {
       <Nothing
@@ -149,7 +150,7 @@ view Years(item: Item) {
 view Limit(date: Dating?, side: Str, year: years.Year?) {
   <small class="muted">
     if date is some(cause) and year is some(limit) {
-      "No {side} than {years.show(limit)}, by D{cause.id} on "
+      "No {side} than {years.show(limit)}, by {citing.recorded_label(:date(cause))} on "
       <button class="link" on.click={selection.select(:deposit(cause.deposit))}>
         "{cause.deposit}"
       </button>

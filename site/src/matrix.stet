@@ -1,3 +1,4 @@
+import ./citing
 import ./dig
 import ./figure { Figure, Shape }
 import ./layout { Frame }
@@ -15,7 +16,7 @@ pub view Matrix() {
   >
     for (seen, path) in @whole.lines key seen.id {
       <path class="observation" class.lit={is_lit(seen.upper) or is_lit(seen.lower)} d={path}>
-        <title>"O{seen.id}: {seen.upper} over {seen.lower}"</title>
+        <title>"{citing.recorded_label(:observation(seen))}: {seen.upper} over {seen.lower}"</title>
       </path>
     }
     for (number, frame) in @whole.deposits key number { <Cell number={number} frame={frame}/> }

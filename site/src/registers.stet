@@ -107,7 +107,7 @@ fn row_of(entry: Entry) -> EntryRow {
   reason = dig.record.reason_for(entry)
   row = EntryRow {
     entry,
-    id: citing.label(entry, dig.record),
+    id: citing.recorded_label(entry),
     deposit: entry.deposit(),
     standing: if reason is none { "In force" } else { "Set aside" },
     reason: reason else "",

@@ -1,4 +1,5 @@
 // Each group's possible years as a bar, with the dates of its own timbers marked on it.
+import ./citing
 import ./dig
 import ./marks { NumberPill, tone }
 import ./selection
@@ -67,7 +68,7 @@ view Lane(id: Int, scale: Scale) {
         <span
           class="timber"
           class.reused={date.is_reused}
-          data-tip="D{date.id} dates {date.deposit} to {date.years()}"
+          data-tip="{citing.recorded_label(:date(date))} dates {date.deposit} to {date.years()}"
           style.left="{start}%"
           style.width="{scale.percent(date.latest) - start}%"
         ></span>

@@ -52,7 +52,7 @@ pub fn headline(grouping: Grouping, found: Contradiction) -> Text {
 pub const reuse_hint = "The older of the two may be reused wood."
 
 pub fn disagreement(other: Dating) -> Text {
-  "That contradicts D{other.id}, which dates deposit {other.deposit} to {other.years()}. {reuse_hint}"
+  "That contradicts {citing.recorded_label(:date(other))}, which dates deposit {other.deposit} to {other.years()}. {reuse_hint}"
 }
 
 // What's said of a deposit, as in “Oak plank” (Timber).
