@@ -64,35 +64,20 @@ fn follow_other_tab() {
 
 // Returns whether the change was made.
 pub fn regroup(change: Change) -> ignorable Bool {
-  before = Project.of(@phasing)
-  @session.regroup(change) catch misfit {
+  take_step(it => it.regroup(change)) catch misfit {
     toasts.show(misfit.message(), kind: :warning)
-    return false
+    false
   }
-
-  keep_if_accepted(before)
 }
 
 // Makes the refused change with this grouping in place of its own.
-pub fn resolve(remedied: Grouping) {
-  before = Project.of(@phasing)
-  @session.resolve(remedied)
-  keep_if_accepted(before)
-}
+pub fn resolve(remedied: Grouping) { take_step(it => it.resolve(remedied)) }
 
 // Tries the refused change again without this entry.
-pub fn retry_without(entry: Entry, reason: Reason) {
-  before = Project.of(@phasing)
-  @session.set_aside(entry, reason)
-  keep_if_accepted(before)
-}
+pub fn retry_without(entry: Entry, reason: Reason) { take_step(it => it.set_aside(entry, reason)) }
 
 // Tries the refused import again without the rows that are contradicted.
-pub fn sift() {
-  before = Project.of(@phasing)
-  @session.sift()
-  keep_if_accepted(before)
-}
+pub fn sift() { take_step(it => it.sift()) }
 
 pub fn dismiss_refusal() { @session.dismiss() }
 
@@ -110,12 +95,13 @@ pub fn take_lists(larger: Record) {
 pub fn open(other: Project) { propose(other, :other_site) }
 
 fn propose(wanted: Project, source: Origin) -> ignorable Bool {
-  before = Project.of(@phasing)
-  @session.propose(wanted, source)
-  keep_if_accepted(before)
+  take_step(it => it.propose(wanted, source))
 }
 
-fn keep_if_accepted(before: Project) -> ignorable Bool {
+// Returns whether the step was accepted. If so it's saved, and Undo can take back what it changed.
+fn take_step<E>(step: fn(edit Session) fails E) -> ignorable Bool fails E {
+  before = Project.of(@phasing)
+  step(edit @session)
   if @refusal is not none { return false }
   after = Project.of(@phasing)
   if after != before { @history.record(before) }
