@@ -51,6 +51,11 @@ claim before dig.open(_) { dialog.confirm returned true }
 claim before unread_saves.erase(_) { dialog.confirm returned true }
 claim never uses Storage.set except [dig.save, unread_saves.erase]
 
+claim never uses dig.retry_failed_save except [
+  unread_warning.discard,
+  unread_warning.follow_discard,
+]
+
 // A deposit is only removed after a yes, and by the way that checks that it hasn't changed since.
 claim before Record.remove_if_unchanged(_, _, _) { dialog.confirm returned true }
 claim never uses Record.remove_deposit except [Record.remove_if_unchanged]

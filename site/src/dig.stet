@@ -22,11 +22,8 @@ live saved = storage.slot(
   on.outside_change: follow_other_tab(),
 )
 
-live other_tabs = storage.watch(unread_saves.site_key, on.outside_change: follow_discard())
-
 var session = saved_session()
 var history = History<Project>.new(undo_limit)
-var stored = unread_saves.stored()
 
 pub live phasing = @session.phasing
 pub live refusal = @session.refusal
@@ -39,7 +36,7 @@ pub live phase_numbers = numbering.numbers(@phasing)
 pub live loose = @record.deposits.keys().filter(number => not @grouping.homes.has(number)).sorted()
 pub live can_undo = @history.can_undo()
 pub live can_redo = @history.can_redo()
-pub live unread = unread_saves.among(@stored, @saved.is_unreadable)
+pub live is_save_unreadable = @saved.is_unreadable
 pub live is_sample_standing_in = @saved.is_unreadable and @saved.found is none
 pub live has_save_failed = @saved.has_failed
 
@@ -124,20 +121,12 @@ fn restore(earlier: Project) {
   save(earlier)
 }
 
+pub fn retry_failed_save() {
+  if @saved.has_failed { save(Project.of(@phasing)) }
+}
+
+// Saving may move a text that can't be read to another key.
 fn save(present: Project) {
   @saved.set(present)
-  look_at_storage()
-}
-
-fn look_at_storage() { @stored = unread_saves.stored() }
-
-// A discard, in this tab or another, may make room for work that couldn't be saved.
-pub fn discard_unread(text: Str) {
-  unread_saves.erase(text)
-  if @saved.has_failed { save(Project.of(@phasing)) } else { look_at_storage() }
-}
-
-fn follow_discard() {
-  look_at_storage()
-  if @saved.has_failed and @stored.is_empty() { save(Project.of(@phasing)) }
+  unread_saves.look_at_storage()
 }

@@ -232,15 +232,3 @@ test "each way of grouping saves the new groups, and the record as it was" {
     expect_regrouped(tab, edit last)
   }
 }
-
-test "a save that can't be read is owned up to" {
-  tab = open_tab("/")
-  tab.store(:unsent, "excavation", "not an excavation")
-  tab.reload()
-  expect tab.has_text(css(".alert"), "can't be read") and tab.is_visible("16 loose deposits")
-}
-
-test "a save that contradicts itself counts as unreadable" {
-  tab = open_site(record_of([[1, 2, 1]]), Grouping())
-  expect tab.has_text(css(".alert"), "can't be read") and tab.is_visible("16 loose deposits")
-}

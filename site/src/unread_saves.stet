@@ -4,8 +4,12 @@
 
 pub const site_key = "excavation"
 
-// The site's key and those of the copies, with what each holds.
-pub fn stored() -> List<(Text, Text)> {
+// The site's key and those of the copies, with what each held at the last look.
+pub var stored = stored_now()
+
+pub fn look_at_storage() { @stored = stored_now() }
+
+fn stored_now() -> List<(Text, Text)> {
   keys().filter_map(name => Storage.get(:unsent, name).map(text => (name, text)))
 }
 

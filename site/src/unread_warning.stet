@@ -1,14 +1,19 @@
 // A warning for each save that can't be read, which stays until the person discards that save.
 import browser
+import storage
 import widgets/dialog
 import ./dig
+import ./unread_saves
+
+live unread = unread_saves.among(unread_saves.stored, dig.is_save_unreadable)
+live other_tabs = storage.watch(unread_saves.site_key, on.outside_change: follow_discard())
 
 pub view UnreadWarnings() {
   <div class="unread">
-    for i, text in dig.unread key text {
+    for i, text in @unread key text {
       <div class="alert warning" role="alert">
         <p>
-          if dig.unread.size > 1 { "{i + 1} of {dig.unread.size}: " }
+          if @unread.size > 1 { "{i + 1} of {@unread.size}: " }
           "What was saved in this browser can't be read"
           if dig.is_sample_standing_in { ", so this is the sample" }
           ". It's kept until you discard it."
@@ -34,6 +39,18 @@ action ask_to_discard(text: Text) {
     accept: "Discard",
     is_destructive: true,
   ) {
-    dig.discard_unread(text)
+    discard(text)
   }
+}
+
+// A discard, in this tab or another, may make room for work that couldn't be saved.
+fn discard(text: Str) {
+  unread_saves.erase(text)
+  unread_saves.look_at_storage()
+  dig.retry_failed_save()
+}
+
+fn follow_discard() {
+  unread_saves.look_at_storage()
+  if unread_saves.stored.is_empty() { dig.retry_failed_save() }
 }

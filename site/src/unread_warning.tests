@@ -1,6 +1,8 @@
 import random
 import test_tabs { BrowserTab, css, open_tab, wait }
-import ./pages { add_observation, choose, tally }
+import ./fixtures { record_of }
+import ./grouping { Grouping }
+import ./pages { add_observation, choose, open_site, tally }
 
 with test_tabs
 
@@ -14,6 +16,16 @@ fn open_on(text: Str) -> BrowserTab {
 fn download(tab: BrowserTab) -> Text? {
   tab.click("Download what was saved")
   tab.downloads().last()?.text()
+}
+
+test "a save that can't be read is owned up to" {
+  tab = open_on("not an excavation")
+  expect tab.has_text(css(".alert"), "can't be read") and tab.is_visible("16 loose deposits")
+}
+
+test "a save that contradicts itself counts as unreadable" {
+  tab = open_site(record_of([[1, 2, 1]]), Grouping())
+  expect tab.has_text(css(".alert"), "can't be read") and tab.is_visible("16 loose deposits")
 }
 
 test "a save that can't be read is offered until it's discarded, while new work is saved" {
