@@ -1,8 +1,8 @@
-import json
 import test_tabs { BrowserTab, css, open_tab, role }
 import ./fixtures { groups_of, record_of, two_phases }
 import ./pages {
-  add_observation, deposit_row, give_name, group_row, holders, move_to, open_site, saved_project,
+  add_observation, deposit_row, give_name, group_row, holders, move_to, open_site,
+  save_in_other_tab, saved_project,
 }
 import ./record { Deposit, Reason }
 
@@ -145,7 +145,7 @@ test "a form is saved just if what it was opened on is still the same" {
     other.grouping = other.grouping.changed(:rename(1, "Another structure"))
   }
 
-  tab.store(:unsent, "excavation", json.encode(other))
+  save_in_other_tab(tab, other.record, other.grouping)
   tab.click("Save")
   expect (saved_project(tab) == other) == is_replaced
   expect saved_project(tab).record.observations == other.record.observations

@@ -6,10 +6,16 @@ import ./phasing { Phasing, Refusal, judge }
 import ./record { Deposit, Entry, Record }
 import ./remedies { suggest }
 
-// Deposits 1 to 9. Each pile lists some from the bottom up.
-pub fn record_of(piles: [List<Int>]) -> Record {
+// A record of these deposits, and nothing else.
+pub fn bare_deposits(numbers: [Int]) -> Record {
   var record = Record()
-  for number in 1..=9 { record.describe(Deposit { number }) }
+  for number in numbers { record.describe(Deposit { number }) }
+  record
+}
+
+// Deposits 1 to `count`. Each pile lists some from the bottom up.
+pub fn record_of(piles: [List<Int>], count: Size = 9) -> Record {
+  var record = bare_deposits(List.filled_by(count, i => i + 1))
   for pile in piles {
     for i in 1..pile.size { record.observe(pile[i], pile[i - 1]) }
   }
@@ -106,8 +112,7 @@ pub fn add_slips(seed: u32, edit record: Record) -> List<Entry> {
 }
 
 fn random_record(edit rng: random.Rng, size: Int) -> Record {
-  var record = Record()
-  for number in 0..size { record.describe(Deposit { number }) }
+  var record = bare_deposits(List.filled_by(size, number => number))
   for _ in 0..rng.below(size + 1) {
     (a, b) = (rng.below(size), rng.below(size))
     if a == b { continue }

@@ -1,11 +1,11 @@
 import json
-import test_tabs { BrowserTab, css, open_tab, role }
+import test_tabs { BrowserTab, css, open_tab }
 import ./exporting
 import ./fixtures { groups_of, random_site, record_of }
 import ./pages {
-  add_date, add_observation, bring, doubt, exported, is_in_sight, reinstate, set_aside, standing,
-  tally, deposit_row, group_row, holders, move_to, open_site, saved_holders, saved_project,
-  select_also,
+  add_date, add_observation, bring, deposit_row, doubt, exported, group_row, holders, is_in_sight,
+  move_to, open_site, reinstate, save_in_other_tab, saved_holders, saved_project, select_also,
+  set_aside, standing, tally,
 }
 import ./project { Project }
 import ./record { Deposit }
@@ -73,10 +73,7 @@ test "a circle is shown in the groups that were proposed, and its ring cites the
 
 test "a record that contradicts itself is said to be beyond any grouping" {
   tab = open_site(record_of([[1, 2]]), groups_of(:phase, []))
-  tab.click("Observations")
-  tab.type("This deposit", "1")
-  tab.type("Lies over", "2")
-  tab.click("Add")
+  add_observation(tab, 1, 2)
   expect tab.has_text(css(".objection"), no_grouping_helps)
 }
 
@@ -97,10 +94,7 @@ test "a split of several cuts tells of each one, and of the side that it goes to
 test "an offer names every group that taking it makes" {
   (record, grouping) = random_site(127, 20)
   tab = open_tab("/")
-  tab.click("Site")
-  tab.click("Open or import…")
-  tab.add_file("a.json", "text/plain", json.encode(Project { record, grouping }).bytes)
-  tab.drop_files(css(".drop-zone"), ["a.json"])
+  bring(tab, [("a.json", json.encode(Project { record, grouping }))])
   tab.click("Replace")
   said = tab.texts(css(".offer:has(.primary) p")).join(" ")
   tab.click(css(".offer .primary"))
@@ -147,10 +141,7 @@ test "a refused observation is cited as new, and named in sight under the headin
 
 test "a refused date is cited as new, beside a recorded one with its number" {
   tab = open_tab("/")
-  tab.click(role(:tab, "Dates"))
-  tab.type("This deposit", "101")
-  tab.type("Dates from", "2000 BC")
-  tab.click("Add")
+  add_date(tab, 101, "2000 BC")
   expect not tab.screen().contains("D9")
   expect tab.texts(css(".objection .joint.new cite"))
     == ["D4 dates 108 to 1259 BC", "new dates 101 to 2000 BC"]
@@ -286,16 +277,13 @@ test "a question about an entry goes with its contradiction, if another tab chan
   add_observation(tab, 1, 2)
   tab.click(css(".objection [aria-label='Set aside O1']"))
   record.observe(4, 3)
-  tab.store(:unsent, "excavation", json.encode(Project { record, grouping: groups_of(:phase, []) }))
+  save_in_other_tab(tab, record)
   expect tab.count(css("dialog")) == 0 and tab.is_visible("0 entries set aside")
   expect tab.value("This deposit") == "1"
 }
 
 test "a long contradiction's choices are in sight without scrolling" {
-  pile = List.filled_by(40, i => i + 1)
-  var record = record_of([])
-  for number in pile { record.describe(Deposit { number }) }
-  for number in pile[1..] { record.observe(number, number - 1) }
+  var record = record_of([List.filled_by(40, i => i + 1)], count: 40)
   record.describe(Deposit { number: 50 })
   tab = open_site(record, groups_of(:phase, [[1, 50], [40]]))
   tab.resize(1440, 900)

@@ -1,18 +1,17 @@
 import json
 import test_tabs { css, open_tab }
-import ./fixtures { record_of }
+import ./fixtures { bare_deposits, record_of }
 import ./grouping { Grouping }
-import ./pages { add_observation, bring, open_site, saved_holders, saved_project, tally }
+import ./pages {
+  add_observation, bring, open_site, save_in_other_tab, saved_holders, saved_project, tally,
+}
 import ./record { Deposit, Record }
 import ./sample
 
 with test_tabs
 
 fn small_copy() -> Text {
-  var record = Record()
-  for number in 1..=2 { record.describe(Deposit { number }) }
-  record.observe(2, 1)
-  json.encode(Project { record, grouping: Grouping() })
+  json.encode(Project { record: record_of([[1, 2]], count: 2), grouping: Grouping() })
 }
 
 test "a saved copy only replaces the site after a yes to a question that names it" {
@@ -102,7 +101,7 @@ test "a yes adds the lists to the site as it then stands, and covers only what w
     record.describe(Deposit { number: 10, description: "Ditch" })
   }
 
-  tab.store(:unsent, "excavation", json.encode(Project { record, grouping: Grouping() }))
+  save_in_other_tab(tab, record)
   tab.click("Import")
   if is_pit_taken {
     expect saved_project(tab).record == record
@@ -121,7 +120,7 @@ test "lists are refused after a yes if a deposit that they need has gone meanwhi
   tab = open_site(record, Grouping())
   bring(tab, [("a.csv", "deposit,description\n1,Hearth\n"), ("b.csv", "upper,lower\n2,1\n")])
   record.remove_deposit(2)
-  tab.store(:unsent, "excavation", json.encode(Project { record, grouping: Grouping() }))
+  save_in_other_tab(tab, record)
   tab.click("Import")
   expect tab.is_visible("Nothing was changed. b.csv: line 2: There is no deposit 2 in the record.")
   expect saved_project(tab).record == record
@@ -182,15 +181,9 @@ test "two lists that complete each other go in with no question, in either order
     == Deposit { number: 1, material: :timber, description: "Oak plank" }
 }
 
-fn site_of_10_and_20() -> Record {
-  var record = Record()
-  for number in [10, 20] { record.describe(Deposit { number }) }
-  record
-}
-
 test "a file whose columns fit two kinds of list is refused, and so is a good one beside it" {
   set_time_limit(2m)
-  (record, depths) = (site_of_10_and_20(), "“upper” and “lower”")
+  (record, depths) = (bare_deposits([10, 20]), "“upper” and “lower”")
   tab = open_site(record, Grouping())
   files: List<(Str, Str)> = [
     ("deposit,description,upper,lower\n10,Moss peat,10,20\n", depths),
@@ -211,7 +204,7 @@ test "a file whose columns fit two kinds of list is refused, and so is a good on
 }
 
 test "depths under other headings are left out, and so is an observation's description" {
-  tab = open_site(site_of_10_and_20(), Grouping())
+  tab = open_site(bare_deposits([10, 20]), Grouping())
   bring(tab, [("a.csv", "deposit,description,top,base\n10,Moss peat,10,20\n")])
   tab.click("Import")
   expect tally(tab) == ["2", "0", "0"]

@@ -5,10 +5,15 @@ import ./grouping { Grouping }
 import ./project { Project }
 import ./record { Record }
 
+// Puts this site in storage, which the page hears as another tab's save.
+pub fn save_in_other_tab(tab: BrowserTab, record: Record, grouping: Grouping = Grouping()) {
+  tab.store(:unsent, "excavation", json.encode(Project { record, grouping }))
+}
+
 // Opens the page on this site, as if it had been saved on an earlier visit.
 pub fn open_site(record: Record, grouping: Grouping) -> BrowserTab {
   tab = open_tab("/")
-  tab.store(:unsent, "excavation", json.encode(Project { record, grouping }))
+  save_in_other_tab(tab, record, grouping)
   tab.reload()
   tab
 }

@@ -1,21 +1,17 @@
-fn three_deposits() -> Record {
-  var record = Record()
-  for number in 1..=3 { record.describe(Deposit { number }) }
-  record
-}
+import ./fixtures { bare_deposits }
 
 test "an entry that makes no sense is refused" {
-  var record = three_deposits()
+  var record = bare_deposits([1, 2, 3])
   expect record.observe(1, 9) fails :unknown_deposit(9)
   expect record.observe(8, 1) fails :unknown_deposit(8)
   expect record.observe(2, 2) fails :over_itself(2)
   expect record.date(9, 1, 2) fails :unknown_deposit(9)
   expect record.date(1, 2, 1) fails :years_reversed
-  expect record == three_deposits()
+  expect record == bare_deposits([1, 2, 3])
 }
 
 test "a repeated entry is kept once, unless it has another source" {
-  var record = three_deposits()
+  var record = bare_deposits([1, 2, 3])
   for source in ["Section 1", "Section 1", "Plan 4"] {
     record.observe(2, 1, source)
     record.date(1, 5, 9, source: source)
@@ -25,7 +21,7 @@ test "a repeated entry is kept once, unless it has another source" {
 }
 
 test "removing a deposit takes only its own entries, whose ids aren't used again" {
-  var record = three_deposits()
+  var record = bare_deposits([1, 2, 3])
   record.observe(3, 1)
   record.observe(2, 1)
   record.observe(3, 2)
@@ -37,7 +33,7 @@ test "removing a deposit takes only its own entries, whose ids aren't used again
 }
 
 test "an entry that's set aside keeps its number, and goes back to its place without its reason" {
-  var record = three_deposits()
+  var record = bare_deposits([1, 2, 3])
   entries = [record.observe(2, 1), record.date(1, 5, 9)]
   record.observe(3, 2)
   record.date(2, 7, 12)
@@ -55,7 +51,7 @@ test "an entry that's set aside keeps its number, and goes back to its place wit
 }
 
 test "repeating an entry that's set aside leaves it there, and other dates may disagree with it" {
-  var record = three_deposits()
+  var record = bare_deposits([1, 2, 3])
   entries = [record.observe(2, 1), record.date(1, 5, 9)]
   for entry in entries { record.set_aside(entry, "Roots") }
   before = copy record
@@ -64,7 +60,7 @@ test "repeating an entry that's set aside leaves it there, and other dates may d
 }
 
 test "an entry that's set aside is removed as any other is, by itself or with its deposit" {
-  var record = three_deposits()
+  var record = bare_deposits([1, 2, 3])
   entries = [record.observe(2, 1), record.observe(3, 2), record.date(1, 5, 9), record.date(3, 5, 9)]
   for entry in entries { record.set_aside(entry, "Roots") }
   record.remove_deposit(1)

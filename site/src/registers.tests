@@ -3,8 +3,8 @@ import test_tabs { BrowserTab, css, open_tab, role }
 import ./fixtures { groups_of, record_of }
 import ./grouping { Grouping }
 import ./pages {
-  add_date, add_observation, bring, choose, deposit_row, move_to, open_site, saved_project,
-  set_aside, standing, tally,
+  add_date, add_observation, bring, choose, deposit_row, move_to, open_site, save_in_other_tab,
+  saved_project, set_aside, standing, tally,
 }
 import ./project { Project }
 import ./record { Dating, Deposit, Observation, Record }
@@ -18,21 +18,9 @@ fn open_register(name: Str) -> BrowserTab {
   tab
 }
 
-fn observe(tab: BrowserTab, upper: Str, lower: Str) {
-  tab.type("This deposit", upper)
-  tab.type("Lies over", lower)
-  tab.click("Add")
-}
-
-fn date(tab: BrowserTab, deposit: Str, year: Str) {
-  tab.type("This deposit", deposit)
-  tab.type("Dates from", year)
-  tab.click("Add")
-}
-
 test "one observation orders two phases, and removing it unorders them" {
-  tab = open_register("Observations")
-  observe(tab, "812", "707")
+  tab = open_tab("/")
+  add_observation(tab, 812, 707)
   expect tab.texts(css("tbody tr"))[0]
     == "O214 812 Ash pile, east 707 Flagstones In force Set aside"
   expect tab.texts(css(".groups .name.phase"))[2..4] == ["Pool offerings", "Plank road"]
@@ -42,18 +30,19 @@ test "one observation orders two phases, and removing it unorders them" {
 }
 
 test "a slip is explained, and what was typed is kept" {
-  tab = open_register("Observations")
-  observe(tab, "101", "999")
+  tab = open_tab("/")
+  add_observation(tab, 101, 999)
   expect tab.is_visible("There is no deposit 999 in the record.")
     and tab.value("This deposit") == "101"
-  observe(tab, "101", "")
+  tab.type("Lies over", "")
+  tab.click("Add")
   expect tab.is_visible("A deposit's number is missing.") and tab.is_disabled("Undo")
 }
 
 test "an observation waits in its form while its missing deposit is added" {
   tab = open_register("Observations")
   tab.type("Seen in", "Plan 4")
-  observe(tab, "101", "999")
+  add_observation(tab, 101, 999)
   tab.click(role(:tab, "Deposits"))
   tab.type("Number", "999")
   tab.click("Add")
@@ -93,15 +82,15 @@ test "every field keeps its text through other views, an edit and a turn of the 
 test "a refused entry leaves its form just if a remedy brings it in" {
   (name, answer) =
     (each("Observations", "Dates"), each(css(".offer .primary"), "Leave things as they were"))
-  tab = open_register(name)
-  if name == "Dates" { date(tab, "707", "900 BC") } else { observe(tab, "707", "106") }
+  tab = open_tab("/")
+  if name == "Dates" { add_date(tab, 707, "900 BC") } else { add_observation(tab, 707, 106) }
   tab.click(answer)
   expect tab.value("This deposit") == if tab.is_disabled("Undo") { "707" } else { "" }
 }
 
 test "an observation that contradicts others is refused with all of them" {
-  tab = open_register("Observations")
-  observe(tab, "103", "101")
+  tab = open_tab("/")
+  add_observation(tab, 103, 101)
   expect tab.texts(css(".objection cite b")).sorted() == ["O1", "O2", "new"]
   expect tab.count(css(".offer")) == 0
   tab.click("Leave things as they were")
@@ -109,10 +98,10 @@ test "an observation that contradicts others is refused with all of them" {
 }
 
 test "a date that contradicts the grouping is recorded along with a split" {
-  tab = open_register("Dates")
-  date(tab, "707", "900")
+  tab = open_tab("/")
+  add_date(tab, 707, "900")
   expect tab.has_text(css("form"), "with its era")
-  date(tab, "707", "900 BC")
+  add_date(tab, 707, "900 BC")
   expect tab.texts(css(".objection .dated cite b")) == ["new", "D6"]
   tab.click("Split Plank road")
   expect tab.texts(css("tbody tr"))[0] == "D9 707 Flagstones 900 BC In force Set aside"
@@ -122,16 +111,16 @@ test "a date that goes in with a split leaves nothing behind for the next one" {
   tab = open_register("Dates")
   tab.type("To", "880 BC")
   tab.click("Reused wood, so the deposit may be later")
-  date(tab, "707", "900 BC")
+  add_date(tab, 707, "900 BC")
   tab.click("Split Plank road")
-  date(tab, "305", "961 BC")
+  add_date(tab, 305, "961 BC")
   expect saved_project(tab).record.dates.get(10)
     == Dating { id: 10, deposit: 305, earliest: -960, latest: -960 }
 }
 
 test "a date that was refused doesn't slip in with the remedy for a later move" {
-  tab = open_register("Dates")
-  date(tab, "707", "900 BC")
+  tab = open_tab("/")
+  add_date(tab, 707, "900 BC")
   tab.click("Leave things as they were")
   tab.click(deposit_row(305))
   move_to(tab, "Oak walkway")
@@ -163,7 +152,7 @@ test "a deposit can be added, described again and removed, but not added twice" 
 test "all that is typed about an observation is recorded, and can be undone" {
   tab = open_register("Observations")
   tab.type("Seen in", "Plan 4")
-  observe(tab, "812", "707")
+  add_observation(tab, 812, 707)
   expect saved_project(tab).record.observations.get(214)
     == Observation { id: 214, upper: 812, lower: 707, source: "Plan 4" }
   tab.click("Undo")
@@ -175,7 +164,7 @@ test "all that is typed about a date is recorded, and removing it takes nothing 
   tab.type("To", "1401 BC")
   tab.type("Dated by", "Radiocarbon")
   tab.click("Reused wood, so the deposit may be later")
-  date(tab, "305", "1501 BC")
+  add_date(tab, 305, "1501 BC")
   expect saved_project(tab).record.dates.get(9) == Dating {
     id: 9,
     deposit: 305,
@@ -231,8 +220,8 @@ test "the last column of each table is in sight" {
 }
 
 test "a date that disagrees with its deposit's other one is refused in the form" {
-  tab = open_register("Dates")
-  date(tab, "108", "1100 BC")
+  tab = open_tab("/")
+  add_date(tab, 108, "1100 BC")
   expect tab.texts(css("form [role=alert]")) == [
     "That contradicts D4, which dates deposit 108 to 1259 BC. The older of the two may be reused wood.",
   ]
@@ -329,7 +318,7 @@ test "a deposit is removed just if all that's recorded of it is as it was at the
   tab.click(role(:tab, "Deposits"))
   tab.click("Remove 1")
   var expected = changed(change, number)
-  tab.store(:unsent, "excavation", json.encode(expected))
+  save_in_other_tab(tab, expected.record, expected.grouping)
   tab.click("Remove")
 
   is_as_asked = number != 1 or change == :group
@@ -390,14 +379,13 @@ const year_range = "Years run from 100000 BC to AD 9999, with no year 0."
 test "a year that has its era, but is out of range, is refused by giving the range" {
   set_time_limit(2m)
   tab = open_site(record_of([]), Grouping())
-  tab.click(role(:tab, "Dates"))
   for (year, message) in [
     ("100001 BC", year_range),
     ("AD 12590", year_range),
     ("AD 0", year_range),
     ("1259", "Write each year with its era, as in 1259 BC or AD 43."),
   ] {
-    date(tab, "1", year)
+    add_date(tab, 1, year)
     expect tab.texts(css("form [role=alert]")) == [message]
     bring(tab, [("a.csv", "deposit,earliest\n1,{year}\n")])
     expect tab.is_visible("Nothing was changed. a.csv: line 2: {message}")
@@ -406,7 +394,7 @@ test "a year that has its era, but is out of range, is refused by giving the ran
 
   expect tally(tab) == ["9", "0", "0"]
   tab.type("To", "AD 9999")
-  date(tab, "1", "100000 BC")
+  add_date(tab, 1, "100000 BC")
   expect tab.texts(css("tbody tr")) == ["D1 1 100000 BC–AD 9999 In force Set aside"]
 }
 

@@ -1,12 +1,12 @@
 // Reads the phases' numbers back from each place that shows them.
 import csv
 import test_tabs { BrowserTab, css, open_tab, role }
+import ./fixtures { bare_deposits, record_of }
 import ./grouping { Grouping }
 import ./pages {
   add_date, add_observation, bring, choose, deposit_row, doubt, exported, give_name, group_row,
   look_up, move_to, open_site, saved_project,
 }
-import ./record { Deposit, Record }
 import ./sample
 
 with test_tabs
@@ -55,12 +55,6 @@ const in_order: List<Text> = [
   "1 Lake and fen", "2 First crossing", "3 Plank road", "4 Pool offerings", "5 Great flood",
   "6 Raised bog",
 ]
-
-fn deposits_up_to(last: Int) -> Record {
-  var record = Record()
-  for number in 1..=last { record.describe(Deposit { number }) }
-  record
-}
 
 test "phases have the same numbers everywhere, after a reload and in a copy" {
   set_time_limit(2m)
@@ -147,7 +141,7 @@ test "an empty phase uses up no number, and a name has no bearing on one" {
 
 test "dates alone number the phases" {
   set_time_limit(2m)
-  tab = open_site(deposits_up_to(3), Grouping())
+  tab = open_site(bare_deposits([1, 2, 3]), Grouping())
   for (number, year) in [(1, "500 BC"), (2, "AD 43"), (3, "1500 BC")] {
     add_date(tab, number, year)
   }
@@ -177,7 +171,7 @@ test "twelve phases are numbered as numbers, and none is cut off or covers a nam
 
   // With a thirteenth that nothing ties to them, each has a range, which is wider.
   count = each(12, 13)
-  var record = deposits_up_to(count), grouping = Grouping()
+  var record = record_of([], count: count), grouping = Grouping()
   for number in 1..12 { record.observe(number, number + 1) }
   for number in 1..=count {
     grouping = grouping.changed(:gather([:deposit(number)], :phase, "Level of {number}", none))

@@ -1,12 +1,11 @@
 import csv
-import json
 import test_tabs { BrowserTab, css, open_tab, role }
 import ./exporting
 import ./fixtures { record_of }
 import ./grouping { Grouping }
 import ./pages {
   add_date, bring, choose, deposit_row, exported, give_reason, group_row, move_to, open_site,
-  reinstate, saved_project, set_aside, show_only_aside, standing, tally,
+  reinstate, save_in_other_tab, saved_project, set_aside, show_only_aside, standing, tally,
 }
 import ./project { Project }
 import ./sample
@@ -88,7 +87,7 @@ test "a reason isn't saved over what another tab has done to the entry meanwhile
   tab.type("Reason", "A burrow")
 
   if is_rewording { record.reinstate(entry) } else { record.set_aside(entry, "Theirs") }
-  tab.store(:unsent, "excavation", json.encode(Project { record, grouping: Grouping() }))
+  save_in_other_tab(tab, record)
   tab.click("Save")
   expect tab.is_visible("This entry has been changed or removed meanwhile.")
   expect saved_project(tab).record == record and tab.value("Reason") == "A burrow"
