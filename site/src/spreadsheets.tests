@@ -36,7 +36,7 @@ test "a number that a list gives to two deposits doesn't make them one" {
 }
 
 fn deposit_list(name: Str, rows: [Text]) -> ChosenFile {
-  ChosenFile { name, text: "deposit,description,material\n{rows.join("\n")}\n" }
+  ChosenFile { name, text: "deposit,description,material\n{rows.map(row => "{row}\n").join("")}" }
 }
 
 // One of all the orders that the items can be put in.
@@ -98,9 +98,15 @@ test "the row that's named is the one that filled in the cell" {
 
 type Few = Int where 0 <= it <= 3
 type MaterialCell = blank | by_name(Material) | by_label(Material) | unknown
-data DepositLine { number: Few, description: Few?, material: MaterialCell }
+data DrawnRow { file: Few, number: Few, description: Few?, material: MaterialCell }
 
-fn DepositLine.text(self) -> Text {
+fn DrawnRow.meant_description(self) -> Text? { @description.map(it => "Layer {it}") }
+
+fn DrawnRow.meant_material(self) -> Material? {
+  if @material is :by_name(it) | :by_label(it) { it } else { none }
+}
+
+fn DrawnRow.text(self) -> Text {
   material: Text = match @material {
     :blank => ""
     :by_name(it) => it.name
@@ -108,89 +114,84 @@ fn DepositLine.text(self) -> Text {
     :unknown => "wood"
   }
 
-  "{@number},{@description.map(it => "Layer {it}") else ""},{material}\n"
+  "{@number},{@meant_description() else ""},{material}\n"
 }
 
-test "all that a list says of its deposits is recorded, or the list is refused" (
-  first: DepositLine,
-  second: DepositLine,
-  third: DepositLine,
-) {
-  lines = [first, second, third, first]
-  text = "deposit,description,material\n{lines.map(line => line.text()).join("")}"
-  record = imported(record_of([]), [ChosenFile { name: "a.csv", text }]) catch _ {
-    expect lines.any(a => a.material == :unknown or lines.any(b => a.number == b.number and a != b))
-    return
+// With just two values for each cell, all of them usable, rows often meet, and often agree.
+fn DrawnRow.crowded(self) -> DrawnRow {
+  material: MaterialCell = match @material {
+    :blank => :blank
+    :by_name(_) => :by_name(:timber)
+    :by_label(_) | :unknown => :by_name(:other)
   }
 
-  for line in lines {
-    deposit = record.deposits.get(line.number) else panic("it was imported")
-    if line.description is some(it) { expect deposit.description == "Layer {it}" }
-    if line.material is :by_name(it) | :by_label(it) { expect deposit.material == it }
-    expect line.material != :unknown
-  }
+  DrawnRow { ..self, number: @number % 2, description: @description.map(it => it % 2), material }
 }
 
-type Pair = Int where 0 <= it <= 1
-
-// There are few values, so that rows often meet, and often agree.
-data SpreadRow { file: Few, number: Pair, description: Pair?, material: Pair? }
-
-const some_descriptions: List<Text> = ["Oak plank", "Gravel"]
-const some_materials: List<Material> = [:timber, :other]
-
-fn SpreadRow.text(self) -> Text {
-  description = @description.map(it => some_descriptions[it]) else ""
-  "{@number},{description},{@material.map(it => some_materials[it].name) else ""}\n"
-}
-
-fn are_at_odds(a: SpreadRow, b: SpreadRow) -> Bool {
+fn are_at_odds(a: DrawnRow, b: DrawnRow) -> Bool {
   a.number == b.number
-    and [(a.description, b.description), (a.material, b.material)].any(
-      ((one, other)) => one is not none and other is not none and one != other
-    )
+    and (differ(a.description, b.description) or differ(a.meant_material(), b.meant_material()))
 }
 
-test "however rows are spread over files, all they say is recorded or two at odds are named" (
-  first: SpreadRow,
-  second: SpreadRow,
-  third: SpreadRow,
-  fourth: SpreadRow,
-  is_recorded: Bool,
-) {
-  rows = [first, second, third, fourth]
-  var files = List.filled_by(4, file => ChosenFile {
-    name: "{file}.csv",
-    text: "deposit,description,material\n",
-  })
+fn differ<T: Equal>(one: T?, other: T?) -> Bool {
+  one is not none and other is not none and one != other
+}
 
-  var places = List<Text>()
+// Either all that the rows say is recorded, or the refusal names an unknown material, or two rows
+// that are at odds.
+fn check_import(before: Record, rows: [DrawnRow]) {
+  var files = List.filled_by(4, file => deposit_list("{file}.csv", [])), places = List<Text>()
   for row in rows {
     files[row.file].text.add(row.text())
     places.push("line {files[row.file].text.count("\n")} of {row.file}.csv")
   }
 
+  has_unknown = rows.any(row => row.material == :unknown)
+  after = imported(before, files) catch e {
+    named = [0, 1, 2, 3].filter(at => e.reason.contains(places[at])).map(at => rows[at])
+    if has_unknown {
+      expect e.reason.contains("“wood” isn't one of the materials")
+    } else {
+      expect named is [a, b] and are_at_odds(a, b) and e.reason.contains("deposit {a.number} ")
+    }
+
+    return
+  }
+
+  expect not has_unknown
+  for row in rows {
+    was = before.deposits.get(row.number) else Deposit { number: row.number }
+    now = after.deposits.get(row.number) else panic("it was imported")
+    if row.meant_description() is some(it) { expect now.description == it }
+    if row.meant_material() is some(it) { expect now.material == it }
+
+    its_rows = rows.filter(it => it.number == row.number)
+    if its_rows.all(it => it.description is none) { expect now.description == was.description }
+    if its_rows.all(it => it.material == :blank) { expect now.material == was.material }
+  }
+}
+
+test "all that a list says of its deposits is recorded, or the list is refused" (
+  first: DrawnRow,
+  second: DrawnRow,
+  third: DrawnRow,
+) {
+  check_import(record_of([]), [first, second, third, first].map(row => DrawnRow { ..row, file: 0 }))
+}
+
+test "however rows are spread over files, all they say is recorded or two at odds are named" (
+  first: DrawnRow,
+  second: DrawnRow,
+  third: DrawnRow,
+  fourth: DrawnRow,
+  is_recorded: Bool,
+) {
   var before = Record()
   if is_recorded {
     before.describe(Deposit { number: 0, material: :peat, description: "Moss" })
   }
 
-  after = imported(before, files) catch e {
-    named = [0, 1, 2, 3].filter(at => e.reason.contains(places[at])).map(at => rows[at])
-    expect named is [a, b] and are_at_odds(a, b) and e.reason.contains("deposit {a.number} ")
-    return
-  }
-
-  for row in rows {
-    was = before.deposits.get(row.number) else Deposit { number: row.number }
-    now = after.deposits.get(row.number) else panic("it was imported")
-    if row.description is some(it) { expect now.description == some_descriptions[it] }
-    if row.material is some(it) { expect now.material == some_materials[it] }
-
-    its_rows = rows.filter(it => it.number == row.number)
-    if its_rows.all(it => it.description is none) { expect now.description == was.description }
-    if its_rows.all(it => it.material is none) { expect now.material == was.material }
-  }
+  check_import(before, [first, second, third, fourth].map(row => row.crowded()))
 }
 
 test "every column of an observation and of a date is read" {
