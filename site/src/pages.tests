@@ -43,6 +43,13 @@ pub fn choose(tab: BrowserTab, item: Str) {
   tab.click(item)
 }
 
+pub fn open_empty_site() -> BrowserTab {
+  tab = open_tab("/")
+  choose(tab, "Start an empty site")
+  tab.click("Replace")
+  tab
+}
+
 pub fn bring(tab: BrowserTab, files: [(Str, Str)]) {
   choose(tab, "Open or import…")
   for (name, text) in files { tab.add_file(name, "text/plain", text.bytes) }

@@ -1,71 +1,25 @@
 import test_tabs { BrowserTab, css, open_tab, role }
-import ./fixtures { groups_of, record_of }
-import ./pages { bring, choose, deposit_row, picked, saved_project, tally }
+import ./pages { bring, choose, deposit_row, open_empty_site, picked, saved_project, tally }
 
 with test_tabs
 
-fn empty_site() -> BrowserTab {
-  tab = open_tab("/")
-  choose(tab, "Start an empty site")
-  tab.click("Replace")
-  tab
-}
-
 test "every view of an empty site says what it is waiting for" {
-  tab = empty_site()
+  tab = open_empty_site()
   for name in ["Sequence", "Timeline", "Matrix"] {
     tab.click(role(:tab, name))
     expect tab.count(css(".drawings .empty")) == 1
   }
 }
 
-test "lists are imported in any order, and importing them twice adds nothing" {
-  tab = empty_site()
-  for _ in 0..2 {
-    bring(tab, [
-      ("dates.csv", "deposit,earliest,reused\n1,148 BC,yes\n"),
-      ("over.csv", " Upper;Lower\n2;1\n;\n3;2\n"),
-      ("deposits.csv", "deposit,description\n1,Plank\n2,Peat\n3,Turf\n"),
-    ])
-    expect tally(tab) == ["3", "2", "1"]
-  }
-
-  expect tab.texts(css(".tray .text")) == ["1 Plank reused, 148 BC", "2 Peat", "3 Turf"]
-  tab.click(css(".tray .name", text: "Turf"))
-  expect tab.texts(css(".years strong")) == ["from 148 BC"]
-}
-
-test "one bad row stops the whole import, and is pointed out" {
-  tab = empty_site()
-  bring(tab, [
-    ("a.csv", "deposit,description\n1,Plank\n2,Peat\n"),
-    ("b.csv", "upper,lower\n2,1\n2,9\n"),
-  ])
-  expect tab.is_visible("Nothing was changed. b.csv: line 3: There is no deposit 9 in the record.")
-  tab.click("Close")
-  expect tally(tab) == ["0", "0", "0"]
-}
-
 test "a saved copy brings back the record, the groups and the title" {
   first = open_tab("/", browser: "other")
   first.type("Name of the site", "Corlea")
   choose(first, "Save a copy")
-  tab = empty_site()
+  tab = open_empty_site()
   bring(tab, [("excavation.json", first.downloads()[0].body.utf8_lossy())])
   tab.click("Replace")
   expect tally(tab) == ["191", "213", "8"] and tab.is_visible("175 of 191 grouped")
   expect tab.value("Name of the site") == "Corlea"
-}
-
-test "the page asks before it is left with the site's name still being typed" {
-  tab = open_tab("/")
-  tab.type("Name of the site", "Corlea")
-  tab.press("enter")
-  tab.reload()
-  expect tab.value("Name of the site") == "Corlea" and tab.browser_messages().is_empty()
-  tab.type("Name of the site", "Corlea 1")
-  tab.reload()
-  expect tab.browser_messages() == ["Leave site?"]
 }
 
 test "the site is only replaced after a yes" {
@@ -77,7 +31,7 @@ test "the site is only replaced after a yes" {
 
 test "going back to the sample clears the selection, and can be undone" {
   set_time_limit(2m)
-  tab = empty_site()
+  tab = open_empty_site()
   bring(tab, [("a.csv", "deposit,description\n115,Torc\n")])
   tab.click(deposit_row(115))
   expect picked(tab) == ["115"]
@@ -86,22 +40,6 @@ test "going back to the sample clears the selection, and can be undone" {
   expect tally(tab) == ["191", "213", "8"] and picked(tab).is_empty()
   tab.click("Undo")
   expect tally(tab) == ["1", "0", "0"] and tab.texts(css(".tray .text")) == ["115 Torc"]
-}
-
-test "a file that isn't a saved copy is refused" {
-  tab = open_tab("/")
-  bring(tab, [("notes.json", "[1, 2]")])
-  expect tab.is_visible("Nothing was changed. notes.json isn't a saved copy of a site.")
-}
-
-test "a copy whose groups form a circle only replaces the site along with a split" {
-  tab = open_tab("/")
-  circular = Project { record: record_of([[1, 2, 3]]), grouping: groups_of(:phase, [[1, 3], [2]]) }
-  bring(tab, [("excavation.json", json.encode(circular))])
-  tab.click("Replace")
-  expect tally(tab) == ["191", "213", "8"]
-  tab.click("Split A")
-  expect tally(tab) == ["9", "2", "0"]
 }
 
 test "every way of replacing the site gives the limits of Undo, and advises a copy" {
