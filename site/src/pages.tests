@@ -59,6 +59,12 @@ pub fn bring(tab: BrowserTab, files: [(Str, Str)]) {
 // How many deposits, observations and dates the overview says there are.
 pub fn tally(tab: BrowserTab) -> List<Text> { tab.texts(css(".tally dd")) }
 
+pub fn open_register(name: Str) -> BrowserTab {
+  tab = open_tab("/")
+  tab.click(role(:tab, name))
+  tab
+}
+
 pub fn add_observation(tab: BrowserTab, upper: Int, lower: Int) {
   tab.click(role(:tab, "Observations"))
   tab.type("This deposit", "{upper}")
