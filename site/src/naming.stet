@@ -62,6 +62,10 @@ view NameForm(asked: Request) {
 
 fn finish(take asked: Request, take name: Text) {
   @request = none
+
+  // This catches a subject that's now called something else: it was changed, or it was removed and
+  // another took its number. One that has only gone is left to `dig.regroup`, which refuses the
+  // change and says so (`Misfit.gone` and `Misfit.unrecorded`).
   for item, before in @subjects {
     if before is some(was) and called(item) is some(now) and now != was {
       toasts.show("{was} has been changed or removed meanwhile.", kind: :warning)

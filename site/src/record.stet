@@ -197,7 +197,8 @@ pub fn Record.describe(edit self, deposit: Deposit) {
 pub fn Record.observe(edit self, upper: Int, lower: Int, source: Str = "") -> ignorable Entry {
   claim succeeds == (upper != lower and (old @deposits).has(upper) and (old @deposits).has(lower))
   claim identical(@deposits, old @deposits) and identical(@dates, old @dates)
-  claim every id, seen in old @observations { @observations.get(id) == seen }
+
+  // `keeps_standings` lets any entry be added. This says that it's only the one that was asked for.
   claim every id, seen in @observations {
     (old @observations).has(id)
       or (id > old @last_observation and seen == Observation { id, upper, lower, source })
@@ -247,7 +248,6 @@ pub fn Record.date(
   is_reused: Bool = false,
   source: Str = "",
 ) -> ignorable Entry {
-  claim every id, date in old @dates { @dates.get(id) == date }
   claim every id, date in @dates {
     (old @dates).has(id) or date == Dating { id, deposit, earliest, latest, is_reused, source }
   }
@@ -350,11 +350,6 @@ fn put_back<T: Owned + Copy + Equal>(entries: Map<Int, T>, id: Int, entry: T) ->
 
 // The deposit's observations and dates go with it.
 pub fn Record.remove_deposit(edit self, number: Int) {
-  claim every id, seen in old @observations {
-    seen.upper == number or seen.lower == number or @observations.get(id) == seen
-  }
-
-  claim every id, date in old @dates { date.deposit == number or @dates.get(id) == date }
   claim every entry: Entry {
     @standing(entry) == if entry.is_about(number) { none } else { (old self).standing(entry) }
   }

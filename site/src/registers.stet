@@ -1,4 +1,5 @@
-// The record as three tables. Apart from files, this is the only place where it can be changed.
+// The record as three tables, where most changes to it are made. The Site menu, the site's name and
+// the contradiction dialog change it too. The claims in app.stet list all that may.
 import fields
 import icons { Icon }
 import extra/data_table { Column, DataTable, FilterOption, actions_column, column }
