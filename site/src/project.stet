@@ -31,10 +31,10 @@ pub fn read_saved(text: Str) -> Project? {
   if found.judge() is :accepted(_) { found } else { none }
 }
 
-// A copy that has a circle is still read, so that it can be shown as a contradiction. But dates of
-// one deposit that disagree make it malformed, like a date that ends before it begins, since the
-// page never saves those. Decoding doesn't catch them, because a Record has to be able to hold a
-// typed or imported one until the person has chosen which to set aside.
+// A copy that has a circle is still read, so that it can be shown as a contradiction. But two dates
+// of one deposit that disagree leave it no year at all, as a date that ends before it begins would,
+// so either makes a copy malformed. Decoding only catches the second, since a Record has to be able
+// to hold a typed or imported date that disagrees, until the person has chosen which to set aside.
 pub fn read_copy(text: Str) -> Project? {
   found = try json.try_decode<Project>(text)
   if evidence.disagreement(found.record) is none { found } else { none }
